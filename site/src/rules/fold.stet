@@ -1,0 +1,104 @@
+// How a sheet is folded. Any of its four edges may be turned in as a flap, and opposite flaps never
+// meet. So no fold is in half, and the paper is always one, two or four layers thick.
+import ./grid { Axis, Cell, Length, Line, Place }
+
+// The folds in one direction. `near` is the width of the flap at the left or the top, and `far` of
+// the one at the right or the bottom. A width of 0 means that the edge isn't folded.
+pub data Fold { length: Length, near: Place = 0, far: Place = 0 } where 2 * (near + far) < length
+
+// Each crease is given as the number of cells before it.
+pub fn Fold.creases(self) -> List<Int> {
+  [@near, @length - @far].filter(crease => 0 < crease < @length)
+}
+
+pub fn Fold.crease_count(self) -> Int { Int(@near > 0) + Int(@far > 0) }
+
+// Where a row or a column lies once the flaps are turned in.
+pub fn Fold.landing(self, place: Place) -> Place {
+  // Nothing sticks out past a crease.
+  claim if place < @length { @near <= result < @length - @far }
+
+  if place < @near { return 2 * @near - 1 - place }
+  if @length - @far <= place < @length { return 2 * (@length - @far) - 1 - place }
+  place
+}
+
+// Whether a row or a column is in a flap, or under one.
+pub fn Fold.is_doubled(self, place: Place) -> Bool {
+  place < 2 * @near or place >= @length - 2 * @far
+}
+
+// Every way to fold a side that has this many creases.
+pub fn Fold.every_way(length: Length, crease_count: Int) -> List<Fold> {
+  claim every fold: Fold {
+    result.has(fold) == (fold.length == length and fold.crease_count() == crease_count)
+  }
+
+  var folds = List<Fold>()
+  for near in 0..length {
+    for far in 0..length {
+      if 2 * (near + far) >= length { continue }
+      fold = Fold { length, near, far }
+      if fold.crease_count() == crease_count { folds.push(fold) }
+    }
+  }
+
+  folds
+}
+
+// All the creases of one sheet. The creases in `columns` run down it, between its columns.
+pub data Creases { columns: Fold, rows: Fold }
+
+pub fn Creases.flat(width: Length, height: Length) -> Creases {
+  Creases { columns: Fold { length: width }, rows: Fold { length: height } }
+}
+
+pub fn Creases.of(self, axis: Axis) -> Fold {
+  if axis is :columns { @columns } else { @rows }
+}
+
+pub fn Creases.width(self) -> Length { @columns.length }
+
+pub fn Creases.height(self) -> Length { @rows.length }
+
+pub fn Creases.has(self, cell: Cell) -> Bool { cell.column < @width() and cell.row < @height() }
+
+// The sheet's cells, in reading order.
+pub fn Creases.cells(self) -> List<Cell> {
+  claim every cell: Cell { result.has(cell) == @has(cell) }
+
+  var cells = List<Cell>()
+  for row in 0..@height() {
+    for column in 0..@width() { cells.push(Cell { column, row }) }
+  }
+
+  cells
+}
+
+// Where a cell lies in the folded packet. Cells that land in one place are on top of one another.
+pub fn Creases.landing(self, cell: Cell) -> Cell {
+  Cell { column: @columns.landing(cell.column), row: @rows.landing(cell.row) }
+}
+
+pub fn Creases.are_stacked(self, one: Cell, other: Cell) -> Bool {
+  @landing(one) == @landing(other)
+}
+
+pub fn Creases.are_lines_stacked(self, one: Line, other: Line) -> Bool {
+  fold = @of(one.axis)
+  one.axis == other.axis and fold.landing(one.place) == fold.landing(other.place)
+}
+
+// How many holes a snip through this cell makes.
+pub fn Creases.layers(self, cell: Cell) -> Int {
+  across = if @columns.is_doubled(cell.column) { 2 } else { 1 }
+  down = if @rows.is_doubled(cell.row) { 2 } else { 1 }
+  across * down
+}
+
+// Two rows or columns are on top of one another just when they're mirror images in a crease.
+pub proof fn landing_is_mirroring(fold: Fold, one: Place, other: Place) {
+  require one < other < fold.length
+  claim (fold.landing(one) == fold.landing(other))
+    == (one + other + 1 == 2 * fold.near or one + other + 1 == 2 * (fold.length - fold.far))
+}
