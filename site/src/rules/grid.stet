@@ -10,6 +10,22 @@ pub type Place = Int where 0 <= it < longest_side
 
 pub data Cell { column: Place, row: Place }
 
+// Whether two cells share a side. Meeting at a corner isn't enough to hold paper together.
+pub fn Cell.touches(self, other: Cell) -> Bool {
+  (@column - other.column).abs() + (@row - other.row).abs() == 1
+}
+
+pub fn Cell.neighbors(self) -> List<Cell> {
+  claim every other: Cell { result.has(other) == @touches(other) }
+
+  var cells = List<Cell>()
+  if @column > 0 { cells.push(Cell { column: @column - 1, row: @row }) }
+  if @row > 0 { cells.push(Cell { column: @column, row: @row - 1 }) }
+  if @column + 1 < longest_side { cells.push(Cell { column: @column + 1, row: @row }) }
+  if @row + 1 < longest_side { cells.push(Cell { column: @column, row: @row + 1 }) }
+  cells
+}
+
 pub type Axis = columns | rows
 
 pub fn Axis.other(self) -> Axis {
