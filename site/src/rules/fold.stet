@@ -75,6 +75,10 @@ pub fn Creases.cells(self) -> List<Cell> {
   cells
 }
 
+pub fn Creases.lines(self, axis: Axis) -> List<Line> {
+  List.filled_by(@of(axis).length, place => Line { axis, place })
+}
+
 // Where a cell lies in the folded packet. Cells that land in one place are on top of one another.
 pub fn Creases.landing(self, cell: Cell) -> Cell {
   Cell { column: @columns.landing(cell.column), row: @rows.landing(cell.row) }

@@ -1,0 +1,115 @@
+// The ways in which a sheet that's partly marked can be seen to be beyond saving.
+import ./clues { Clues, Count, explains }
+import ./grid { Cell, Line }
+import ./pieces { are_joined, holds_together, lifts_away, piece_with }
+import ./sheet { Mark, Sheet }
+
+part proofs/faults
+
+// `unequal` has two lines that lie on top of one another. With `odd`, a line needs an odd number
+// of further holes, but could only get them in pairs.
+pub type Fault = unequal(Count, Count) | too_many(Count) | too_few(Count) | odd(Count) | torn
+
+// `answer` is one of the ways to finish what's marked on `sheet`.
+pub spec fn finishes(answer: Sheet, sheet: Sheet) -> Bool {
+  answer.creases == sheet.creases and every cell: Cell {
+    sheet.at(cell) is :blank or answer.is_cut(cell) == sheet.is_cut(cell)
+  }
+}
+
+pub spec fn is_hopeless(sheet: Sheet, clues: Clues) -> Bool {
+  every answer: Sheet { not (finishes(answer, sheet) and explains(answer, clues)) }
+}
+
+// Whether two counts that lie on top of one another differ.
+pub fn crease_fault(sheet: Sheet, clues: Clues) -> Fault? {
+  claim if result is not none { is_hopeless(sheet, clues) }
+
+  for one in clues.counts {
+    for other in clues.counts {
+      if one.holes != other.holes and sheet.creases.are_lines_stacked(one.line, other.line) {
+        prove every answer: Sheet {
+          if finishes(answer, sheet) {
+            answer.count(one.line, :cut) == answer.count(other.line, :cut)
+          }
+        } by {
+          stacked_lines_match(answer, one.line, other.line)
+        }
+
+        return :unequal(one, other)
+      }
+    }
+  }
+
+  none
+}
+
+// Why a line can no longer get its count, if it can't.
+pub fn count_fault(sheet: Sheet, count: Count) -> Fault? {
+  claim if result is not none {
+    every answer: Sheet {
+      if finishes(answer, sheet) { answer.count(count.line, :cut) != count.holes }
+    }
+  }
+
+  prove every answer: Sheet {
+    if finishes(answer, sheet) {
+      is_within_reach(sheet, count.line, answer.count(count.line, :cut))
+    }
+  } by {
+    finishing_stays_within_reach(answer, sheet, count.line)
+  }
+
+  holes = sheet.count(count.line, :cut)
+  if holes > count.holes { return :too_many(count) }
+  if holes + sheet.count(count.line, :blank) < count.holes { return :too_few(count) }
+  if holes % 2 != count.holes % 2 and has_only_pairs_left(sheet, count.line) { return :odd(count) }
+  none
+}
+
+// Whether each blank cell of a line lies on another cell of that line.
+fn has_only_pairs_left(sheet: Sheet, line: Line) -> Bool {
+  claim result == every along in 0..sheet.length_of(line) {
+    sheet.creases.of(line.axis.other()).is_doubled(along)
+      or sheet.at(line.cell(along)) is not :blank
+  }
+
+  fold = sheet.creases.of(line.axis.other())
+  for along in 0..fold.length {
+    if not fold.is_doubled(along) and sheet.at(line.cell(along)) is :blank { return false }
+  }
+
+  true
+}
+
+// Whether the holes have parted two cells that are both to be kept.
+pub fn is_torn(sheet: Sheet) -> Bool {
+  claim if result {
+    every answer: Sheet {
+      if finishes(answer, sheet) { not holds_together(answer) }
+    }
+  }
+
+  kept = sheet.creases.cells().filter(cell => sheet.at(cell) is :kept)
+  first = kept.first() else return false
+  piece = piece_with(sheet, first)
+  stray = kept.first_where(cell => not piece.at(cell)) else return false
+  prove every answer: Sheet {
+    if finishes(answer, sheet) {
+      lifts_away(answer, piece) and not are_joined(answer, first, stray)
+    }
+  }
+
+  true
+}
+
+pub fn first_fault(sheet: Sheet, clues: Clues) -> Fault? {
+  claim if result is not none { is_hopeless(sheet, clues) }
+
+  if crease_fault(sheet, clues) is some(fault) { return fault }
+  for count in clues.counts {
+    if count_fault(sheet, count) is some(fault) { return fault }
+  }
+
+  if is_torn(sheet) { :torn } else { none }
+}
