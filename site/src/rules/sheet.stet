@@ -23,11 +23,19 @@ pub fn Sheet.mark(edit self, cell: Cell, mark: Mark) {
   @packet.set(@creases.landing(cell), mark)
 }
 
+pub fn Sheet.marked(self, cell: Cell, mark: Mark) -> Sheet {
+  var sheet = copy self
+  sheet.mark(cell, mark)
+  sheet
+}
+
 pub fn Sheet.is_cut(self, cell: Cell) -> Bool { @at(cell) is :cut }
 
 pub fn Sheet.is_paper(self, cell: Cell) -> Bool { @creases.has(cell) and not @is_cut(cell) }
 
 pub fn Sheet.holes(self) -> List<Cell> { @creases.cells().filter(cell => @is_cut(cell)) }
+
+pub fn Sheet.blanks(self) -> List<Cell> { @creases.cells().filter(cell => @at(cell) is :blank) }
 
 pub fn Sheet.length_of(self, line: Line) -> Length { @creases.of(line.axis.other()).length }
 

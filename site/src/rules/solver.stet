@@ -1,0 +1,106 @@
+// Solves a puzzle as a person would, without guessing. A cell is only marked when the opposite mark
+// would be a fault that's there to see.
+import ./clues { Clues, Count, explains }
+import ./faults { Fault, count_fault, finishes, is_hopeless, is_torn }
+import ./fold { Creases }
+import ./grid { Cell }
+import ./sheet { Mark, Sheet }
+
+// `otherwise` is what would go wrong if the cell had the opposite mark.
+pub data Deduction { cell: Cell, mark: Mark, otherwise: Fault }
+
+// Every answer that finishes the sheet agrees with the deduction.
+pub spec fn is_forced(deduction: Deduction, sheet: Sheet, clues: Clues) -> Bool {
+  every answer: Sheet {
+    if finishes(answer, sheet) and explains(answer, clues) {
+      answer.is_cut(deduction.cell) == (deduction.mark is :cut)
+    }
+  }
+}
+
+proof fn a_cell_is_cut_or_kept(sheet: Sheet, cell: Cell) {
+  claim every answer: Sheet {
+    if finishes(answer, sheet) {
+      finishes(answer, sheet.marked(cell, if answer.is_cut(cell) { :cut } else { :kept }))
+    }
+  }
+}
+
+// What one count says about one cell.
+pub fn by_counting(sheet: Sheet, cell: Cell, count: Count) -> Deduction? {
+  claim if result is some(deduction) {
+    every clues: Clues {
+      if clues.counts.has(count) { is_forced(deduction, sheet, clues) }
+    }
+  }
+
+  proof a_cell_is_cut_or_kept(sheet, cell)
+  if count_fault(sheet.marked(cell, :cut), count) is some(otherwise) {
+    return Deduction { cell, mark: :kept, otherwise }
+  }
+
+  Deduction { cell, mark: :cut, otherwise: try count_fault(sheet.marked(cell, :kept), count) }
+}
+
+// What the need for one piece of paper says about one cell.
+fn by_holding_together(sheet: Sheet, cell: Cell) -> Deduction? {
+  claim if result is some(deduction) {
+    every clues: Clues { is_forced(deduction, sheet, clues) }
+  }
+
+  proof a_cell_is_cut_or_kept(sheet, cell)
+  if is_torn(sheet.marked(cell, :cut)) { return Deduction { cell, mark: :kept, otherwise: :torn } }
+  if is_torn(sheet.marked(cell, :kept)) { return Deduction { cell, mark: :cut, otherwise: :torn } }
+  none
+}
+
+// A count can't tell apart blank cells that are equally thick, so one of each will do.
+fn cells_to_try(sheet: Sheet, count: Count) -> List<Cell> {
+  var cells = List<Cell>()
+  for along in 0..sheet.length_of(count.line) {
+    cell = count.line.cell(along)
+    if sheet.at(cell) is not :blank { continue }
+    layers = sheet.creases.layers(cell)
+    if not cells.any(other => sheet.creases.layers(other) == layers) { cells.push(cell) }
+  }
+
+  cells
+}
+
+// Counting comes first, since it's easier to follow than a tear.
+pub fn next_deduction(sheet: Sheet, clues: Clues) -> Deduction? {
+  claim if result is some(deduction) { is_forced(deduction, sheet, clues) }
+
+  for count in clues.counts {
+    for cell in cells_to_try(sheet, count) {
+      if by_counting(sheet, cell, count) is some(deduction) { return deduction }
+    }
+  }
+
+  for cell in sheet.blanks() {
+    if sheet.creases.landing(cell) != cell { continue }
+    if by_holding_together(sheet, cell) is some(deduction) { return deduction }
+  }
+
+  none
+}
+
+// Marks all that can be deduced, supposing that these are the creases.
+pub fn solve(creases: Creases, clues: Clues) -> Sheet {
+  claim result.creases == creases
+  claim every answer: Sheet {
+    if answer.creases == creases and explains(answer, clues) { finishes(answer, result) }
+  }
+
+  var sheet = Sheet(creases)
+  while next_deduction(sheet, clues) is some(deduction) {
+    invariant sheet.creases == creases
+    invariant every answer: Sheet {
+      if answer.creases == creases and explains(answer, clues) { finishes(answer, sheet) }
+    }
+
+    sheet.mark(deduction.cell, deduction.mark)
+  }
+
+  sheet
+}
