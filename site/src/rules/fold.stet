@@ -84,6 +84,9 @@ pub fn Creases.landing(self, cell: Cell) -> Cell {
   Cell { column: @columns.landing(cell.column), row: @rows.landing(cell.row) }
 }
 
+// The cells that stay where they are, one at the bottom of each stack.
+pub fn Creases.packet(self) -> List<Cell> { @cells().filter(cell => @landing(cell) == cell) }
+
 pub fn Creases.are_stacked(self, one: Cell, other: Cell) -> Bool {
   @landing(one) == @landing(other)
 }

@@ -77,8 +77,8 @@ pub fn next_deduction(sheet: Sheet, clues: Clues) -> Deduction? {
     }
   }
 
-  for cell in sheet.blanks() {
-    if sheet.creases.landing(cell) != cell { continue }
+  for cell in sheet.creases.packet() {
+    if sheet.at(cell) is not :blank { continue }
     if by_holding_together(sheet, cell) is some(deduction) { return deduction }
   }
 
