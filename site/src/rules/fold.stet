@@ -28,6 +28,27 @@ pub fn Fold.is_doubled(self, place: Place) -> Bool {
   place < 2 * @near or place >= @length - 2 * @far
 }
 
+// Smooths out the crease after so many cells, or else makes one there. A new crease takes the place
+// of any that would overlap it, or that would make more than `most`.
+pub fn Fold.toggled(self, after: Place, most: Int) -> Fold {
+  claim result.length == @length
+  claim if @crease_count() <= most { result.crease_count() <= most }
+
+  if most < 1 or after == 0 or after >= @length or 2 * after == @length { return self }
+  if after == @near { return Fold { ..self, near: 0 } }
+  if after == @length - @far { return Fold { ..self, far: 0 } }
+
+  is_near = 2 * after < @length
+  flap = if is_near { after } else { @length - after }
+  opposite = if is_near { @far } else { @near }
+  kept = if most >= 2 and 2 * (flap + opposite) < @length { opposite } else { 0 }
+  if is_near {
+    Fold { ..self, near: flap, far: kept }
+  } else {
+    Fold { ..self, near: kept, far: flap }
+  }
+}
+
 // Every way to fold a side that has this many creases.
 pub fn Fold.every_way(length: Length, crease_count: Int) -> List<Fold> {
   claim every fold: Fold {
@@ -46,6 +67,9 @@ pub fn Fold.every_way(length: Length, crease_count: Int) -> List<Fold> {
   folds
 }
 
+// One crease, with `after` columns or rows before it.
+pub data Crease { axis: Axis, after: Place }
+
 // All the creases of one sheet. The creases in `columns` run down it, between its columns.
 pub data Creases { columns: Fold, rows: Fold }
 
@@ -55,6 +79,11 @@ pub fn Creases.flat(width: Length, height: Length) -> Creases {
 
 pub fn Creases.of(self, axis: Axis) -> Fold {
   if axis is :columns { @columns } else { @rows }
+}
+
+pub fn Creases.list(self) -> List<Crease> {
+  @columns.creases().map(after => Crease { axis: :columns, after: Place(after) })
+    + @rows.creases().map(after => Crease { axis: :rows, after: Place(after) })
 }
 
 pub fn Creases.width(self) -> Length { @columns.length }

@@ -33,3 +33,17 @@ test "however the largest sheet is folded, a snip makes one, two or four holes" 
     }
   }
 }
+
+test "a new crease replaces the old one if there's only meant to be one" {
+  expect Fold { length: 7, near: 1 }.toggled(5, 1).creases() == [5]
+  expect Fold { length: 7, near: 1 }.toggled(1, 1).creases() == []
+  expect Fold { length: 7 }.toggled(3, 0).creases() == []
+}
+
+test "a second crease joins the first unless their flaps would overlap" {
+  fold = Fold { length: 11, near: 3 }
+  expect fold.toggled(9, 2).creases() == [3, 9]
+  expect fold.toggled(8, 2).creases() == [8]
+  expect fold.toggled(9, 2).toggled(2, 2).creases() == [2, 9]
+  expect fold.toggled(9, 2).toggled(9, 2).creases() == [3]
+}

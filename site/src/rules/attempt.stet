@@ -1,0 +1,71 @@
+// The player's work on a puzzle.
+import ./clues { Clues }
+import ./fold { Crease, Creases }
+import ./grid { Cell }
+import ./sheet { Mark, Sheet }
+
+// Each mark is remembered where it was made, and goes through whatever lies on that cell now. So
+// the player can try another crease and come back without losing anything.
+pub data Attempt { creases: Creases, cuts: List<Cell> = [], keeps: List<Cell> = [] }
+
+pub fn Attempt.new(clues: Clues) -> Attempt {
+  Attempt { creases: Creases.flat(clues.width, clues.height) }
+}
+
+// If a new crease lays a snip on a kept cell, the scissors win.
+pub spec fn mark_at(attempt: Attempt, cell: Cell) -> Mark {
+  if any cut in attempt.cuts { attempt.creases.are_stacked(cut, cell) } { return :cut }
+  if any kept in attempt.keeps { attempt.creases.are_stacked(kept, cell) } { :kept } else { :blank }
+}
+
+pub fn Attempt.sheet(self) -> Sheet {
+  claim result.creases == @creases
+  claim every cell: Cell { result.at(cell) == mark_at(self, cell) }
+
+  var sheet = Sheet(@creases)
+  mark_all(edit sheet, @keeps, :kept)
+  mark_all(edit sheet, @cuts, :cut)
+  sheet
+}
+
+fn mark_all(edit sheet: Sheet, cells: [Cell], mark: Mark) {
+  claim sheet.creases == old sheet.creases
+  claim every other: Cell {
+    sheet.at(other)
+      == if any cell in cells { sheet.creases.are_stacked(cell, other) } {
+        mark
+      } else {
+        (old sheet).at(other)
+      }
+  }
+
+  for cell in cells { sheet.mark(cell, mark) }
+}
+
+pub fn Attempt.mark(edit self, cell: Cell, mark: Mark) {
+  // It changes that whole stack, and nothing else.
+  claim @creases == old @creases
+  claim every other: Cell {
+    mark_at(self, other)
+      == if @creases.are_stacked(cell, other) { mark } else { mark_at(old self, other) }
+  }
+
+  creases = @creases
+  @cuts.retain(other => not creases.are_stacked(cell, other))
+  @keeps.retain(other => not creases.are_stacked(cell, other))
+  match mark {
+    :cut => @cuts.push(cell)
+    :kept => @keeps.push(cell)
+    :blank => {}
+  }
+}
+
+pub fn Attempt.toggle_crease(edit self, crease: Crease, clues: Clues) {
+  claim @cuts == old @cuts and @keeps == old @keeps
+
+  fold = @creases.of(crease.axis).toggled(crease.after, clues.crease_count(crease.axis))
+  match crease.axis {
+    :columns => @creases.columns = fold
+    :rows => @creases.rows = fold
+  }
+}
