@@ -3,12 +3,22 @@ import json { Json }
 import ./grid { Length }
 
 // `most_decoys` limits the wrong ways to fold a sheet that can't be dismissed at a glance.
+// `least_pairs` is how many pairs of counts are left to show the mirroring that the creases make.
 pub table Level | label: Str | width: Length | height: Length | column_creases: Int
-    | row_creases: Int | most_decoys: Int {
-  doorway | "Doorway" | 7  | 5 | 1 | 0 | 0
-  patio   | "Patio"   | 9  | 7 | 1 | 1 | 0
-  street  | "Street"  | 11 | 7 | 2 | 1 | 1
-  plaza   | "Plaza"   | 13 | 9 | 2 | 2 | 3
+    | row_creases: Int | most_decoys: Int | least_pairs: Int {
+  doorway | "Doorway" | 7  | 5 | 1 | 0 | 0 | 2
+  patio   | "Patio"   | 9  | 7 | 1 | 1 | 0 | 2
+  street  | "Street"  | 11 | 7 | 2 | 1 | 1 | 1
+  plaza   | "Plaza"   | 13 | 9 | 2 | 2 | 3 | 0
 }
 
 pub Level is Json
+
+pub const last_number = 9999
+
+pub type Number = Int where 1 <= it <= last_number
+
+// Each level has a numbered series of puzzles, which is the same for everyone.
+pub data PuzzleId is Json { level: Level, number: Number }
+
+pub fn PuzzleId.title(self) -> Text { "{@level.label} No. {@number}" }

@@ -96,7 +96,17 @@ fn make_solvable(edit rng: Rng, take start: Sheet) -> Sheet? {
 
 fn doubts_about(sheet: Sheet) -> Int { solve(sheet.creases, Clues.of(sheet)).blanks().size }
 
+// The pairs of given counts that lie on top of one another.
+fn mirrored_pairs(clues: Clues, creases: Creases) -> Int {
+  clues.counts.count(one => {
+    clues.counts.any(
+      other => one.line.place < other.line.place and creases.are_lines_stacked(one.line, other.line)
+    )
+  })
+}
+
 fn fair_puzzle(level: Level, clues: Clues, creases: Creases) -> Puzzle? {
+  if mirrored_pairs(clues, creases) < level.least_pairs { return none }
   puzzle = try Puzzle.of(clues, creases)
   if puzzle.decoys() <= level.most_decoys { puzzle } else { none }
 }

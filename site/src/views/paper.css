@@ -1,0 +1,63 @@
+.paper {
+  grid-area: paper;
+  position: relative;
+  display: grid;
+  grid-template: repeat(var(--down), minmax(0, 1fr)) / repeat(var(--across), minmax(0, 1fr));
+  background: var(--tissue);
+  box-shadow: 0 0 5rem -1.5rem var(--tissue);
+}
+
+/* The thicker the folded paper is at a cell, the deeper its color. */
+.cell {
+  position: relative;
+  display: grid;
+  place-items: center;
+  min-width: 0;
+  min-height: 0;
+  padding: 0;
+  border-radius: 0;
+  background: var(--shade);
+  box-shadow: inset 0 0 0 0.5px #1b123338;
+  cursor: pointer;
+  transition: background 0.25s;
+}
+
+.layers-1 { --shade: color-mix(in oklab, var(--tissue), white 26%) }
+.layers-2 { --shade: var(--tissue) }
+.layers-4 { --shade: color-mix(in oklab, var(--tissue), #b0004e 18%) }
+
+.cell svg {
+  position: absolute;
+  inset: 0;
+  width: 100%;
+  height: 100%;
+  fill: var(--night);
+  pointer-events: none;
+  animation: snip 0.2s ease-out;
+}
+
+@keyframes snip { from { scale: 0.2; rotate: -25deg } }
+
+.kept::before {
+  content: "";
+  width: 20%;
+  aspect-ratio: 1;
+  border-radius: 50%;
+  background: #fff;
+  box-shadow: 0 1px 2px #1b123380;
+}
+
+.loose {
+  background: repeating-linear-gradient(45deg, var(--shade) 0 4px, var(--night) 4px 6px);
+}
+
+.crease {
+  --at: calc(var(--after) * var(--cell) - 1.5px);
+  position: absolute;
+  border: 0 dashed #fff;
+  filter: drop-shadow(0 0 1.5px var(--night));
+  pointer-events: none;
+}
+
+.crease.of-columns { inset: 0 auto -0.5rem var(--at); border-left-width: 3px }
+.crease.of-rows { inset: var(--at) -0.5rem auto 0; border-top-width: 3px }
