@@ -1,4 +1,4 @@
-import test_tabs { css, open_tab, role }
+import test_tabs { css, open_blank_tab, open_tab, role }
 import ./playing { cell, picture }
 
 with test_tabs
@@ -36,4 +36,76 @@ test "a crease that lays one count on another shows both as broken" {
   expect tab.texts(css(".broken")) == ["0", "3"]
   tab.click("Crease between columns 2 and 3")
   expect tab.count(css(".broken")) == 0 and tab.count(css(".crease")) == 1
+}
+
+test "the pencil dots a cell, by its button or by the right mouse button" {
+  tab = open_tab("/")
+  tab.right_click(cell(1, 1))
+  tab.click("Keep")
+  tab.click(cell(1, 2))
+  tab.right_click(cell(1, 3))
+  expect picture(tab)[0] == "##O...."
+}
+
+test "a fast drag cuts every blank cell on its way, spares a kept one, and is one step to undo" {
+  tab = open_tab("/")
+  tab.right_click(cell(2, 3))
+  tab.point_at(cell(2, 1), 9.0, 9.0)
+  tab.pointer_down()
+  tab.point_at(cell(2, 6), 9.0, 9.0)
+  tab.pointer_up()
+  tab.point_at(cell(2, 7), 9.0, 9.0)
+  expect picture(tab)[1] == "OO#OOO."
+  tab.click("Undo")
+  expect picture(tab)[1] == "..#...."
+  tab.click("Redo")
+  expect picture(tab)[1] == "OO#OOO."
+}
+
+test "a drag across a crease doesn't mend the holes that it has just made" {
+  tab = open_tab("/")
+  tab.click("Crease between columns 2 and 3")
+  tab.drag(cell(2, 1), cell(2, 4))
+  expect picture(tab)[1] == "OOOO..."
+}
+
+test "an undo in the middle of a drag ends the drag" {
+  tab = open_tab("/")
+  tab.point_at(cell(2, 1), 9.0, 9.0)
+  tab.pointer_down()
+  tab.press("control+z")
+  tab.point_at(cell(2, 4), 9.0, 9.0)
+  tab.pointer_up()
+  expect picture(tab)[1] == "......."
+}
+
+test "a tap cuts once, and a canceled touch stops cutting" {
+  tab = open_blank_tab()
+  tab.add_touch_screen()
+  tab.visit("/")
+  tab.tap(cell(1, 7))
+  tab.finger_down(cell(1, 1), 9.0, 9.0)
+  tab.finger_move(cell(1, 2), 9.0, 9.0)
+  tab.cancel_touch()
+  tab.point_at(cell(1, 5), 9.0, 9.0)
+  expect picture(tab)[0] == "OO....O"
+}
+
+test "the keyboard moves round the sheet, stops at its edge, and uses both tools" {
+  tab = open_tab("/")
+  tab.focus(cell(1, 1))
+  for key in ["up", "right", "space", "down", "k", "enter"] { tab.press(key) }
+  expect picture(tab)[..2] == [".O.....", ".#....."]
+  expect tab.is_focused(cell(2, 2))
+}
+
+test "starting over clears the creases and the cuts, and can be undone" {
+  tab = open_tab("/")
+  expect tab.is_disabled("Start over") and tab.is_disabled("Undo")
+  tab.click("Crease between columns 2 and 3")
+  tab.click(cell(3, 1))
+  tab.click("Start over")
+  expect picture(tab)[2] == "......." and tab.count(css(".crease")) == 0
+  tab.click("Undo")
+  expect picture(tab)[2] == "O..O..."
 }

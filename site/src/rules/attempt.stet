@@ -12,6 +12,10 @@ pub fn Attempt.new(clues: Clues) -> Attempt {
   Attempt { creases: Creases.flat(clues.width, clues.height) }
 }
 
+pub fn Attempt.is_untouched(self) -> Bool {
+  @creases.list().is_empty() and @cuts.is_empty() and @keeps.is_empty()
+}
+
 // If a new crease lays a snip on a kept cell, the scissors win.
 pub spec fn mark_at(attempt: Attempt, cell: Cell) -> Mark {
   if any cut in attempt.cuts { attempt.creases.are_stacked(cut, cell) } { return :cut }

@@ -26,6 +26,19 @@ pub fn Cell.neighbors(self) -> List<Cell> {
   cells
 }
 
+// The cells on the straight way from this one to `end`, which leave out this one.
+pub fn Cell.way_to(self, end: Cell) -> List<Cell> {
+  steps = max((end.column - @column).abs(), (end.row - @row).abs())
+  List.filled_by(steps, done => Cell {
+    column: part_way(@column, end.column, done + 1, steps),
+    row: part_way(@row, end.row, done + 1, steps),
+  })
+}
+
+fn part_way(start: Place, end: Place, step: Int, steps: Int) -> Place {
+  (start * (steps - step) + end * step + steps / 2) / steps
+}
+
 pub type Axis = columns | rows
 
 pub fn Axis.other(self) -> Axis {

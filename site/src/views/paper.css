@@ -5,6 +5,7 @@
   grid-template: repeat(var(--down), minmax(0, 1fr)) / repeat(var(--across), minmax(0, 1fr));
   background: var(--tissue);
   box-shadow: 0 0 5rem -1.5rem var(--tissue);
+  touch-action: pinch-zoom;
 }
 
 /* The thicker the folded paper is at a cell, the deeper its color. */
@@ -46,6 +47,9 @@
   background: #fff;
   box-shadow: 0 1px 2px #1b123380;
 }
+
+.lit { box-shadow: inset 0 0 0 2px #fff }
+.cell:focus-visible { z-index: 1; outline: 3px solid #fff; box-shadow: 0 0 0 7px var(--night) }
 
 .loose {
   background: repeating-linear-gradient(45deg, var(--shade) 0 4px, var(--night) 4px 6px);

@@ -1,14 +1,71 @@
 // The paper itself, which is a grid of cells to cut.
 import ../art/motif { Motif }
 import ../game
-import ../rules/grid { Cell }
+import ../rules/grid { Cell, Place }
 import ../rules/pieces { scraps }
 import ./words
+
+// The cell under the mouse or the keyboard's focus, whose whole stack is lit.
+var pointed: Cell? = none
+
+// The one cell that the Tab key stops at.
+var cursor = Cell { column: 0, row: 0 }
+
+fn nearest_cell(column: Int, row: Int) -> Cell {
+  Cell {
+    column: Place(column.clamp(0, game.clues.width - 1)),
+    row: Place(row.clamp(0, game.clues.height - 1)),
+  }
+}
+
+fn cell_id(cell: Cell) -> HtmlName { "cell-{cell.row}-{cell.column}" }
+
+fn drag_over(event: PointerEvent) {
+  if not (0.0 <= event.x < event.width and 0.0 <= event.y < event.height) { return }
+  column = (event.x / event.width * F64(game.clues.width)).floor().to_int() else return
+  row = (event.y / event.height * F64(game.clues.height)).floor().to_int() else return
+  cell = nearest_cell(column, row)
+  if not event.touch { @pointed = cell }
+  game.extend_stroke(event.id, cell)
+}
+
+fn press(event: PointerEvent, cell: Cell) {
+  is_other_tool = event.button == 2 or event.shift or event.ctrl
+  if event.button is 0 | 2 {
+    game.begin_stroke(event.id, cell, if is_other_tool { game.tool.other() } else { game.tool })
+  }
+}
+
+fn move_focus(event: KeyEvent, from: Cell) {
+  (right, down) = match event.key {
+    "ArrowLeft" => (-1, 0)
+    "ArrowRight" => (1, 0)
+    "ArrowUp" => (0, -1)
+    "ArrowDown" => (0, 1)
+    else => return
+  }
+
+  event.prevent_default()
+  to = nearest_cell(from.column + right, from.row + down)
+  @pointed = to
+  Window.focus(cell_id(to))
+}
 
 pub view Paper() {
   live loose = scraps(game.sheet)
 
-  <div class="paper" role="group" aria-label="The open sheet">
+  // The empty `on.pointerdown` makes the paper follow a drag that leaves it.
+  <div
+    class="paper"
+    role="group"
+    aria-label="The open sheet"
+    on.pointerdown={}
+    on.pointermove={drag_over(event)}
+    on.pointerup={game.end_stroke(event.id)}
+    on.pointercancel={game.end_stroke(event.id)}
+    on.pointerleave={@pointed = none}
+    on.contextmenu={event.prevent_default()}
+  >
     for cell in game.sheet.creases.cells() key (cell.row, cell.column) {
       <PaperCell cell={cell} is_loose={@loose.has(cell)}/>
     }
@@ -20,13 +77,22 @@ pub view Paper() {
 
 view PaperCell(cell: Cell, is_loose: Bool) {
   live mark = game.sheet.at(cell)
+  live is_lit = @pointed is some(pointed) and game.sheet.creases.are_stacked(pointed, cell)
 
+  // A pointer marks the cell as it goes down, so only a click that had none counts.
   <button
+    id={cell_id(cell)}
     class="plain cell {@mark.name} layers-{game.sheet.creases.layers(cell)}"
     class.loose={is_loose}
+    class.lit={@is_lit}
+    tabindex={if cell == nearest_cell(@cursor.column, @cursor.row) { 0 } else { -1 }}
     aria-label={words.cell(cell)}
     aria-description={words.mark(@mark)}
-    on.click={game.toggle_mark(cell, :cut)}
+    on.pointerdown={press(event, cell)}
+    on.click={if event.click_count == 0 { game.use_tool(cell, game.tool) }}
+    on.keydown={move_focus(event, cell)}
+    on.focus={@cursor = cell}
+    on.blur={if @pointed == cell { @pointed = none }}
   >
     if @mark is :cut {
       <svg viewBox="-10 -10 20 20" aria-hidden="true">

@@ -1,0 +1,54 @@
+// The tools under the board.
+import icons { Icon }
+import ../game { Tool }
+
+pub view Toolbar() {
+  <div class="toolbar">
+    <div class="segmented" role="group" aria-label="Tool">
+      <ToolButton tool={:scissors} tip="Cut a hole" keys="C">
+        <Icon name={icons.scissors}/>"Cut"
+      </ToolButton>
+      <ToolButton tool={:pencil} tip="Dot a cell that must stay whole" keys="K">
+        <Icon name={icons.circle_dot}/>"Keep"
+      </ToolButton>
+    </div>
+    <button
+      class="ghost icon"
+      aria-label="Undo"
+      data-tip="Undo"
+      disabled={not game.can_undo}
+      on.click={game.undo_step()}
+    >
+      <Icon name={icons.undo_2}/>
+    </button>
+    <button
+      class="ghost icon"
+      aria-label="Redo"
+      data-tip="Redo"
+      disabled={not game.can_redo}
+      on.click={game.redo_step()}
+    >
+      <Icon name={icons.redo_2}/>
+    </button>
+    <button
+      class="ghost icon"
+      aria-label="Start over"
+      data-tip="Start over"
+      disabled={game.attempt.is_untouched()}
+      on.click={game.start_over()}
+    >
+      <Icon name={icons.rotate_ccw}/>
+    </button>
+  </div>
+}
+
+view ToolButton(tool: Tool, tip: Str, keys: Str, children: view()) {
+  <button
+    aria-pressed={game.tool == tool}
+    data-tip={tip}
+    data-tip-keys={keys}
+    on.click={game.pick_up(tool)}
+  >
+    children()
+  </button>
+}
