@@ -3,14 +3,22 @@ import ./art/dye { Dye }
 import ./game
 import ./keys
 import ./views/board { Board }
+import ./views/picker { LevelPicker, NumberPicker }
 import ./views/toolbar { Toolbar }
 
 view Page() {
   <div class="page dark" style.--tissue={Dye.of(game.id).color} on.keydown={keys.press(event)}>
     <main>
-      <h1>"Cuts in the Folded Banner"</h1>
-      <Board/>
-      <Toolbar/>
+      <header>
+        <h1>"Cuts in the " <em>"Folded Banner"</em></h1>
+        <p>"This sheet was folded, snipped and opened again. Find the creases and the cuts."</p>
+        <LevelPicker/>
+      </header>
+      <section class="table" aria-label="The puzzle">
+        <div class="caption"><NumberPicker/></div>
+        <Board key={game.id}/>
+        <Toolbar/>
+      </section>
     </main>
     <tooltips.Tooltips/>
   </div>

@@ -1,4 +1,5 @@
 // The puzzle that's open, and the player's work on it.
+import router
 import extra/undo
 import ./rules/attempt { Attempt }
 import ./rules/fold { Crease }
@@ -6,6 +7,7 @@ import ./rules/grid { Cell }
 import ./rules/level { PuzzleId }
 import ./rules/setter { set_puzzle }
 import ./rules/sheet { Mark }
+import ./saved
 
 pub table Tool | mark: Mark {
   scissors     | :cut
@@ -19,11 +21,11 @@ pub fn Tool.other(self) -> Tool {
 // A drag does to each cell what it did to the first, but only if it finds the same mark there.
 data Stroke { pointer: Int, from: Mark, to: Mark, last: Cell }
 
-pub var id = PuzzleId { level: :doorway, number: 1 }
+pub var id = linked_puzzle() else saved.last_played
 pub live puzzle = set_puzzle(@id.level, @id.number)
 pub live clues = @puzzle.clues
 
-pub var attempt = Attempt(@clues)
+pub var attempt = saved.attempt_at(@id, @clues)
 pub live sheet = @attempt.sheet()
 
 pub var tool = Tool.scissors
@@ -33,23 +35,38 @@ var history = undo.History<Attempt>.new()
 pub live can_undo = @history.can_undo()
 pub live can_redo = @history.can_redo()
 
-pub fn pick_up(tool: Tool) { @tool = tool }
+fn linked_puzzle() -> PuzzleId? { PuzzleId.from_slug(try router.query("banner")) }
 
-// Begins one step of the history.
-fn begin_step() {
+pub fn open(id: PuzzleId) {
+  if id == @id { return }
+  @id = id
+  @attempt = saved.attempt_at(id, @clues)
   @stroke = none
-  @history.record(@attempt)
+  @history.clear()
+  saved.set_last_played(id)
+  router.replace("?banner={id.slug()}")
 }
 
+pub fn pick_up(tool: Tool) { @tool = tool }
+
+// Makes a change that's one step of the history.
+fn take_step(change: fn(edit Attempt)) {
+  @stroke = none
+  @history.change(edit @attempt, change)
+  save()
+}
+
+fn save() { saved.keep_attempt(@id, @attempt) }
+
 pub fn toggle_crease(crease: Crease) {
-  begin_step()
-  @attempt.toggle_crease(crease, @clues)
+  given = @clues
+  take_step(it => it.toggle_crease(crease, given))
 }
 
 // A tool takes away its own mark, and replaces any other.
 pub fn use_tool(cell: Cell, tool: Tool) {
-  begin_step()
-  @attempt.mark(cell, if @sheet.at(cell) == tool.mark { :blank } else { tool.mark })
+  mark = if @sheet.at(cell) == tool.mark { Mark.blank } else { tool.mark }
+  take_step(it => it.mark(cell, mark))
 }
 
 pub fn begin_stroke(pointer: Int, cell: Cell, tool: Tool) {
@@ -58,6 +75,7 @@ pub fn begin_stroke(pointer: Int, cell: Cell, tool: Tool) {
   @stroke = Stroke { pointer, from, to: @sheet.at(cell), last: cell }
 }
 
+// The rest of a drag is part of the step that its first cell began.
 pub fn extend_stroke(pointer: Int, cell: Cell) {
   drag = @stroke else return
   if drag.pointer != pointer or drag.last == cell { return }
@@ -65,6 +83,8 @@ pub fn extend_stroke(pointer: Int, cell: Cell) {
   for passed in drag.last.way_to(cell) {
     if @sheet.at(passed) == drag.from { @attempt.mark(passed, drag.to) }
   }
+
+  save()
 }
 
 pub fn end_stroke(pointer: Int) {
@@ -72,16 +92,16 @@ pub fn end_stroke(pointer: Int) {
 }
 
 pub fn start_over() {
-  begin_step()
-  @attempt = Attempt(@clues)
+  fresh = Attempt(@clues)
+  take_step(it => it = fresh)
 }
 
 pub fn undo_step() {
   @stroke = none
-  @history.undo(edit @attempt)
+  if @history.undo(edit @attempt) { save() }
 }
 
 pub fn redo_step() {
   @stroke = none
-  @history.redo(edit @attempt)
+  if @history.redo(edit @attempt) { save() }
 }

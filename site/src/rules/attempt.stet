@@ -1,4 +1,5 @@
 // The player's work on a puzzle.
+import json { Json }
 import ./clues { Clues }
 import ./fold { Crease, Creases }
 import ./grid { Cell }
@@ -6,10 +7,18 @@ import ./sheet { Mark, Sheet }
 
 // Each mark is remembered where it was made, and goes through whatever lies on that cell now. So
 // the player can try another crease and come back without losing anything.
-pub data Attempt { creases: Creases, cuts: List<Cell> = [], keeps: List<Cell> = [] }
+pub data Attempt is Json { creases: Creases, cuts: List<Cell> = [], keeps: List<Cell> = [] }
 
 pub fn Attempt.new(clues: Clues) -> Attempt {
   Attempt { creases: Creases.flat(clues.width, clues.height) }
+}
+
+// Saved work may have been edited by hand, or be from another version of the page.
+pub fn Attempt.fits(self, clues: Clues) -> Bool {
+  @creases.width() == clues.width
+    and @creases.height() == clues.height
+    and @creases.columns.crease_count() <= clues.column_creases
+    and @creases.rows.crease_count() <= clues.row_creases
 }
 
 pub fn Attempt.is_untouched(self) -> Bool {

@@ -1,10 +1,12 @@
 // How a sheet is folded. Any of its four edges may be turned in as a flap, and opposite flaps never
 // meet. So no fold is in half, and the paper is always one, two or four layers thick.
+import json { Json }
 import ./grid { Axis, Cell, Length, Line, Place }
 
 // The folds in one direction. `near` is the width of the flap at the left or the top, and `far` of
 // the one at the right or the bottom. A width of 0 means that the edge isn't folded.
-pub data Fold { length: Length, near: Place = 0, far: Place = 0 } where 2 * (near + far) < length
+pub data Fold is Json { length: Length, near: Place = 0, far: Place = 0 }
+  where 2 * (near + far) < length
 
 // Each crease is given as the number of cells before it.
 pub fn Fold.creases(self) -> List<Int> {
@@ -71,7 +73,7 @@ pub fn Fold.every_way(length: Length, crease_count: Int) -> List<Fold> {
 pub data Crease { axis: Axis, after: Place }
 
 // All the creases of one sheet. The creases in `columns` run down it, between its columns.
-pub data Creases { columns: Fold, rows: Fold }
+pub data Creases is Json { columns: Fold, rows: Fold }
 
 pub fn Creases.flat(width: Length, height: Length) -> Creases {
   Creases { columns: Fold { length: width }, rows: Fold { length: height } }

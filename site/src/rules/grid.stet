@@ -1,4 +1,5 @@
 // The cells of a sheet, its rows and columns, and a value for each cell.
+import json { Json }
 
 pub const longest_side = 13
 
@@ -8,7 +9,7 @@ pub type Length = Int where 1 <= it <= longest_side
 // The number of a row or a column, from 0.
 pub type Place = Int where 0 <= it < longest_side
 
-pub data Cell { column: Place, row: Place }
+pub data Cell is Json { column: Place, row: Place }
 
 // Whether two cells share a side. Meeting at a corner isn't enough to hold paper together.
 pub fn Cell.touches(self, other: Cell) -> Bool {

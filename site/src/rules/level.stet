@@ -22,3 +22,21 @@ pub type Number = Int where 1 <= it <= last_number
 pub data PuzzleId is Json { level: Level, number: Number }
 
 pub fn PuzzleId.title(self) -> Text { "{@level.label} No. {@number}" }
+
+// The name in a link or of a file, such as "patio-12".
+pub fn PuzzleId.slug(self) -> Text { "{@level.name}-{@number}" }
+
+pub fn PuzzleId.from_slug(slug: Str) -> PuzzleId? {
+  (name, some(digits)) = slug.cut('-') else return none
+  PuzzleId { level: try Level.from_name(name), number: try Number.of(try digits.to_int()) }
+}
+
+// The puzzle that's so many places later in the series, if there is one.
+pub fn PuzzleId.plus(self, places: Int) -> PuzzleId? {
+  PuzzleId { ..self, number: try Number.of(@number + places) }
+}
+
+test "a slug reads back" (id: PuzzleId) { expect PuzzleId.from_slug(id.slug()) == id }
+
+expect PuzzleId.from_slug(each("", "patio", "patio-0", "patio-10000", "attic-1", "patio-1x"))
+  is none
