@@ -1,3 +1,4 @@
+import site
 import widgets/tooltips
 import ./art/dye { Dye }
 import ./game
@@ -5,6 +6,9 @@ import ./keys
 import ./views/board { Board }
 import ./views/picker { LevelPicker, NumberPicker }
 import ./views/toolbar { Toolbar }
+
+// The setter solves hundreds of drafts for each puzzle, which is much quicker in Wasm.
+const config = site.Config { base: "./", wasm: ["site/src/rules/setter"] }
 
 view Page() {
   <div class="page dark" style.--tissue={Dye.of(game.id).color} on.keydown={keys.press(event)}>

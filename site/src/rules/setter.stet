@@ -16,6 +16,12 @@ const moves_before_starting_over = 150
 
 // The same level and number always give the same puzzle.
 pub fn set_puzzle(level: Level, number: Int) -> Puzzle {
+  (clues, creases) = invent(level, number)
+  Puzzle.of(clues, creases) else panic("the setter only proposes clues that it has seen accepted")
+}
+
+// This runs as Wasm, which a Puzzle can't leave, so it returns what's needed to make one.
+export fn invent(level: Level, number: Int) -> (Clues, Creases) {
   var rng = random.stream(number, Int(level))
   loop {
     creases = Creases {
@@ -25,7 +31,7 @@ pub fn set_puzzle(level: Level, number: Int) -> Puzzle {
 
     sheet = make_solvable(edit rng, snip_at_random(edit rng, creases)) else continue
     puzzle = fair_puzzle(level, Clues.of(sheet), creases) else continue
-    return hide_counts(edit rng, level, puzzle)
+    return (hide_counts(edit rng, level, puzzle).clues, creases)
   }
 }
 
