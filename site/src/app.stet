@@ -5,6 +5,7 @@ import ./game
 import ./keys
 import ./views/board { Board }
 import ./views/picker { LevelPicker, NumberPicker }
+import ./views/status { CreaseCounts, Status }
 import ./views/toolbar { Toolbar }
 
 // The setter solves hundreds of drafts for each puzzle, which is much quicker in Wasm.
@@ -19,8 +20,9 @@ view Page() {
         <LevelPicker/>
       </header>
       <section class="table" aria-label="The puzzle">
-        <div class="caption"><NumberPicker/></div>
+        <div class="caption"><NumberPicker/><CreaseCounts/></div>
         <Board key={game.id}/>
+        <Status/>
         <Toolbar/>
       </section>
     </main>

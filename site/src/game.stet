@@ -7,6 +7,7 @@ import ./rules/grid { Cell }
 import ./rules/level { PuzzleId }
 import ./rules/setter { set_puzzle }
 import ./rules/sheet { Mark }
+import ./rules/verdict { verdict }
 import ./saved
 
 pub table Tool | mark: Mark {
@@ -27,6 +28,7 @@ pub live clues = @puzzle.clues
 
 pub var attempt = saved.attempt_at(@id, @clues)
 pub live sheet = @attempt.sheet()
+pub live standing = verdict(@sheet, @clues)
 
 pub var tool = Tool.scissors
 var stroke: Stroke? = none

@@ -20,3 +20,13 @@ fn symbol(tab: BrowserTab, row: Int, column: Int) -> Text {
     else => "?"
   }
 }
+
+pub fn message(tab: BrowserTab) -> Text { tab.texts(css(".message")).join("") }
+
+// Makes every snip of Doorway No. 1 but the one at row 1, column 7.
+pub fn all_but_finish(tab: BrowserTab) {
+  tab.click("Crease between columns 2 and 3")
+  for (row, column) in [(2, 1), (2, 2), (3, 1), (4, 7), (5, 1), (5, 2), (5, 5), (5, 7)] {
+    tab.click(cell(row, column))
+  }
+}

@@ -1,8 +1,10 @@
 // How the page names things. People count rows and columns from 1.
+import ../rules/faults { Fault }
 import ../rules/fold { Crease }
 import ../rules/grid { Axis, Cell, Line }
 import ../rules/sheet { Mark }
 import ../rules/tally { Standing, Tally }
+import ../rules/verdict { Verdict }
 
 table noun(axis: Axis) -> Str {
   :columns => "column"
@@ -36,5 +38,30 @@ pub fn tally(counted: Line, shown: Tally) -> Text {
     :hidden => "{line(counted)}: not counted"
     :echo(count) => "{line(counted)}: {holes(count)}, if your crease is right"
     :given(count, standing) => "{line(counted)}: {holes(count)}{standing_note(standing)}"
+  }
+}
+
+fn fault(fault: Fault) -> Text {
+  match fault {
+    :unequal(one, other) =>
+      "That fold lays {line(one.line)} on {line(other.line)}, but their counts differ."
+    :too_many(count) => "There are too many holes in {line(count.line)}."
+    :too_few(count) => "There's no room left in {line(count.line)} for its {holes(count.holes)}."
+    :odd(count) => "The rest of {line(count.line)} can only be cut in pairs, which can't bring it to {count.holes}."
+    :torn => "The holes have parted cells that you're keeping, but the paper must be one piece."
+  }
+}
+
+pub fn verdict(verdict: Verdict) -> Text {
+  match verdict {
+    :solved => "Every count is met, and the paper holds. It's finished!"
+    :faulty(found) => fault(found)
+    :loose_paper => "The striped paper has come loose. Join it up again, or cut it away."
+    :needs_crease(:columns) =>
+      "Counts mirror each other across a crease. Press an arrow under the sheet to fold it there."
+    :needs_crease(:rows) =>
+      "Counts mirror each other across a crease. Press an arrow beside the sheet to fold it there."
+    :under_way =>
+      "Snip until each row and column has its count. The scissors go through every layer."
   }
 }

@@ -1,0 +1,33 @@
+// The words round the board that say how things stand.
+import ../game
+import ../rules/grid { Axis }
+import ./words
+
+table direction(axis: Axis) -> Str {
+  :columns => "down"
+  :rows    => "across"
+}
+
+pub view CreaseCounts() {
+  <ul class="crease-counts">
+    for axis in Axis.all {
+      wanted = game.clues.crease_count(axis)
+      made = game.sheet.creases.of(axis).crease_count()
+      if wanted == 0 { continue }
+      <li class="of-{axis.name}" class.done={made == wanted}>
+        "{made} of {wanted.with_noun("crease", "creases")} {direction(axis)}"
+      </li>
+    }
+  </ul>
+}
+
+pub view Status() {
+  <p
+    class="message"
+    class.wrong={game.standing is :faulty(_) | :loose_paper}
+    class.solved={game.standing is :solved}
+    role="status"
+  >
+    {words.verdict(game.standing)}
+  </p>
+}
