@@ -4,6 +4,7 @@ import ./art/dye { Dye }
 import ./game
 import ./keys
 import ./views/board { Board }
+import ./views/garland { Garland }
 import ./views/picker { LevelPicker, NumberPicker }
 import ./views/status { CreaseCounts, Status }
 import ./views/toolbar { Toolbar }
@@ -13,6 +14,7 @@ const config = site.Config { base: "./", wasm: ["site/src/rules/setter"] }
 
 view Page() {
   <div class="page dark" style.--tissue={Dye.of(game.id).color} on.keydown={keys.press(event)}>
+    <Garland/>
     <main>
       <header>
         <h1>"Cuts in the " <em>"Folded Banner"</em></h1>

@@ -1,4 +1,4 @@
-import test_tabs { css, open_blank_tab, open_tab, role }
+import test_tabs { css, open_blank_tab, open_tab, role, wait }
 import ./playing { cell, picture }
 
 with test_tabs
@@ -108,4 +108,15 @@ test "starting over clears the creases and the cuts, and can be undone" {
   expect picture(tab)[2] == "......." and tab.count(css(".crease")) == 0
   tab.click("Undo")
   expect picture(tab)[2] == "O..O..."
+}
+
+test "a kept cell's dot and a hole can really be seen" {
+  tab = open_tab("/")
+  tab.right_click(cell(1, 1))
+  tab.click(cell(1, 2))
+  wait(1s)
+  dot = tab.bounding_box(css(".kept circle"))
+  hole = tab.bounding_box(css(".cut path"))
+  expect dot.width > 2.0 and dot.overlaps(tab.bounding_box(cell(1, 1)))
+  expect hole.width > 2.0 and hole.overlaps(tab.bounding_box(cell(1, 2)))
 }

@@ -2,6 +2,7 @@
 import router
 import extra/undo
 import ./rules/attempt { Attempt }
+import ./rules/banner { Banner }
 import ./rules/fold { Crease }
 import ./rules/grid { Cell }
 import ./rules/level { PuzzleId }
@@ -29,6 +30,7 @@ pub live clues = @puzzle.clues
 pub var attempt = saved.attempt_at(@id, @clues)
 pub live sheet = @attempt.sheet()
 pub live standing = verdict(@sheet, @clues)
+pub live is_solved = @standing is :solved
 
 pub var tool = Tool.scissors
 var stroke: Stroke? = none
@@ -51,14 +53,26 @@ pub fn open(id: PuzzleId) {
 
 pub fn pick_up(tool: Tool) { @tool = tool }
 
-// Makes a change that's one step of the history.
+// Makes a change that's one step of the history. A finished sheet is safe from a stray click.
 fn take_step(change: fn(edit Attempt)) {
+  if @is_solved { return }
   @stroke = none
   @history.change(edit @attempt, change)
   save()
 }
 
-fn save() { saved.keep_attempt(@id, @attempt) }
+fn save() {
+  saved.keep_attempt(@id, @attempt)
+  if @is_solved { finish() }
+}
+
+fn finish() {
+  @stroke = none
+  @history.clear()
+  saved.keep_banner(Banner { id: @id, work: Attempt { ..@attempt, keeps: [] } })
+}
+
+pub fn open_next() { open(saved.next_unfinished(@id)) }
 
 pub fn toggle_crease(crease: Crease) {
   given = @clues
@@ -74,6 +88,7 @@ pub fn use_tool(cell: Cell, tool: Tool) {
 pub fn begin_stroke(pointer: Int, cell: Cell, tool: Tool) {
   from = @sheet.at(cell)
   use_tool(cell, tool)
+  if @is_solved { return }
   @stroke = Stroke { pointer, from, to: @sheet.at(cell), last: cell }
 }
 
@@ -84,6 +99,7 @@ pub fn extend_stroke(pointer: Int, cell: Cell) {
   @stroke = Stroke { ..drag, last: cell }
   for passed in drag.last.way_to(cell) {
     if @sheet.at(passed) == drag.from { @attempt.mark(passed, drag.to) }
+    if @is_solved { break }
   }
 
   save()
@@ -94,8 +110,10 @@ pub fn end_stroke(pointer: Int) {
 }
 
 pub fn start_over() {
-  fresh = Attempt(@clues)
-  take_step(it => it = fresh)
+  @stroke = none
+  if not @is_solved { @history.record(@attempt) }
+  @attempt = Attempt(@clues)
+  save()
 }
 
 pub fn undo_step() {

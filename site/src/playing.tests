@@ -30,3 +30,8 @@ pub fn all_but_finish(tab: BrowserTab) {
     tab.click(cell(row, column))
   }
 }
+
+pub fn finish(tab: BrowserTab) {
+  all_but_finish(tab)
+  tab.click(cell(1, 7))
+}

@@ -2,6 +2,7 @@
 import json { Json }
 import storage
 import ./rules/attempt { Attempt }
+import ./rules/banner { Banner, hang }
 import ./rules/clues { Clues }
 import ./rules/level { PuzzleId }
 
@@ -12,12 +13,30 @@ data Progress is Json {
 
 live progress = storage.slot("progress", Progress {})
 
+// The string has a slot of its own, since it only grows, and needn't be written at each snip.
+live string = storage.slot("banners", List<Banner>())
+
 pub live last_played = @progress.value.last_played
+
+pub live banners = @string.value
+
+pub fn is_finished(id: PuzzleId) -> Bool { @banners.any(banner => banner.id == id) }
+
+// The first puzzle from this one on that isn't on the string yet, or else the last of its level.
+pub fn next_unfinished(from: PuzzleId) -> PuzzleId {
+  var id = from
+  while is_finished(id) { id = id.plus(1) else break }
+  id
+}
 
 pub fn set_last_played(id: PuzzleId) { @progress.change(it => it.last_played = id) }
 
 pub fn attempt_at(id: PuzzleId, clues: Clues) -> Attempt {
   if @progress.value.unfinished.get(id) is some(found) and found.fits(clues) { return found }
+  for banner in @banners {
+    if banner.id == id and banner.work.fits(clues) { return banner.work }
+  }
+
   Attempt(clues)
 }
 
@@ -30,4 +49,11 @@ pub fn keep_attempt(id: PuzzleId, attempt: Attempt) {
       it.unfinished[id] = attempt
     }
   })
+}
+
+pub fn keep_banner(banner: Banner) {
+  @string.change(it => hang(edit it, banner))
+  if not @string.has_failed {
+    @progress.change(it => _ = it.unfinished.swap_remove(banner.id))
+  }
 }

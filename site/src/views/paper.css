@@ -11,8 +11,6 @@
 /* The thicker the folded paper is at a cell, the deeper its color. */
 .cell {
   position: relative;
-  display: grid;
-  place-items: center;
   min-width: 0;
   min-height: 0;
   padding: 0;
@@ -25,7 +23,7 @@
 
 .layers-1 { --shade: color-mix(in oklab, var(--tissue), white 26%) }
 .layers-2 { --shade: var(--tissue) }
-.layers-4 { --shade: color-mix(in oklab, var(--tissue), #b0004e 18%) }
+.layers-4 { --shade: oklch(from var(--tissue) calc(l - 0.08) calc(c + 0.02) calc(h - 7)) }
 
 .cell svg {
   position: absolute;
@@ -39,14 +37,7 @@
 
 @keyframes snip { from { scale: 0.2; rotate: -25deg } }
 
-.kept::before {
-  content: "";
-  width: 20%;
-  aspect-ratio: 1;
-  border-radius: 50%;
-  background: #fff;
-  box-shadow: 0 1px 2px #1b123380;
-}
+.dot { fill: #fff; stroke: #1b123380; stroke-width: 0.5 }
 
 .lit { box-shadow: inset 0 0 0 2px #fff }
 .cell:focus-visible { z-index: 1; outline: 3px solid #fff; box-shadow: 0 0 0 7px var(--night) }

@@ -94,10 +94,13 @@ view PaperCell(cell: Cell, is_loose: Bool) {
     on.focus={@cursor = cell}
     on.blur={if @pointed == cell { @pointed = none }}
   >
-    if @mark is :cut {
-      <svg viewBox="-10 -10 20 20" aria-hidden="true">
+    if @mark is :blank { return }
+    <svg viewBox="-10 -10 20 20" aria-hidden="true" key={@mark}>
+      if @mark is :cut {
         <path d={Motif.at(game.sheet.creases, cell).outline}/>
-      </svg>
-    }
+      } else {
+        <circle class="dot" r="2.3"/>
+      }
+    </svg>
   </button>
 }

@@ -22,3 +22,4 @@
 
 .numbers { display: flex; align-items: center; gap: 0.25rem }
 .numbers h2 { display: flex; align-items: center; gap: 0.4rem; margin: 0; font-size: 1.35rem }
+.tick { display: flex; color: var(--gold) }

@@ -2,6 +2,13 @@
 import icons { Icon }
 import ../game
 import ../rules/level { Level, PuzzleId }
+import ../saved
+
+fn choose(level: Level) {
+  if game.id.level != level {
+    game.open(saved.next_unfinished(PuzzleId { level, number: 1 }))
+  }
+}
 
 pub view LevelPicker() {
   <div class="levels" role="group" aria-label="Size of banner">
@@ -10,7 +17,7 @@ pub view LevelPicker() {
         class="plain level"
         aria-label="{level.label}, {level.width} by {level.height}"
         aria-pressed={game.id.level == level}
-        on.click={if game.id.level != level { game.open(PuzzleId { level, number: 1 }) }}
+        on.click={choose(level)}
       >
         {level.label}
         <small>"{level.width} × {level.height}"</small>
@@ -22,7 +29,12 @@ pub view LevelPicker() {
 pub view NumberPicker() {
   <div class="numbers">
     <StepButton places={-1} label="Previous puzzle"><Icon name={icons.chevron_left}/></StepButton>
-    <h2>{game.id.title()}</h2>
+    <h2>
+      {game.id.title()}
+      if saved.is_finished(game.id) {
+        <span class="tick" role="img" aria-label="On your string"><Icon name={icons.check}/></span>
+      }
+    </h2>
     <StepButton places={1} label="Next puzzle"><Icon name={icons.chevron_right}/></StepButton>
   </div>
 }

@@ -4,42 +4,41 @@ import ../game { Tool }
 
 pub view Toolbar() {
   <div class="toolbar">
-    <div class="segmented" role="group" aria-label="Tool">
-      <ToolButton tool={:scissors} tip="Cut a hole" keys="C">
-        <Icon name={icons.scissors}/>"Cut"
-      </ToolButton>
-      <ToolButton tool={:pencil} tip="Dot a cell that must stay whole" keys="K">
-        <Icon name={icons.circle_dot}/>"Keep"
-      </ToolButton>
-    </div>
-    <button
-      class="ghost icon"
-      aria-label="Undo"
-      data-tip="Undo"
-      disabled={not game.can_undo}
-      on.click={game.undo_step()}
-    >
-      <Icon name={icons.undo_2}/>
-    </button>
-    <button
-      class="ghost icon"
-      aria-label="Redo"
-      data-tip="Redo"
-      disabled={not game.can_redo}
-      on.click={game.redo_step()}
-    >
-      <Icon name={icons.redo_2}/>
-    </button>
-    <button
-      class="ghost icon"
-      aria-label="Start over"
-      data-tip="Start over"
-      disabled={game.attempt.is_untouched()}
-      on.click={game.start_over()}
-    >
-      <Icon name={icons.rotate_ccw}/>
-    </button>
+    if game.is_solved {
+      <button on.click={game.start_over()}>"Cut it again"</button>
+      <button class="primary" on.click={game.open_next()}>"Next banner"</button>
+    } else {
+      <Tools/>
+    }
   </div>
+}
+
+view Tools() {
+  <div class="segmented" role="group" aria-label="Tool">
+    <ToolButton tool={:scissors} tip="Cut a hole" keys="C">
+      <Icon name={icons.scissors}/>"Cut"
+    </ToolButton>
+    <ToolButton tool={:pencil} tip="Dot a cell that must stay whole" keys="K">
+      <Icon name={icons.circle_dot}/>"Keep"
+    </ToolButton>
+  </div>
+  <IconButton label="Undo" disabled={not game.can_undo} on.click={game.undo_step()}>
+    <Icon name={icons.undo_2}/>
+  </IconButton>
+  <IconButton label="Redo" disabled={not game.can_redo} on.click={game.redo_step()}>
+    <Icon name={icons.redo_2}/>
+  </IconButton>
+  <IconButton
+    label="Start over"
+    disabled={game.attempt.is_untouched()}
+    on.click={game.start_over()}
+  >
+    <Icon name={icons.rotate_ccw}/>
+  </IconButton>
+}
+
+view IconButton(label: Str, children: view(), ...button) {
+  <button class="ghost icon" aria-label={label} data-tip={label} ...>children()</button>
 }
 
 view ToolButton(tool: Tool, tip: Str, keys: Str, children: view()) {

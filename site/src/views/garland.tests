@@ -1,0 +1,73 @@
+import test_tabs { BrowserTab, css, open_tab }
+import ../playing { all_but_finish, cell, finish, picture }
+
+with test_tabs
+
+fn finish_second(tab: BrowserTab) {
+  tab.click("Crease between columns 3 and 4")
+  for (row, column) in [(1, 3), (2, 1), (2, 7), (3, 3), (4, 1), (4, 2), (4, 3)] {
+    tab.click(cell(row, column))
+  }
+}
+
+fn first_on_string(tab: BrowserTab) -> Text? {
+  tab.attribute(css(".swag:first-child .peg:nth-of-type(1) .hung"), "aria-label")
+}
+
+test "a banner joins the string when it's finished, newest first, and is there after a reload" {
+  tab = open_tab("/")
+  all_but_finish(tab)
+  expect tab.count(css(".hung")) == 0
+  tab.click(cell(1, 7))
+  expect first_on_string(tab) == "Doorway No. 1"
+  tab.click("Next banner")
+  finish_second(tab)
+  tab.reload()
+  expect tab.count(css(".hung")) == 2 and first_on_string(tab) == "Doorway No. 2"
+}
+
+test "the banner on the string has the holes that were cut, in their shapes" {
+  tab = open_tab("/")
+  finish(tab)
+  path = tab.attribute(css(".hung path"), "d") else ""
+  answer = ["......D", "HHHH...", "H..H...", "......D", "HHHHD.D"]
+  for row in 0..5 {
+    for column in 0..7 {
+      middle = "M{20 * column + 10} {20 * row + 10}m"
+      expect path.contains(middle + "0-8.8q") == (answer[row][column] == 'D')
+      expect path.contains(middle + "0 8.2c") == (answer[row][column] == 'H')
+    }
+  }
+}
+
+test "a finished sheet can't be spoiled, and cutting it again doesn't hang it twice" {
+  tab = open_tab("/")
+  finish(tab)
+  tab.click(cell(1, 1))
+  tab.click("Crease between columns 5 and 6")
+  tab.press("control+z")
+  expect picture(tab) == ["......O", "OOOO...", "O..O...", "......O", "OOOOO.O"]
+  tab.click("Cut it again")
+  expect picture(tab)[1] == "......." and tab.count(css(".hung")) == 1
+  finish(tab)
+  expect tab.count(css(".hung")) == 1
+}
+
+test "a level opens on its first puzzle that isn't on the string" {
+  tab = open_tab("/")
+  finish(tab)
+  tab.click("Patio, 9 by 7")
+  tab.click("Doorway, 7 by 5")
+  expect tab.texts(css("h2")) == ["Doorway No. 2"] and tab.count(css(".tick")) == 0
+  tab.click("Previous puzzle")
+  expect picture(tab)[1] == "OOOO..." and tab.count(css(".tick")) == 1
+}
+
+test "banners that are finished in two tabs hang on one string" {
+  first = open_tab("/?banner=doorway-1")
+  second = open_tab("/?banner=doorway-2")
+  all_but_finish(first)
+  finish_second(second)
+  first.click(cell(1, 7))
+  expect first.count(css(".hung")) == 2 and second.count(css(".hung")) == 2
+}
