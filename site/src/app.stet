@@ -3,6 +3,7 @@ import widgets/tooltips
 import ./art/dye { Dye }
 import ./game
 import ./keys
+import ./views/aside { Aside }
 import ./views/board { Board }
 import ./views/garland { Garland }
 import ./views/picker { LevelPicker, NumberPicker }
@@ -27,6 +28,7 @@ view Page() {
         <Status/>
         <Toolbar/>
       </section>
+      <Aside/>
     </main>
     <tooltips.Tooltips/>
   </div>

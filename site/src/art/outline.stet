@@ -18,6 +18,12 @@ fn hole(sheet: Sheet, cell: Cell) -> Text {
   "M{x} {y}{Motif.at(sheet.creases, cell).outline}"
 }
 
+fn holes(sheet: Sheet) -> Text { sheet.holes().map(cell => hole(sheet, cell)).join("") }
+
+pub fn open_sheet(sheet: Sheet) -> Text {
+  "M0 0H{sheet.creases.width() * cell_size}V{sheet.creases.height() * cell_size}H0z" + holes(sheet)
+}
+
 // A row of one shape, with one on each line between the cells and at both ends.
 fn punched_row(shape: Str, width: Length, y: Int) -> Text {
   List.filled_by(width + 1, line => "M{line * cell_size} {y}{shape}").join("")
@@ -48,9 +54,7 @@ pub fn plain_banner(width: Length, height: Length) -> Text {
 }
 
 pub fn banner(sheet: Sheet) -> Text {
-  plain_banner(sheet.creases.width(), sheet.creases.height())
-    + sheet.holes().map(cell => hole(sheet, cell)).join("")
-    + pinholes(sheet)
+  plain_banner(sheet.creases.width(), sheet.creases.height()) + holes(sheet) + pinholes(sheet)
 }
 
 pub fn banner_box(width: Length, height: Length) -> Text {
