@@ -20,7 +20,11 @@
   --foreground: var(--cream);
   --card: var(--dusk);
   --popover: var(--dusk);
+  --secondary: var(--dusk);
+  --accent: var(--rim);
   --muted: var(--dusk);
   --muted-foreground: var(--haze);
   --border: var(--rim);
 }
+
+dialog::backdrop { background: #0d081ccc }

@@ -1,4 +1,5 @@
 import site
+import widgets/toasts
 import widgets/tooltips
 import ./art/dye { Dye }
 import ./game
@@ -7,6 +8,7 @@ import ./views/aside { Aside }
 import ./views/board { Board }
 import ./views/garland { Garland }
 import ./views/picker { LevelPicker, NumberPicker }
+import ./views/showcase { Showcase }
 import ./views/status { CreaseCounts, Status }
 import ./views/toolbar { Toolbar }
 
@@ -30,6 +32,8 @@ view Page() {
       </section>
       <Aside/>
     </main>
+    <Showcase/>
+    <toasts.ToastList/>
     <tooltips.Tooltips/>
   </div>
 }

@@ -32,6 +32,9 @@ pub live sheet = @attempt.sheet()
 pub live standing = verdict(@sheet, @clues)
 pub live is_solved = @standing is :solved
 
+// The banner on the table, if it was finished since its puzzle was opened.
+pub var just_finished: Banner? = none
+
 pub var tool = Tool.scissors
 var stroke: Stroke? = none
 var history = undo.History<Attempt>.new()
@@ -46,6 +49,7 @@ pub fn open(id: PuzzleId) {
   @id = id
   @attempt = saved.attempt_at(id, @clues)
   @stroke = none
+  @just_finished = none
   @history.clear()
   saved.set_last_played(id)
   router.replace("?banner={id.slug()}")
@@ -69,7 +73,9 @@ fn save() {
 fn finish() {
   @stroke = none
   @history.clear()
-  saved.keep_banner(Banner { id: @id, work: Attempt { ..@attempt, keeps: [] } })
+  finished = Banner { id: @id, work: Attempt { ..@attempt, keeps: [] } }
+  saved.keep_banner(finished)
+  @just_finished = finished
 }
 
 pub fn open_next() { open(saved.next_unfinished(@id)) }
@@ -111,6 +117,7 @@ pub fn end_stroke(pointer: Int) {
 
 pub fn start_over() {
   @stroke = none
+  @just_finished = none
   if not @is_solved { @history.record(@attempt) }
   @attempt = Attempt(@clues)
   save()

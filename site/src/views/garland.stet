@@ -3,6 +3,8 @@ import ../art/dye { Dye }
 import ../art/outline
 import ../rules/banner { Banner }
 import ../saved
+import ./lace { Lace }
+import ./showcase
 
 // The string dips between nails, with this many banners in each swag.
 const banners_per_swag = 5
@@ -38,24 +40,13 @@ pub view Garland() {
 }
 
 view Hung(banner: Banner) {
-  <div class="hung" role="img" aria-label={banner.id.title()}>
+  <button class="plain hung" aria-label="See {banner.id.title()}" on.click={showcase.show(banner)}>
     <Lace class="flag" banner={banner}/>
-  </div>
+  </button>
 }
 
 view Uncut(dye: Dye) {
   <svg class="flag uncut" viewBox={outline.banner_box(7, 5)} aria-hidden="true">
     <path d={outline.plain_banner(7, 5)} fill={dye.color} stroke={dye.color} fill-rule="evenodd"/>
-  </svg>
-}
-
-pub view Lace(banner: Banner, ...svg) {
-  creases = banner.work.creases
-  <svg viewBox={outline.banner_box(creases.width(), creases.height())} aria-hidden="true" ...>
-    <path
-      d={outline.banner(banner.work.sheet())}
-      fill={Dye.of(banner.id).color}
-      fill-rule="evenodd"
-    />
   </svg>
 }

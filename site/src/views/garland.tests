@@ -19,11 +19,11 @@ test "a banner joins the string when it's finished, newest first, and is there a
   all_but_finish(tab)
   expect tab.count(css(".hung")) == 0
   tab.click(cell(1, 7))
-  expect first_on_string(tab) == "Doorway No. 1"
+  expect first_on_string(tab) == "See Doorway No. 1"
   tab.click("Next banner")
   finish_second(tab)
   tab.reload()
-  expect tab.count(css(".hung")) == 2 and first_on_string(tab) == "Doorway No. 2"
+  expect tab.count(css(".hung")) == 2 and first_on_string(tab) == "See Doorway No. 2"
 }
 
 test "the banner on the string has the holes that were cut, in their shapes" {

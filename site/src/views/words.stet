@@ -2,7 +2,7 @@
 import ../rules/faults { Fault }
 import ../rules/fold { Crease }
 import ../rules/grid { Axis, Cell, Line }
-import ../rules/sheet { Mark }
+import ../rules/sheet { Mark, Sheet }
 import ../rules/tally { Standing, Tally }
 import ../rules/verdict { Verdict }
 
@@ -64,4 +64,10 @@ pub fn verdict(verdict: Verdict) -> Text {
     :under_way =>
       "Snip until each row and column has its count. The scissors go through every layer."
   }
+}
+
+pub fn handiwork(sheet: Sheet) -> Text {
+  creases = sheet.creases.list().size.with_noun("crease", "creases")
+  snips = sheet.creases.packet().count(each => sheet.is_cut(each)).with_noun("snip", "snips")
+  "{creases} and {snips} made {holes(sheet.holes().size)}."
 }

@@ -1,0 +1,40 @@
+import test_tabs { css, open_tab, wait }
+import ../playing { finish }
+
+with test_tabs
+
+test "a banner is shown a moment after it's finished, and leads on to the next puzzle" {
+  tab = open_tab("/")
+  finish(tab)
+  expect tab.count(css("dialog")) == 0
+  wait(1s)
+  expect tab.texts(css("dialog p")) == ["1 crease and 9 snips made 14 holes."]
+  tab.click("Cut another")
+  wait(2s)
+  expect tab.count(css("dialog")) == 0 and tab.texts(css("h2")) == ["Doorway No. 2"]
+}
+
+test "someone who has already moved on isn't interrupted" {
+  tab = open_tab("/")
+  finish(tab)
+  tab.click(each("Next banner", "Cut it again"))
+  wait(2s)
+  expect tab.count(css("dialog")) == 0
+}
+
+test "a banner on the string can be seen again, saved and shared" {
+  tab = open_tab("/")
+  finish(tab)
+  tab.click("Next banner")
+  tab.click("See Doorway No. 1")
+  tab.click("Save as SVG")
+  [file] = tab.downloads() else panic("there should be one download")
+  expect file.name == "doorway-1.svg"
+  expect file.text().contains(`viewBox="-10 -24 160 148"`)
+    and file.text().contains(`fill="#ff4f9e"`)
+  expect file.text().contains(tab.attribute(css(".hung path"), "d") else "no path")
+  tab.click("Copy link")
+  expect (tab.copied() else "").ends_with("/?banner=doorway-1")
+  tab.press("escape")
+  expect tab.texts(css("h2")) == ["Doorway No. 2"]
+}
