@@ -58,7 +58,7 @@ pub fn open(id: PuzzleId) {
 pub fn pick_up(tool: Tool) { @tool = tool }
 
 // Makes a change that's one step of the history. A finished sheet is safe from a stray click.
-fn take_step(change: fn(edit Attempt)) {
+pub fn take_step(change: fn(edit Attempt)) {
   if @is_solved { return }
   @stroke = none
   @history.change(edit @attempt, change)

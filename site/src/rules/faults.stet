@@ -10,6 +10,14 @@ part proofs/faults
 // of further holes, but could only get them in pairs.
 pub type Fault = unequal(Count, Count) | too_many(Count) | too_few(Count) | odd(Count) | torn
 
+// The count that can't be met, if the fault is with just one.
+pub fn Fault.count(self) -> Count? {
+  match self {
+    :too_many(count) | :too_few(count) | :odd(count) => count
+    :unequal(_, _) | :torn => none
+  }
+}
+
 // `answer` is one of the ways to finish what's marked on `sheet`.
 pub spec fn finishes(answer: Sheet, sheet: Sheet) -> Bool {
   answer.creases == sheet.creases and every cell: Cell {

@@ -47,6 +47,8 @@
 .met { color: #8ee6a8; box-shadow: inset 0 0 0 1.5px #8ee6a866 }
 .broken { color: var(--night); background: var(--alarm) }
 
+.count.hinted span { color: var(--night); background: var(--gold) }
+
 /* A handle is an arrowhead that points along the crease that it would make. */
 .handle {
   flex: 1 1 0;
@@ -71,3 +73,4 @@
 .of-rows .handle::before { rotate: -90deg }
 .handle:hover::before { background: var(--cream) }
 .handle[aria-pressed="true"]::before { background: var(--gold); scale: 1.3 }
+.handle.hinted { border-radius: 2rem; box-shadow: inset 0 0 0 2px var(--cream) }

@@ -1,5 +1,6 @@
 // The open sheet, with its counts on two sides and the handles for its creases on the others.
 import ../game
+import ../hints
 import ../rules/fold { Crease }
 import ../rules/grid { Axis, Line, Place }
 import ../rules/tally { tally }
@@ -25,7 +26,12 @@ view Counts(axis: Axis) {
 view LineCount(line: Line) {
   live shown = tally(game.sheet, game.clues, line)
 
-  <span class="count" role="img" aria-label={words.tally(line, @shown)}>
+  <span
+    class="count"
+    class.hinted={hints.shown?.line() == line}
+    role="img"
+    aria-label={words.tally(line, @shown)}
+  >
     match @shown {
       :hidden => <span class="unknown">"·"</span>
       :echo(holes) => <span class="echo">"{holes}"</span>
@@ -41,6 +47,7 @@ view Handles(axis: Axis) {
       crease = Crease { axis, after: Place(after) }
       <button
         class="plain handle"
+        class.hinted={hints.shown is some(:fold(hinted) | :smooth_out(hinted)) and hinted == crease}
         aria-label="Crease {words.crease(crease)}"
         aria-pressed={game.sheet.creases.list().has(crease)}
         on.click={game.toggle_crease(crease)}

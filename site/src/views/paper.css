@@ -42,6 +42,15 @@
 .lit { box-shadow: inset 0 0 0 2px #fff }
 .cell:focus-visible { z-index: 1; outline: 3px solid #fff; box-shadow: 0 0 0 7px var(--night) }
 
+.hinted::after {
+  content: "";
+  position: absolute;
+  inset: 8%;
+  border: 3px solid #fff;
+  border-radius: 50%;
+  box-shadow: 0 0 0 2px var(--night), inset 0 0 0 2px var(--night);
+}
+
 .loose {
   background: repeating-linear-gradient(45deg, var(--shade) 0 4px, var(--night) 4px 6px);
 }

@@ -1,6 +1,7 @@
 // The paper itself, which is a grid of cells to cut.
 import ../art/motif { Motif }
 import ../game
+import ../hints
 import ../rules/grid { Cell, Place }
 import ../rules/pieces { scraps }
 import ./words
@@ -84,6 +85,7 @@ view PaperCell(cell: Cell, is_loose: Bool) {
     id={cell_id(cell)}
     class="plain cell {@mark.name} layers-{game.sheet.creases.layers(cell)}"
     class.loose={is_loose}
+    class.hinted={hints.cells.has(cell)}
     class.lit={@is_lit}
     tabindex={if cell == nearest_cell(@cursor.column, @cursor.row) { 0 } else { -1 }}
     aria-label={words.cell(cell)}

@@ -30,6 +30,7 @@
 }
 
 .wrong { color: var(--alarm) }
+.hinting { color: var(--gold) }
 .solved { color: var(--gold); font-weight: 600 }
 
 @media (width < 32rem) {

@@ -1,5 +1,6 @@
 // The words round the board that say how things stand.
 import ../game
+import ../hints
 import ../rules/grid { Axis }
 import ./words
 
@@ -26,8 +27,9 @@ pub view Status() {
     class="message"
     class.wrong={game.standing is :faulty(_) | :loose_paper}
     class.solved={game.standing is :solved}
+    class.hinting={hints.shown is not none}
     role="status"
   >
-    {words.verdict(game.standing)}
+    if hints.shown is some(hint) { {words.hint(hint)} } else { {words.verdict(game.standing)} }
   </p>
 }

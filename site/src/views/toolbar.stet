@@ -1,6 +1,7 @@
 // The tools under the board.
 import icons { Icon }
 import ../game { Tool }
+import ../hints
 
 pub view Toolbar() {
   <div class="toolbar">
@@ -35,6 +36,10 @@ view Tools() {
   >
     <Icon name={icons.rotate_ccw}/>
   </IconButton>
+  <button class="hint" class.primary={hints.shown is not none} on.click={hints.press()}>
+    <Icon name={icons.lightbulb}/>
+    if hints.shown is none { "Hint" } else { "Do it" }
+  </button>
 }
 
 view IconButton(label: Str, children: view(), ...button) {

@@ -2,7 +2,9 @@
 import ../rules/faults { Fault }
 import ../rules/fold { Crease }
 import ../rules/grid { Axis, Cell, Line }
+import ../rules/hint { Hint }
 import ../rules/sheet { Mark, Sheet }
+import ../rules/solver { Deduction }
 import ../rules/tally { Standing, Tally }
 import ../rules/verdict { Verdict }
 
@@ -70,4 +72,40 @@ pub fn handiwork(sheet: Sheet) -> Text {
   creases = sheet.creases.list().size.with_noun("crease", "creases")
   snips = sheet.creases.packet().count(each => sheet.is_cut(each)).with_noun("snip", "snips")
   "{creases} and {snips} made {holes(sheet.holes().size)}."
+}
+
+fn reason(deduction: Deduction) -> Text {
+  match (deduction.otherwise, deduction.mark) {
+    (:too_many(count), _) => "a snip there would give {line(count.line)} too many holes"
+    (:too_few(count), _) => "{line(count.line)} can't reach {holes(count.holes)} any other way"
+    (:odd(count), :cut) =>
+      "the rest of {line(count.line)} is cut in pairs, which can't bring it to {count.holes}"
+    (:odd(count), _) =>
+      "after a snip there, pairs of holes couldn't bring {line(count.line)} to {count.holes}"
+    (_, :cut) => "holes have walled it off from the paper that you're keeping"
+    (_, _) => "a snip there would part the paper that you're keeping"
+  }
+}
+
+fn ringed(deductions: [Deduction]) -> Text {
+  if deductions is [only] {
+    "the ringed cell ({cell(only.cell).lower_ascii()})"
+  } else {
+    "the ringed cells"
+  }
+}
+
+pub fn hint(hint: Hint) -> Text {
+  match hint {
+    :smooth_out(wrong) =>
+      "There's no crease {crease(wrong)}. No way of cutting fits the counts if it's folded there."
+    :fold(right) =>
+      "There's a crease {crease(right)}. No way of folding fits the counts without it."
+    :rub_out(wrong) =>
+      "The ringed cell ({cell(wrong).lower_ascii()}) is marked wrongly, so take that back."
+    :deduce(deductions) => {
+      verb = if deductions[0].mark is :cut { "Cut" } else { "Keep" }
+      "{verb} {ringed(deductions)}, since {reason(deductions[0])}."
+    }
+  }
 }

@@ -1,0 +1,29 @@
+// The hint that's on show.
+import ./game
+import ./rules/attempt { Attempt }
+import ./rules/hint { follow, hint }
+import ./rules/level { PuzzleId }
+
+// A hint shows for only as long as the sheet is as it was when the player asked.
+var asked_about: (PuzzleId, Attempt)? = none
+
+pub live shown = if @asked_about == (game.id, game.attempt) {
+  hint(game.sheet, game.puzzle)
+} else {
+  none
+}
+
+pub live cells = @shown?.cells() else []
+
+// The first press explains a step, and the second takes it.
+pub fn press() {
+  if game.is_solved { return }
+  step = @shown else {
+    @asked_about = (game.id, game.attempt)
+    return
+  }
+
+  @asked_about = none
+  clues = game.clues
+  game.take_step(it => follow(edit it, step, clues))
+}

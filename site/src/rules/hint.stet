@@ -1,0 +1,82 @@
+// The next thing to do, for a player who's stuck.
+import ./attempt { Attempt }
+import ./clues { Clues }
+import ./faults { finishes }
+import ./fold { Crease, Creases }
+import ./grid { Cell, Line, longest_side }
+import ./puzzle { Puzzle }
+import ./sheet { Sheet }
+import ./solver { Deduction, by_counting, next_deduction }
+
+// A `deduce` has one or more cells that all take the same mark for the same reason.
+pub type Hint = smooth_out(Crease) | fold(Crease) | rub_out(Cell) | deduce(List<Deduction>)
+
+// Mistakes come first, since nothing that's deduced from one could be trusted.
+pub fn hint(sheet: Sheet, puzzle: Puzzle) -> Hint? {
+  // A hint never has the player cut or keep the wrong cell, or take back a mark that was right.
+  claim if result is some(:deduce(deductions)) {
+    every each in deductions { puzzle.answer.is_cut(each.cell) == (each.mark is :cut) }
+  }
+
+  claim if result is some(:rub_out(cell)) { puzzle.answer.is_cut(cell) != sheet.is_cut(cell) }
+
+  answer = puzzle.answer
+  if sheet.creases != answer.creases {
+    (made, right) = (sheet.creases.list(), answer.creases.list())
+    if made.first_where(crease => not right.has(crease)) is some(wrong) {
+      return :smooth_out(wrong)
+    }
+
+    return :fold(try right.first_where(crease => not made.has(crease)))
+  }
+
+  if first_mistake(sheet, answer) is some(cell) { return :rub_out(cell) }
+  :deduce(with_its_like(try next_deduction(sheet, puzzle.clues), sheet, puzzle.clues))
+}
+
+fn first_mistake(sheet: Sheet, answer: Sheet) -> Cell? {
+  claim if result is some(cell) { answer.is_cut(cell) != sheet.is_cut(cell) }
+  claim if result is none and answer.creases == sheet.creases { finishes(answer, sheet) }
+
+  // This looks past the edge of a small sheet too, since no type rules out a mark there.
+  Creases.flat(longest_side, longest_side).cells().first_where(cell => {
+    sheet.at(cell) is not :blank and answer.is_cut(cell) != sheet.is_cut(cell)
+  })
+}
+
+// Adds the other cells of a line that its count settles in just the same way.
+fn with_its_like(first: Deduction, sheet: Sheet, clues: Clues) -> List<Deduction> {
+  count = first.otherwise.count() else return [first]
+  if not clues.counts.has(count) { return [first] }
+  var like = List<Deduction>()
+  for along in 0..sheet.length_of(count.line) {
+    cell = count.line.cell(along)
+    if sheet.at(cell) is not :blank { continue }
+    found = by_counting(sheet, cell, count) else continue
+    if found.mark == first.mark and found.otherwise == first.otherwise { like.push(found) }
+  }
+
+  like
+}
+
+pub fn Hint.cells(self) -> List<Cell> {
+  match self {
+    :rub_out(cell) => [cell]
+    :deduce(deductions) => deductions.map(each => each.cell)
+    :smooth_out(_) | :fold(_) => []
+  }
+}
+
+// The row or column whose count the hint relies on.
+pub fn Hint.line(self) -> Line? {
+  :deduce([first, ..]) = self else return none
+  first.otherwise.count()?.line
+}
+
+pub fn follow(edit attempt: Attempt, hint: Hint, clues: Clues) {
+  match hint {
+    :smooth_out(crease) | :fold(crease) => attempt.toggle_crease(crease, clues)
+    :rub_out(cell) => attempt.mark(cell, :blank)
+    :deduce(deductions) => for each in deductions { attempt.mark(each.cell, each.mark) }
+  }
+}
