@@ -120,3 +120,27 @@ test "a kept cell's dot and a hole can really be seen" {
   expect dot.width > 2.0 and dot.overlaps(tab.bounding_box(cell(1, 1)))
   expect hole.width > 2.0 and hole.overlaps(tab.bounding_box(cell(1, 2)))
 }
+
+test "the help opens and closes, and its keys don't reach the sheet" {
+  tab = open_tab("/")
+  tab.click("How to play")
+  tab.press("h")
+  expect tab.count(css("dialog .leaf")) == 4 and tab.count(css(".hinted")) == 0
+  tab.click("Got it")
+  expect tab.count(css("dialog")) == 0
+}
+
+test "the largest sheet fits a phone, and a laptop without scrolling" {
+  tab = open_tab("/?banner=plaza-1")
+  tab.resize(360, 740)
+  expect not tab.overflows_horizontally(css("html"))
+  expect tab.bounding_box(cell(1, 1)).width >= 22.0
+  tab.resize(1366, 700)
+  tools = tab.bounding_box(css(".toolbar"))
+  expect tools.y + tools.height <= 700.0
+}
+
+test "random clicks and keys never break the page" {
+  set_time_limit(120s)
+  open_tab("/").run_random_steps(80)
+}

@@ -1,9 +1,13 @@
 // What's beside the board: the sheet as the player has folded it, and the rules in brief.
+import icons { Icon }
 import ../art/motif { Motif }
 import ../game
 import ./folding { Folding }
+import ./help { Help }
 
 pub view Aside() {
+  var shows_help = false
+
   <aside>
     <figure>
       <div class="packet">
@@ -27,6 +31,8 @@ pub view Aside() {
       <li>"Cells that fold onto each other are cut together."</li>
       <li>"The paper stays in one piece, joined side to side."</li>
     </ul>
+    <button on.click={@shows_help = true}><Icon name={icons.book_open}/>"How to play"</button>
+    if @shows_help { <Help on.close={@shows_help = false}/> }
   </aside>
 }
 

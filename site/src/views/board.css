@@ -18,7 +18,7 @@
   -webkit-user-select: none;
 }
 
-.counts, .handles { display: flex }
+.counts, .handles { z-index: 1; display: flex }
 .of-rows { flex-direction: column }
 .counts.of-columns { grid-area: column-counts }
 .counts.of-rows { grid-area: row-counts }
