@@ -33,6 +33,18 @@ test "a hint points out a wrong crease, and then a wrong snip" {
   expect picture(tab)[0] == "......."
 }
 
+test "a hint only argues from odds and evens when nothing plainer will do" {
+  tab = open_tab("/?banner=patio-1")
+  tab.click("Crease between columns 4 and 5")
+  tab.click("Crease between rows 3 and 4")
+
+  // Column 1 is even, so its last cell is whole. But row 2 has room for no pair at all.
+  tab.click("Hint")
+  expect message(tab)
+    == "Keep the ringed cells, since a snip there would give row 2 too many holes."
+  expect tab.count(css(".cell.hinted")) == 8
+}
+
 test "a hint goes when the player moves, or opens another puzzle" {
   tab = open_tab("/")
   tab.click("Hint")

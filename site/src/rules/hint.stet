@@ -6,7 +6,7 @@ import ./fold { Crease, Creases }
 import ./grid { Cell, Line, longest_side }
 import ./puzzle { Puzzle }
 import ./sheet { Sheet }
-import ./solver { Deduction, by_counting, next_deduction }
+import ./solver { Deduction, by_counting, cells_to_try, is_forced, next_deduction }
 
 // A `deduce` has one or more cells that all take the same mark for the same reason.
 pub type Hint = smooth_out(Crease) | fold(Crease) | rub_out(Cell) | deduce(List<Deduction>)
@@ -31,7 +31,22 @@ pub fn hint(sheet: Sheet, puzzle: Puzzle) -> Hint? {
   }
 
   if first_mistake(sheet, answer) is some(cell) { return :rub_out(cell) }
-  :deduce(with_its_like(try next_deduction(sheet, puzzle.clues), sheet, puzzle.clues))
+  first = plain_deduction(sheet, puzzle.clues) else try next_deduction(sheet, puzzle.clues)
+  :deduce(with_its_like(first, sheet, puzzle.clues))
+}
+
+// A line that's full, or that has no room to spare, is easier to see than odds and evens.
+fn plain_deduction(sheet: Sheet, clues: Clues) -> Deduction? {
+  claim if result is some(deduction) { is_forced(deduction, sheet, clues) }
+
+  for count in clues.counts {
+    for cell in cells_to_try(sheet, count) {
+      found = by_counting(sheet, cell, count) else continue
+      if found.otherwise is not :odd(_) { return found }
+    }
+  }
+
+  none
 }
 
 fn first_mistake(sheet: Sheet, answer: Sheet) -> Cell? {

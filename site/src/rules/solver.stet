@@ -55,7 +55,7 @@ fn by_holding_together(sheet: Sheet, cell: Cell) -> Deduction? {
 }
 
 // A count can't tell apart blank cells that are equally thick, so one of each will do.
-fn cells_to_try(sheet: Sheet, count: Count) -> List<Cell> {
+pub fn cells_to_try(sheet: Sheet, count: Count) -> List<Cell> {
   var cells = List<Cell>()
   for along in 0..sheet.length_of(count.line) {
     cell = count.line.cell(along)

@@ -81,7 +81,7 @@ fn reason(deduction: Deduction) -> Text {
     (:odd(count), :cut) =>
       "the rest of {line(count.line)} is cut in pairs, which can't bring it to {count.holes}"
     (:odd(count), _) =>
-      "after a snip there, pairs of holes couldn't bring {line(count.line)} to {count.holes}"
+      "a snip there would leave {line(count.line)} an odd number short, with only pairs to cut"
     (_, :cut) => "holes have walled it off from the paper that you're keeping"
     (_, _) => "a snip there would part the paper that you're keeping"
   }
