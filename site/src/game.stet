@@ -55,6 +55,15 @@ pub fn open(id: PuzzleId) {
   router.replace("?banner={id.slug()}")
 }
 
+// Takes over what another tab has done to this puzzle, so that neither tab erases the other's work.
+pub fn catch_up() {
+  theirs = saved.unfinished(@id, @clues) else return
+  if theirs == @attempt { return }
+  @attempt = theirs
+  @stroke = none
+  @history.clear()
+}
+
 pub fn pick_up(tool: Tool) { @tool = tool }
 
 // Makes a change that's one step of the history. A finished sheet is safe from a stray click.

@@ -1,6 +1,7 @@
 // What the browser keeps from one visit to the next.
 import json { Json }
 import storage
+import ./game
 import ./rules/attempt { Attempt }
 import ./rules/banner { Banner, hang }
 import ./rules/clues { Clues }
@@ -11,7 +12,7 @@ data Progress is Json {
   unfinished: Map<PuzzleId, Attempt> = Map(),
 }
 
-live progress = storage.slot("progress", Progress {})
+live progress = storage.slot("progress", Progress {}, on.outside_change: game.catch_up())
 
 // The string has a slot of its own, since it only grows, and needn't be written at each snip.
 live string = storage.slot("banners", List<Banner>())
@@ -31,8 +32,13 @@ pub fn next_unfinished(from: PuzzleId) -> PuzzleId {
 
 pub fn set_last_played(id: PuzzleId) { @progress.change(it => it.last_played = id) }
 
+pub fn unfinished(id: PuzzleId, clues: Clues) -> Attempt? {
+  found = try @progress.value.unfinished.get(id)
+  if found.fits(clues) { found } else { none }
+}
+
 pub fn attempt_at(id: PuzzleId, clues: Clues) -> Attempt {
-  if @progress.value.unfinished.get(id) is some(found) and found.fits(clues) { return found }
+  if unfinished(id, clues) is some(found) { return found }
   for banner in @banners {
     if banner.id == id and banner.work.fits(clues) { return banner.work }
   }

@@ -1,5 +1,5 @@
-import test_tabs { css, open_tab }
-import ./playing { cell, picture }
+import test_tabs { css, open_tab, wait }
+import ./playing { cell, finish, picture }
 
 with test_tabs
 
@@ -53,10 +53,28 @@ test "two tabs on different puzzles don't lose each other's work" {
   expect picture(first)[0] == "O.O...." and picture(second)[0] == ".O....."
 }
 
+test "two tabs on one puzzle share their work, and Undo can't erase the other's" {
+  first = open_tab("/")
+  second = open_tab("/")
+  first.click(cell(1, 1))
+  second.click(cell(1, 2))
+  expect picture(first)[0] == "OO....." and picture(second)[0] == "OO....."
+  expect first.is_disabled("Undo") and second.is_enabled("Undo")
+}
+
 test "the game goes on when the browser has no room to save it" {
   tab = open_tab("/")
   tab.set_storage_full(true)
   tab.click(cell(1, 1))
   tab.click(cell(1, 2))
   expect picture(tab)[0] == "OO....."
+}
+
+test "a banner can be finished and admired when there's no room to save it" {
+  tab = open_tab("/")
+  tab.set_storage_full(true)
+  finish(tab)
+  wait(1s)
+  tab.click("Cut another")
+  expect tab.texts(css("h2")) == ["Doorway No. 2"]
 }
