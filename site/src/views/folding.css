@@ -7,7 +7,7 @@
 
 .band, .leaf { position: relative; flex-basis: 0; transform-style: preserve-3d }
 .band { display: flex }
-.leaf svg { position: absolute; width: 100%; height: 100%; fill: var(--tissue); opacity: 0.72 }
+.leaf svg { position: absolute; inset: 0; width: 100%; height: 100%; fill: var(--tissue); opacity: 0.72 }
 
 /* The side flaps go in first and come out last, as they would have to with real paper. */
 .leaf.near { --shut: rotateY(179deg); transform-origin: right }

@@ -38,3 +38,14 @@ test "a banner on the string can be seen again, saved and shared" {
   tab.press("escape")
   expect tab.texts(css("h2")) == ["Doorway No. 2"]
 }
+
+test "the opened sheet lies exactly where the trimmed banner has its pattern" {
+  tab = open_tab("/")
+  finish(tab)
+  wait(1s)
+  [flap, rest] = tab.bounding_boxes(css("dialog .leaf svg")) else panic("there are two leaves")
+  stage = tab.bounding_box(css("dialog .stage"))
+  cell_width = stage.width / 8.0
+  expect (rest.x - (stage.x + 2.5 * cell_width)).abs() < 1.0
+  expect (rest.width - 5.0 * cell_width).abs() < 1.0 and flap.x >= stage.x
+}
