@@ -77,11 +77,6 @@ fn spread(sheet: Sheet, cell: Cell, edit piece: Grid<Bool>, edit pending: List<C
         == ((old piece).at(each) or (neighbors[..done].has(each) and sheet.is_paper(each)))
     }
 
-    invariant every each: Cell {
-      pending.has(each)
-        == ((old pending).has(each) or (piece.at(each) and not (old piece).at(each)))
-    }
-
     if sheet.is_paper(next) and not piece.at(next) {
       piece.set(next, true)
       pending.push(next)

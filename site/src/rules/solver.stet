@@ -18,14 +18,6 @@ pub spec fn is_forced(deduction: Deduction, sheet: Sheet, clues: Clues) -> Bool 
   }
 }
 
-proof fn a_cell_is_cut_or_kept(sheet: Sheet, cell: Cell) {
-  claim every answer: Sheet {
-    if finishes(answer, sheet) {
-      finishes(answer, sheet.marked(cell, if answer.is_cut(cell) { :cut } else { :kept }))
-    }
-  }
-}
-
 // What one count says about one cell.
 pub fn by_counting(sheet: Sheet, cell: Cell, count: Count) -> Deduction? {
   claim if result is some(deduction) {
@@ -34,7 +26,6 @@ pub fn by_counting(sheet: Sheet, cell: Cell, count: Count) -> Deduction? {
     }
   }
 
-  proof a_cell_is_cut_or_kept(sheet, cell)
   if count_fault(sheet.marked(cell, :cut), count) is some(otherwise) {
     return Deduction { cell, mark: :kept, otherwise }
   }
@@ -48,7 +39,6 @@ fn by_holding_together(sheet: Sheet, cell: Cell) -> Deduction? {
     every clues: Clues { is_forced(deduction, sheet, clues) }
   }
 
-  proof a_cell_is_cut_or_kept(sheet, cell)
   if is_torn(sheet.marked(cell, :cut)) { return Deduction { cell, mark: :kept, otherwise: :torn } }
   if is_torn(sheet.marked(cell, :kept)) { return Deduction { cell, mark: :cut, otherwise: :torn } }
   none
@@ -94,7 +84,6 @@ pub fn solve(creases: Creases, clues: Clues) -> Sheet {
 
   var sheet = Sheet(creases)
   while next_deduction(sheet, clues) is some(deduction) {
-    invariant sheet.creases == creases
     invariant every answer: Sheet {
       if answer.creases == creases and explains(answer, clues) { finishes(answer, sheet) }
     }

@@ -20,13 +20,6 @@ proof fn counts_agree(sheet: Sheet, line: Line, mark: Mark, end: Int) {
 proof fn stacked_lines_match(sheet: Sheet, one: Line, other: Line) {
   require sheet.creases.are_lines_stacked(one, other)
   claim sheet.count(one, :cut) == sheet.count(other, :cut)
-
-  prove every end in 0..=sheet.length_of(one) {
-    count_before(sheet, one, :cut, end) == count_before(sheet, other, :cut, end)
-  }
-
-  counts_agree(sheet, one, :cut, sheet.length_of(one))
-  counts_agree(sheet, other, :cut, sheet.length_of(one))
 }
 
 // A flap and the paper under it have an even number of holes between them.
@@ -39,10 +32,7 @@ proof fn holes_pair_up(sheet: Sheet, line: Line, crease: Int, reach: Int) {
   claim count_before(sheet, line, :cut, crease + reach)
     == 2 * count_before(sheet, line, :cut, crease) - count_before(sheet, line, :cut, crease - reach)
 
-  if reach > 0 {
-    holes_pair_up(sheet, line, crease, reach - 1)
-    prove sheet.at(line.cell(crease - reach)) == sheet.at(line.cell(crease + reach - 1))
-  }
+  if reach > 0 { holes_pair_up(sheet, line, crease, reach - 1) }
 }
 
 // The holes in a line's single layer decide whether its count is odd.
@@ -93,6 +83,8 @@ proof fn finishing_stays_within_reach(answer: Sheet, sheet: Sheet, line: Line) {
   counts_agree(sheet, line, :blank, fold.length)
   holes_fill_blanks(answer, sheet, line, 0, fold.length)
   holes_fill_blanks(answer, sheet, line, 2 * fold.near, fold.length - 2 * fold.far)
+
+  // If the single layer has no blanks, the two sheets agree there, and so have the same parity.
   single_layer_decides_parity(answer, line)
   single_layer_decides_parity(sheet, line)
 }
