@@ -134,9 +134,16 @@ pub fn Creases.layers(self, cell: Cell) -> Int {
   across * down
 }
 
-// Two rows or columns are on top of one another just when they're mirror images in a crease.
-pub proof fn landing_is_mirroring(fold: Fold, one: Place, other: Place) {
-  require one < other < fold.length
-  claim (fold.landing(one) == fold.landing(other))
-    == (one + other + 1 == 2 * fold.near or one + other + 1 == 2 * (fold.length - fold.far))
+// Two rows or columns are one and the same, or are mirror images in a crease.
+spec fn are_twins(fold: Fold, one: Place, other: Place) -> Bool {
+  one == other
+    or one + other + 1 == 2 * fold.near
+    or one + other + 1 == 2 * (fold.length - fold.far)
+}
+
+pub proof fn stacking_is_mirroring(creases: Creases, one: Cell, other: Cell) {
+  require creases.has(one), creases.has(other)
+  claim creases.are_stacked(one, other)
+    == (are_twins(creases.columns, one.column, other.column)
+      and are_twins(creases.rows, one.row, other.row))
 }
