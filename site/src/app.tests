@@ -1,5 +1,5 @@
 import test_tabs { css, open_blank_tab, open_tab, role, wait }
-import ./playing { cell, picture }
+import ./playing { all_but_finish, cell, picture }
 
 with test_tabs
 
@@ -36,6 +36,16 @@ test "a crease that lays one count on another shows both as broken" {
   expect tab.texts(css(".broken")) == ["0", "3"]
   tab.click("Crease between columns 2 and 3")
   expect tab.count(css(".broken")) == 0 and tab.count(css(".crease")) == 1
+}
+
+test "a count is ringed only while it's met, and is broken once it can't be" {
+  tab = open_tab("/")
+  tab.click(cell(3, 5))
+  expect tab.texts(css(".met")) == ["1", "0"] and tab.count(css(".broken")) == 0
+  tab.click(cell(3, 7))
+  expect tab.texts(css(".met")) == ["1", "0", "2"]
+  tab.click(cell(3, 1))
+  expect tab.texts(css(".met")) == ["1", "0"] and tab.texts(css(".of-rows .broken")) == ["2"]
 }
 
 test "the pencil dots a cell, by its button or by the right mouse button" {
@@ -89,6 +99,27 @@ test "a tap cuts once, and a canceled touch stops cutting" {
   tab.cancel_touch()
   tab.point_at(cell(1, 5), 9.0, 9.0)
   expect picture(tab)[0] == "OO....O"
+}
+
+test "a drag stops at the snip that finishes the banner" {
+  tab = open_tab("/")
+  all_but_finish(tab)
+  for (row, column) in [(5, 4), (5, 5), (1, 7)] { tab.click(cell(row, column)) }
+  tab.point_at(cell(5, 4), 9.0, 9.0)
+  tab.pointer_down()
+  tab.point_at(cell(5, 6), 9.0, 9.0)
+  tab.pointer_up()
+  expect picture(tab)[4] == "OOOOO.O" and tab.count(css(".hung")) == 1
+}
+
+test "two fingers on the sheet don't cut a line between them" {
+  tab = open_blank_tab()
+  tab.add_touch_screen()
+  tab.visit("/")
+  tab.finger_down(cell(1, 1), 9.0, 9.0)
+  tab.finger_down(cell(1, 7), 9.0, 9.0, finger: 2)
+  tab.finger_move(cell(1, 1), 12.0, 9.0)
+  expect picture(tab)[0] == "O.....O"
 }
 
 test "the keyboard moves round the sheet, stops at its edge, and uses both tools" {
