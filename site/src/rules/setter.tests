@@ -1,9 +1,43 @@
+import /slow/fingerprint { fingerprint }
 import ./clues { Count }
 import ./helpers { picture_of }
 
 test "a number always gives the same puzzle, and the next gives another" {
   expect set_puzzle(:patio, 7) == set_puzzle(:patio, 7)
   expect set_puzzle(:patio, 7).clues != set_puzzle(:patio, 8).clues
+}
+
+// People hold links to these puzzles, and work on them. So if one of these tests fails, mend the
+// code and not the test. slow/every_puzzle.sh does the same for every number.
+test "the largest size begins with the puzzle that it always has" {
+  puzzle = set_puzzle(:plaza, 1)
+  expect puzzle.answer.creases.columns.creases() == [2, 10]
+  expect puzzle.answer.creases.rows.creases() == [2, 7]
+  expect picture_of(puzzle.answer) == [
+    "####O########",
+    "O##OO#OOOOOOO",
+    "O##OO#OOOOOOO",
+    "####O########",
+    "#OO#####O##O#",
+    "#########OO##",
+    "O##OOOO#OOOO#",
+    "O##OOOO#OOOO#",
+    "#########OO##",
+  ]
+}
+
+table published(level: Level) -> Str {
+  :doorway => "9dae6ddad84effac"
+  :patio   => "712787f9860a28ae"
+  :street  => "7b47a3d603171e0c"
+  :plaza   => "34caacbb1640af3f"
+}
+
+test "in every size, a number stands for the puzzle that it always has" {
+  set_time_limit(120s)
+  level = each(Level.all)
+  numbers = List.filled_by(50, before => before + 1) + [5000, 9999]
+  expect fingerprint(numbers.map(number => set_puzzle(level, number))) == published(level)
 }
 
 test "every level gets a lacy banner of its size, with some counts hidden" {
