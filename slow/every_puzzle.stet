@@ -1,17 +1,35 @@
-// Sets every puzzle that the page offers, since nothing proves that the setter always finds one.
-// Run it by slow/every_puzzle.sh.
+// Sets every puzzle that the page offers, since nothing proves that the setter always finds one,
+// and checks that each number still stands for the same puzzle. Run it by slow/every_puzzle.sh.
 import /site/src/rules/level { Level, last_number }
+import /site/src/rules/puzzle { Puzzle }
 import /site/src/rules/setter { set_puzzle }
+import ./fingerprint { fingerprint }
 
-fn main() {
+// People hold links to these puzzles, and work on them. If one of these differs, mend the code.
+table published(level: Level) -> Str {
+  :doorway => "6f6be12e80150bd9"
+  :patio   => "08a859accd99f2d6"
+  :street  => "62adfed236c026c5"
+  :plaza   => "6f6c1277b583be03"
+}
+
+fn main() -> u8 {
+  var has_changed = false
   for level in Level.all {
-    var slowest = 0s
+    var puzzles = List<Puzzle>(), slowest = 0s
     for number in 1..=last_number {
       started = Clock.monotonic()
-      _ = set_puzzle(level, number)
+      puzzles.push(set_puzzle(level, number))
       slowest = max(slowest, Clock.monotonic() - started)
     }
 
     Console.print("{level.label}: all {last_number} were set, and the slowest took {slowest}.")
+    found = fingerprint(puzzles)
+    if found != published(level) {
+      Console.print("{level.label}: some have changed, since the fingerprint is now {found}.")
+      has_changed = true
+    }
   }
+
+  if has_changed { 1 } else { 0 }
 }
