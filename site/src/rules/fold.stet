@@ -3,6 +3,8 @@
 import json { Json }
 import ./grid { Axis, Cell, Length, Line, Place }
 
+part proofs/fold
+
 // The folds in one direction. `near` is the width of the flap at the left or the top, and `far` of
 // the one at the right or the bottom. A width of 0 means that the edge isn't folded.
 pub data Fold is Json { length: Length, near: Place = 0, far: Place = 0 }
@@ -97,10 +99,25 @@ pub fn Creases.has(self, cell: Cell) -> Bool { cell.column < @width() and cell.r
 // The sheet's cells, in reading order.
 pub fn Creases.cells(self) -> List<Cell> {
   claim every cell: Cell { result.has(cell) == @has(cell) }
+  claim result.all_distinct(cell => cell)
 
   var cells = List<Cell>()
   for row in 0..@height() {
-    for column in 0..@width() { cells.push(Cell { column, row }) }
+    invariant cells.all_distinct(cell => cell)
+    invariant every cell: Cell {
+      cells.has(cell) == (cell.row < row and cell.column < @width())
+    }
+
+    for column in 0..@width() {
+      invariant cells.all_distinct(cell => cell)
+      invariant every cell: Cell {
+        cells.has(cell)
+          == (cell.column < @width()
+            and (cell.row < row or (cell.row == row and cell.column < column)))
+      }
+
+      cells.push(Cell { column, row })
+    }
   }
 
   cells
@@ -129,6 +146,8 @@ pub fn Creases.are_lines_stacked(self, one: Line, other: Line) -> Bool {
 
 // How many holes a snip through this cell makes.
 pub fn Creases.layers(self, cell: Cell) -> Int {
+  claim result is 1 | 2 | 4
+
   across = if @columns.is_doubled(cell.column) { 2 } else { 1 }
   down = if @rows.is_doubled(cell.row) { 2 } else { 1 }
   across * down
@@ -146,4 +165,11 @@ pub proof fn stacking_is_mirroring(creases: Creases, one: Cell, other: Cell) {
   claim creases.are_stacked(one, other)
     == (are_twins(creases.columns, one.column, other.column)
       and are_twins(creases.rows, one.row, other.row))
+}
+
+pub proof fn layers_count_the_stack(creases: Creases, cell: Cell) {
+  require creases.has(cell)
+  claim creases.cells().count(other => creases.are_stacked(cell, other)) == creases.layers(cell)
+
+  stack_within(creases, cell, creases.cells())
 }

@@ -1,5 +1,5 @@
 // A folded sheet, and what has been done to it.
-import ./fold { Creases }
+import ./fold { Creases, layers_count_the_stack }
 import ./grid { Cell, Grid, Length, Line }
 
 // A kept cell is one that's known to stay whole. A blank one is whole too, so far.
@@ -54,4 +54,25 @@ pub fn Sheet.count(self, line: Line, mark: Mark) -> Int {
 // Cells that lay on top of one another are all cut or all whole, on any sheet.
 pub proof fn stacked_cells_match(sheet: Sheet, one: Cell, other: Cell) {
   claim if sheet.creases.are_stacked(one, other) { sheet.is_cut(one) == sheet.is_cut(other) }
+}
+
+// A snip makes as many new holes as the paper has layers there, which is one, two or four.
+pub proof fn a_snip_makes_one_two_or_four_holes(sheet: Sheet, cell: Cell) {
+  require sheet.is_paper(cell)
+
+  spec made = sheet.marked(cell, :cut).holes().size - sheet.holes().size
+  claim made == sheet.creases.layers(cell)
+  claim made == 1 or made == 2 or made == 4
+
+  layers_count_the_stack(sheet.creases, cell)
+  snip_within(sheet, cell, sheet.creases.cells())
+}
+
+proof fn snip_within(sheet: Sheet, cell: Cell, cells: [Cell]) {
+  require sheet.is_paper(cell)
+
+  spec snipped = sheet.marked(cell, :cut)
+  claim cells.count(each => snipped.is_cut(each))
+    == cells.count(each => sheet.is_cut(each))
+      + cells.count(each => sheet.creases.are_stacked(cell, each))
 }
