@@ -1,7 +1,7 @@
 // The player's work on a puzzle.
 import json { Json }
 import ./clues { Clues }
-import ./fold { Crease, Creases }
+import ./fold { Crease, Creases, creases_settle_the_folding }
 import ./grid { Cell }
 import ./sheet { Mark, Sheet }
 
@@ -10,6 +10,9 @@ import ./sheet { Mark, Sheet }
 pub data Attempt is Json { creases: Creases, cuts: List<Cell> = [], keeps: List<Cell> = [] }
 
 pub fn Attempt.new(clues: Clues) -> Attempt {
+  claim result.is_untouched()
+  claim if clues.column_creases >= 0 and clues.row_creases >= 0 { result.fits(clues) }
+
   Attempt { creases: Creases.flat(clues.width, clues.height) }
 }
 
@@ -64,6 +67,10 @@ pub fn Attempt.mark(edit self, cell: Cell, mark: Mark) {
       == if @creases.are_stacked(cell, other) { mark } else { mark_at(old self, other) }
   }
 
+  claim every clues: Clues {
+    if (old self).fits(clues) and @creases.has(cell) { @fits(clues) }
+  }
+
   creases = @creases
   @cuts.retain(other => not creases.are_stacked(cell, other))
   @keeps.retain(other => not creases.are_stacked(cell, other))
@@ -76,10 +83,36 @@ pub fn Attempt.mark(edit self, cell: Cell, mark: Mark) {
 
 pub fn Attempt.toggle_crease(edit self, crease: Crease, clues: Clues) {
   claim @cuts == old @cuts and @keeps == old @keeps
+  claim @creases.of(crease.axis)
+    == (old @creases).of(crease.axis).toggled(crease.after, clues.crease_count(crease.axis))
+  claim @creases.of(crease.axis.other()) == (old @creases).of(crease.axis.other())
+
+  // Work that didn't fit would be thrown away at the next visit.
+  claim if (old self).fits(clues) { @fits(clues) }
 
   fold = @creases.of(crease.axis).toggled(crease.after, clues.crease_count(crease.axis))
   match crease.axis {
     :columns => @creases.columns = fold
     :rows => @creases.rows = fold
   }
+}
+
+// However the sheet is folded now, the player can fold it in any way that the clues allow, by
+// pressing the arrow of each crease that's missing. The page doesn't call this, which is here for
+// its claim.
+pub fn refolded(start: Attempt, wanted: Creases, clues: Clues) -> Attempt {
+  require start.fits(clues), clues.allow(wanted)
+  claim result.creases == wanted
+
+  var attempt = copy start
+  arrows = wanted.list()
+  for done, crease in arrows {
+    invariant attempt.fits(clues)
+    invariant every made in arrows[..done] { attempt.creases.has_crease(made) }
+
+    if not attempt.creases.list().has(crease) { attempt.toggle_crease(crease, clues) }
+  }
+
+  proof creases_settle_the_folding(attempt.creases, wanted)
+  attempt
 }

@@ -12,7 +12,14 @@ pub data Fold is Json { length: Length, near: Place = 0, far: Place = 0 }
 
 // Each crease is given as the number of cells before it.
 pub fn Fold.creases(self) -> List<Int> {
+  claim every after: Int { result.has(after) == @has_crease(after) }
+  claim result.size == @crease_count()
+
   [@near, @length - @far].filter(crease => 0 < crease < @length)
+}
+
+pub spec fn Fold.has_crease(self, after: Int) -> Bool {
+  (@near > 0 and after == @near) or (@far > 0 and after == @length - @far)
 }
 
 pub fn Fold.crease_count(self) -> Int { Int(@near > 0) + Int(@far > 0) }
@@ -37,6 +44,29 @@ pub fn Fold.is_doubled(self, place: Place) -> Bool {
 pub fn Fold.toggled(self, after: Place, most: Int) -> Fold {
   claim result.length == @length
   claim if @crease_count() <= most { result.crease_count() <= most }
+
+  // It works anywhere but at an edge or in the middle, and never makes a crease somewhere else.
+  claim if most >= 1 and 0 < after < @length and 2 * after != @length {
+    result.has_crease(after) != @has_crease(after)
+  } else {
+    result == self
+  }
+
+  claim every other: Int {
+    if other != after and result.has_crease(other) { @has_crease(other) }
+  }
+
+  // Another crease only goes if it can't stay beside a new one.
+  claim every other: Int {
+    if other != after and @has_crease(other) and not result.has_crease(other) {
+      not @has_crease(after) and every fold: Fold {
+        not (fold.length == @length
+          and fold.crease_count() <= most
+          and fold.has_crease(after)
+          and fold.has_crease(other))
+      }
+    }
+  }
 
   if most < 1 or after == 0 or after >= @length or 2 * after == @length { return self }
   if after == @near { return Fold { ..self, near: 0 } }
@@ -85,7 +115,13 @@ pub fn Creases.of(self, axis: Axis) -> Fold {
   if axis is :columns { @columns } else { @rows }
 }
 
+pub spec fn Creases.has_crease(self, crease: Crease) -> Bool {
+  @of(crease.axis).has_crease(crease.after)
+}
+
 pub fn Creases.list(self) -> List<Crease> {
+  claim every crease: Crease { result.has(crease) == @has_crease(crease) }
+
   @columns.creases().map(after => Crease { axis: :columns, after: Place(after) })
     + @rows.creases().map(after => Crease { axis: :rows, after: Place(after) })
 }
@@ -172,4 +208,19 @@ pub proof fn layers_count_the_stack(creases: Creases, cell: Cell) {
   claim creases.cells().count(other => creases.are_stacked(cell, other)) == creases.layers(cell)
 
   stack_within(creases, cell, creases.cells())
+}
+
+// A sheet that has all the creases of another, and no more, is folded in the same way.
+pub proof fn creases_settle_the_folding(made: Creases, wanted: Creases) {
+  require made.width() == wanted.width(), made.height() == wanted.height()
+  require made.columns.crease_count() <= wanted.columns.crease_count()
+  require made.rows.crease_count() <= wanted.rows.crease_count()
+  require every crease: Crease {
+    if wanted.has_crease(crease) { made.has_crease(crease) }
+  }
+
+  claim made == wanted
+
+  flaps_follow_creases(made, wanted, :columns)
+  flaps_follow_creases(made, wanted, :rows)
 }

@@ -44,3 +44,15 @@ test "each crease is drawn on the line that its handle names" {
   handle = tab.bounding_box("Crease between columns 2 and 3")
   expect (handle.x + handle.width / 2.0 - corner.x).abs() < 1.0
 }
+
+test "there's an arrow for every line of the largest sheet, and each makes its own crease" {
+  tab = open_tab("/?banner=plaza-1")
+  (lines, length) = each(("columns", 13), ("rows", 9))
+  for after in 1..length {
+    arrow = "Crease between {lines} {after} and {after + 1}"
+    tab.click(arrow)
+    expect tab.attribute(css(".handle[aria-pressed=true]"), "aria-label") == arrow
+    tab.click(arrow)
+    expect tab.count(css(".crease")) == 0
+  }
+}

@@ -1,4 +1,4 @@
-// The lemma that counts the cells of a stack, for fold.stet.
+// The lemmas that fold.stet relies on.
 part of fold
 
 // The row or column that lies against this one, or else this one itself.
@@ -32,5 +32,22 @@ proof fn stack_within(creases: Creases, cell: Cell, cells: [Cell]) {
     prove every each: Cell {
       cells.has(each) == (cells[..cells.size - 1].has(each) or each == last)
     }
+  }
+}
+
+proof fn flaps_follow_creases(made: Creases, wanted: Creases, axis: Axis) {
+  spec fold = wanted.of(axis)
+
+  require made.of(axis).length == fold.length
+  require every crease: Crease {
+    if wanted.has_crease(crease) { made.has_crease(crease) }
+  }
+
+  claim if fold.near > 0 { made.of(axis).near == fold.near }
+  claim if fold.far > 0 { made.of(axis).far == fold.far }
+
+  if fold.near > 0 { prove made.has_crease(Crease { axis, after: fold.near }) }
+  if fold.far > 0 {
+    prove made.has_crease(Crease { axis, after: fold.length - fold.far })
   }
 }
