@@ -29,8 +29,34 @@ pub spec fn is_hopeless(sheet: Sheet, clues: Clues) -> Bool {
   every answer: Sheet { not (finishes(answer, sheet) and explains(answer, clues)) }
 }
 
+// What the page says of a fault is true of the sheet.
+pub spec fn is_shown_by(fault: Fault, sheet: Sheet) -> Bool {
+  match fault {
+    :unequal(one, other) =>
+      one.holes != other.holes and sheet.creases.are_lines_stacked(one.line, other.line)
+    :too_many(count) => sheet.count(count.line, :cut) > count.holes
+    :too_few(count) => sheet.count(count.line, :cut) + sheet.count(count.line, :blank) < count.holes
+    :odd(count) => has_only_pairs_left(sheet, count.line)
+      and sheet.count(count.line, :cut) % 2 != count.holes % 2
+    :torn => has_parted_cells(sheet)
+  }
+}
+
+pub spec fn has_parted_cells(sheet: Sheet) -> Bool {
+  any one: Cell {
+    any other: Cell {
+      is_kept(sheet, one) and is_kept(sheet, other) and not are_joined(sheet, one, other)
+    }
+  }
+}
+
+spec fn is_kept(sheet: Sheet, cell: Cell) -> Bool {
+  sheet.creases.has(cell) and sheet.at(cell) is :kept
+}
+
 // Whether two counts that lie on top of one another differ.
 pub fn crease_fault(sheet: Sheet, clues: Clues) -> Fault? {
+  claim if result is some(fault) { is_shown_by(fault, sheet) }
   claim if result is not none { is_hopeless(sheet, clues) }
 
   for one in clues.counts {
@@ -52,8 +78,17 @@ pub fn crease_fault(sheet: Sheet, clues: Clues) -> Fault? {
   none
 }
 
+// A line has no more holes than this and has room for the rest, which isn't an odd number if they
+// could only come in pairs.
+pub spec fn is_within_reach(sheet: Sheet, line: Line, holes: Int) -> Bool {
+  sheet.count(line, :cut) <= holes <= sheet.count(line, :cut) + sheet.count(line, :blank)
+    and if has_only_pairs_left(sheet, line) { holes % 2 == sheet.count(line, :cut) % 2 }
+}
+
 // Why a line can no longer get its count, if it can't.
 pub fn count_fault(sheet: Sheet, count: Count) -> Fault? {
+  claim (result is none) == is_within_reach(sheet, count.line, count.holes)
+  claim if result is some(fault) { fault.count() == count and is_shown_by(fault, sheet) }
   claim if result is not none {
     every answer: Sheet {
       if finishes(answer, sheet) { answer.count(count.line, :cut) != count.holes }
@@ -92,6 +127,7 @@ fn has_only_pairs_left(sheet: Sheet, line: Line) -> Bool {
 
 // Whether the holes have parted two cells that are both to be kept.
 pub fn is_torn(sheet: Sheet) -> Bool {
+  claim result == has_parted_cells(sheet)
   claim if result {
     every answer: Sheet {
       if finishes(answer, sheet) { not holds_together(answer) }
@@ -112,6 +148,7 @@ pub fn is_torn(sheet: Sheet) -> Bool {
 }
 
 pub fn first_fault(sheet: Sheet, clues: Clues) -> Fault? {
+  claim if result is some(fault) { is_shown_by(fault, sheet) }
   claim if result is not none { is_hopeless(sheet, clues) }
 
   if crease_fault(sheet, clues) is some(fault) { return fault }

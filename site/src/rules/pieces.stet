@@ -93,16 +93,76 @@ pub fn is_one_piece(sheet: Sheet) -> Bool {
   cells.all(cell => piece.at(cell) or sheet.is_cut(cell))
 }
 
+spec fn piece_size(sheet: Sheet, start: Cell) -> Int {
+  sheet.creases.cells()
+    .filter(cell => sheet.is_paper(cell))
+    .count(cell => are_joined(sheet, start, cell))
+}
+
 // The paper that would fall away from the largest piece.
 pub fn scraps(sheet: Sheet) -> List<Cell> {
+  claim every cell in result { sheet.is_paper(cell) }
+  claim result.is_empty()
+    == (holds_together(sheet) or every cell: Cell { not sheet.is_paper(cell) })
+
+  // What's left is one whole piece, and no piece is larger.
+  claim every stays: Cell {
+    if sheet.is_paper(stays) and not result.has(stays) {
+      every other: Cell {
+        if sheet.is_paper(other) {
+          result.has(other) != are_joined(sheet, stays, other)
+            and piece_size(sheet, other) <= piece_size(sheet, stays)
+        }
+      }
+    }
+  }
+
+  claim if not result.is_empty() {
+    any cell: Cell { sheet.is_paper(cell) and not result.has(cell) }
+  }
+
   paper = sheet.creases.cells().filter(cell => sheet.is_paper(cell))
   var largest = List<Cell>(), unseen = copy paper
   while unseen.first_where(cell => sheet.is_paper(cell)) is some(start) {
+    invariant every cell in unseen { sheet.is_paper(cell) }
+    invariant every cell in paper { unseen.has(cell) or piece_size(sheet, cell) <= largest.size }
+    invariant if largest.is_empty() {
+      every cell in paper { unseen.has(cell) }
+    }
+
+    invariant every cell in largest {
+      sheet.is_paper(cell) and piece_size(sheet, cell) == largest.size
+    }
+
+    invariant every one in largest {
+      every other in paper { largest.has(other) == are_joined(sheet, one, other) }
+    }
+
     piece = piece_with(sheet, start)
-    cells = unseen.filter(cell => piece.at(cell))
+    cells = paper.filter(cell => piece.at(cell))
+    prove every one in cells {
+      every other in paper { piece.at(other) == are_joined(sheet, one, other) }
+    }
+
+    prove every one in cells { piece_size(sheet, one) == cells.size } by {
+      count_same(paper, cell => piece.at(cell), cell => are_joined(sheet, one, cell))
+    }
+
+    prove cells.has(start)
     if cells.size > largest.size { largest = cells }
     unseen.retain(cell => not piece.at(cell))
   }
 
-  paper.filter(cell => not largest.has(cell))
+  prove every cell: Cell { paper.has(cell) == sheet.is_paper(cell) }
+  prove every cell: Cell { not unseen.has(cell) }
+  loose = paper.filter(cell => not largest.has(cell))
+  prove every cell: Cell {
+    loose.has(cell) == (sheet.is_paper(cell) and not largest.has(cell))
+  }
+
+  prove if not loose.is_empty() {
+    largest.has(largest[0]) and loose.has(loose[0]) and not are_joined(sheet, largest[0], loose[0])
+  }
+
+  loose
 }

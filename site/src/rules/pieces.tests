@@ -20,3 +20,7 @@ test "a sheet that's all holes isn't a piece at all" {
   sheet = sheet_of(["OO", "OO"])
   expect not is_one_piece(sheet) and scraps(sheet).is_empty()
 }
+
+test "of two pieces that are as large as each other, just one comes loose" {
+  expect scraps(sheet_of([".O..O.."])) == [cell(0, 0), cell(5, 0), cell(6, 0)]
+}

@@ -17,7 +17,7 @@ proof fn counts_agree(sheet: Sheet, line: Line, mark: Mark, end: Int) {
   if end > 0 { counts_agree(sheet, line, mark, end - 1) }
 }
 
-proof fn stacked_lines_match(sheet: Sheet, one: Line, other: Line) {
+pub proof fn stacked_lines_match(sheet: Sheet, one: Line, other: Line) {
   require sheet.creases.are_lines_stacked(one, other)
   claim sheet.count(one, :cut) == sheet.count(other, :cut)
 }
@@ -47,11 +47,6 @@ proof fn single_layer_decides_parity(sheet: Sheet, line: Line) {
   counts_agree(sheet, line, :cut, fold.length)
   holes_pair_up(sheet, line, fold.near, fold.near)
   holes_pair_up(sheet, line, fold.length - fold.far, fold.far)
-}
-
-spec fn is_within_reach(sheet: Sheet, line: Line, holes: Int) -> Bool {
-  sheet.count(line, :cut) <= holes <= sheet.count(line, :cut) + sheet.count(line, :blank)
-    and if has_only_pairs_left(sheet, line) { holes % 2 == sheet.count(line, :cut) % 2 }
 }
 
 // Along any stretch of a line, finishing a sheet can only add holes, and only in blank cells.
