@@ -6,7 +6,7 @@ import ./fold { Crease, Creases }
 import ./grid { Cell, Line, longest_side }
 import ./puzzle { Puzzle }
 import ./sheet { Sheet }
-import ./solver { Deduction, by_counting, cells_to_try, is_forced, next_deduction }
+import ./solver { Deduction, by_counting, cells_to_try, is_forced, is_well_argued, next_deduction }
 
 // A `deduce` has one or more cells that all take the same mark for the same reason.
 pub type Hint = smooth_out(Crease) | fold(Crease) | rub_out(Cell) | deduce(List<Deduction>)
@@ -18,7 +18,27 @@ pub fn hint(sheet: Sheet, puzzle: Puzzle) -> Hint? {
     every each in deductions { puzzle.answer.is_cut(each.cell) == (each.mark is :cut) }
   }
 
-  claim if result is some(:rub_out(cell)) { puzzle.answer.is_cut(cell) != sheet.is_cut(cell) }
+  claim if result is some(:rub_out(cell)) {
+    sheet.at(cell) is not :blank and puzzle.answer.is_cut(cell) != sheet.is_cut(cell)
+  }
+
+  // Nor does it have them make a wrong crease, or smooth out a right one.
+  claim if result is some(:fold(crease)) {
+    puzzle.answer.creases.has_crease(crease) and not sheet.creases.has_crease(crease)
+  }
+
+  claim if result is some(:smooth_out(crease)) {
+    sheet.creases.has_crease(crease) and not puzzle.answer.creases.has_crease(crease)
+  }
+
+  // The page words a hint from its first cell, so there is one, and its reason is true of them all.
+  claim if result is some(:deduce(deductions)) {
+    not deductions.is_empty() and every each in deductions {
+      sheet.creases.has(each.cell)
+        and is_well_argued(each, sheet, puzzle.clues)
+        and (each.mark, each.otherwise) == (deductions[0].mark, deductions[0].otherwise)
+    }
+  }
 
   answer = puzzle.answer
   if sheet.creases != answer.creases {
@@ -38,6 +58,7 @@ pub fn hint(sheet: Sheet, puzzle: Puzzle) -> Hint? {
 // A line that's full, or that has no room to spare, is easier to see than odds and evens.
 fn plain_deduction(sheet: Sheet, clues: Clues) -> Deduction? {
   claim if result is some(deduction) { is_forced(deduction, sheet, clues) }
+  claim if result is some(deduction) { is_well_argued(deduction, sheet, clues) }
 
   for count in clues.counts {
     for cell in cells_to_try(sheet, count) {
@@ -50,7 +71,10 @@ fn plain_deduction(sheet: Sheet, clues: Clues) -> Deduction? {
 }
 
 fn first_mistake(sheet: Sheet, answer: Sheet) -> Cell? {
-  claim if result is some(cell) { answer.is_cut(cell) != sheet.is_cut(cell) }
+  claim if result is some(cell) {
+    sheet.at(cell) is not :blank and answer.is_cut(cell) != sheet.is_cut(cell)
+  }
+
   claim if result is none and answer.creases == sheet.creases { finishes(answer, sheet) }
 
   // This looks past the edge of a small sheet too, since no type rules out a mark there.
@@ -61,13 +85,30 @@ fn first_mistake(sheet: Sheet, answer: Sheet) -> Cell? {
 
 // Adds the other cells of a line that its count settles in just the same way.
 fn with_its_like(first: Deduction, sheet: Sheet, clues: Clues) -> List<Deduction> {
+  proved require is_forced(first, sheet, clues) and is_well_argued(first, sheet, clues)
+  claim result.has(first)
+  claim every each in result {
+    is_forced(each, sheet, clues)
+      and is_well_argued(each, sheet, clues)
+      and each.mark == first.mark
+      and each.otherwise == first.otherwise
+  }
+
   count = first.otherwise.count() else return [first]
-  if not clues.counts.has(count) { return [first] }
   var like = List<Deduction>()
   for along in 0..sheet.length_of(count.line) {
+    invariant like.has(first)
+      or along <= if count.line.axis is :rows { first.cell.column } else { first.cell.row }
+    invariant every each in like {
+      is_forced(each, sheet, clues)
+        and is_well_argued(each, sheet, clues)
+        and each.mark == first.mark
+        and each.otherwise == first.otherwise
+    }
+
     cell = count.line.cell(along)
     if sheet.at(cell) is not :blank { continue }
-    found = by_counting(sheet, cell, count) else continue
+    found = if cell == first.cell { first } else { by_counting(sheet, cell, count) else continue }
     if found.mark == first.mark and found.otherwise == first.otherwise { like.push(found) }
   }
 

@@ -15,6 +15,7 @@ pub spec fn have_same_holes(one: Sheet, other: Sheet) -> Bool {
 // Only `Puzzle.of` can make one, so the page can't show a puzzle that breaks these claims.
 pub type Puzzle { pub readonly clues: Clues, pub readonly answer: Sheet }
   claim explains(@answer, @clues)
+  claim every count in @clues.counts { @answer.creases.has(count.line.cell(0)) }
   // No other set of creases explains the clues, however the sheet is cut.
   claim every other: Sheet {
     if explains(other, @clues) { other.creases == @answer.creases }
@@ -29,6 +30,7 @@ pub type Puzzle { pub readonly clues: Clues, pub readonly answer: Sheet }
 pub fn Puzzle.of(clues: Clues, creases: Creases) -> Puzzle? {
   claim if result is some(puzzle) { puzzle.clues == clues and puzzle.answer.creases == creases }
 
+  if not clues.counts.all(count => creases.has(count.line.cell(0))) { return none }
   answer = solve(creases, clues)
   if not answer.blanks().is_empty() or not clues.are_met_by(answer) { return none }
   for rival in clues.possible_creases() {

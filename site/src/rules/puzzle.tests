@@ -1,3 +1,5 @@
+import ./clues { Count }
+import ./grid { Line }
 import ./helpers { picture_of, sheet_of }
 
 test "clues that only one sheet explains make a puzzle" {
@@ -23,4 +25,11 @@ test "clues that two sets of cuts explain are rejected" {
 test "clues that leave the paper in pieces are rejected" {
   answer = sheet_of(["#O#", "#O#"])
   expect Puzzle.of(Clues.of(answer), answer.creases) is none
+}
+
+test "a count for a row that the sheet doesn't have is rejected" {
+  answer = sheet_of(["O##O#", "#####", "OOOOO"], across: (2, 0))
+  var clues = Clues.of(answer)
+  clues.counts.push(Count { line: Line { axis: :rows, place: 3 }, holes: 0 })
+  expect Puzzle.of(clues, answer.creases) is none
 }

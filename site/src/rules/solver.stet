@@ -1,9 +1,9 @@
 // Solves a puzzle as a person would, without guessing. A cell is only marked when the opposite mark
 // would be a fault that's there to see.
 import ./clues { Clues, Count, explains }
-import ./faults { Fault, count_fault, finishes, is_hopeless, is_torn }
+import ./faults { Fault, count_fault, finishes, is_hopeless, is_shown_by, is_torn }
 import ./fold { Creases }
-import ./grid { Cell }
+import ./grid { Cell, Line }
 import ./sheet { Mark, Sheet }
 
 // `otherwise` is what would go wrong if the cell had the opposite mark.
@@ -18,11 +18,41 @@ pub spec fn is_forced(deduction: Deduction, sheet: Sheet, clues: Clues) -> Bool 
   }
 }
 
+// The cell is still blank, and the opposite mark really would show the fault that's named.
+pub spec fn is_well_argued(deduction: Deduction, sheet: Sheet, clues: Clues) -> Bool {
+  Deduction { cell, mark, otherwise } = deduction
+  sheet.at(cell) is :blank
+    and mark is not :blank
+    and is_shown_by(otherwise, sheet.marked(cell, if mark is :cut { :kept } else { :cut }))
+    and if otherwise.count() is some(count) {
+      clues.counts.has(count) and is_in_line(sheet, cell, count.line)
+    } else {
+      otherwise is :torn and sheet.creases.has(cell)
+    }
+}
+
+pub spec fn is_in_line(sheet: Sheet, cell: Cell, line: Line) -> Bool {
+  match line.axis {
+    :columns => cell.column == line.place and cell.row < sheet.creases.height()
+    :rows => cell.row == line.place and cell.column < sheet.creases.width()
+  }
+}
+
 // What one count says about one cell.
 pub fn by_counting(sheet: Sheet, cell: Cell, count: Count) -> Deduction? {
   claim if result is some(deduction) {
     every clues: Clues {
       if clues.counts.has(count) { is_forced(deduction, sheet, clues) }
+    }
+  }
+
+  claim if result is some(deduction) {
+    deduction.cell == cell and deduction.otherwise.count() == count and every clues: Clues {
+      if clues.counts.has(count)
+          and sheet.at(cell) is :blank
+          and is_in_line(sheet, cell, count.line) {
+        is_well_argued(deduction, sheet, clues)
+      }
     }
   }
 
@@ -39,6 +69,10 @@ fn by_holding_together(sheet: Sheet, cell: Cell) -> Deduction? {
     every clues: Clues { is_forced(deduction, sheet, clues) }
   }
 
+  claim if result is some(deduction) and sheet.at(cell) is :blank and sheet.creases.has(cell) {
+    every clues: Clues { is_well_argued(deduction, sheet, clues) }
+  }
+
   if is_torn(sheet.marked(cell, :cut)) { return Deduction { cell, mark: :kept, otherwise: :torn } }
   if is_torn(sheet.marked(cell, :kept)) { return Deduction { cell, mark: :cut, otherwise: :torn } }
   none
@@ -46,6 +80,10 @@ fn by_holding_together(sheet: Sheet, cell: Cell) -> Deduction? {
 
 // A count can't tell apart blank cells that are equally thick, so one of each will do.
 pub fn cells_to_try(sheet: Sheet, count: Count) -> List<Cell> {
+  claim every cell in result {
+    sheet.at(cell) is :blank and is_in_line(sheet, cell, count.line)
+  }
+
   var cells = List<Cell>()
   for along in 0..sheet.length_of(count.line) {
     cell = count.line.cell(along)
@@ -60,6 +98,7 @@ pub fn cells_to_try(sheet: Sheet, count: Count) -> List<Cell> {
 // Counting comes first, since it's easier to follow than a tear.
 pub fn next_deduction(sheet: Sheet, clues: Clues) -> Deduction? {
   claim if result is some(deduction) { is_forced(deduction, sheet, clues) }
+  claim if result is some(deduction) { is_well_argued(deduction, sheet, clues) }
 
   for count in clues.counts {
     for cell in cells_to_try(sheet, count) {

@@ -1,0 +1,20 @@
+import ../rules/clues { Count }
+
+const five_in_row_2 = Count { line: Line { axis: :rows, place: 1 }, holes: 5 }
+
+fn advice(mark: Mark, otherwise: Fault) -> Text {
+  hint(:deduce([Deduction { cell: Cell { column: 3, row: 1 }, mark, otherwise }]))
+    .replace(" the ringed cell (row 2, column 4), since", ":")
+}
+
+test "a hint's words give its own reason" {
+  expect advice(:kept, :too_many(five_in_row_2))
+    == "Keep: a snip there would give row 2 too many holes."
+  expect advice(:cut, :too_few(five_in_row_2)) == "Cut: row 2 can't reach 5 holes any other way."
+  expect advice(:cut, :odd(five_in_row_2))
+    == "Cut: the rest of row 2 is cut in pairs, which can't bring it to 5."
+  expect advice(:kept, :odd(five_in_row_2))
+    == "Keep: a snip there would leave row 2 an odd number short, with only pairs to cut."
+  expect advice(:cut, :torn) == "Cut: holes have walled it off from the paper that you're keeping."
+  expect advice(:kept, :torn) == "Keep: a snip there would part the paper that you're keeping."
+}
