@@ -1,6 +1,7 @@
 // The ways in which a sheet that's partly marked can be seen to be beyond saving.
 import ./clues { Clues, Count, explains }
-import ./grid { Cell, Line }
+import ./fold { twin }
+import ./grid { Cell, Grid, Line, Place }
 import ./pieces { are_joined, holds_together, lifts_away, piece_with }
 import ./sheet { Mark, Sheet }
 
@@ -23,6 +24,12 @@ pub spec fn finishes(answer: Sheet, sheet: Sheet) -> Bool {
   answer.creases == sheet.creases and every cell: Cell {
     sheet.at(cell) is :blank or answer.is_cut(cell) == sheet.is_cut(cell)
   }
+}
+
+// `later` has every mark that's on `sheet`, and maybe more.
+pub spec fn adds_to(later: Sheet, sheet: Sheet) -> Bool {
+  later.creases == sheet.creases
+    and every cell: Cell { sheet.at(cell) is :blank or later.at(cell) == sheet.at(cell) }
 }
 
 pub spec fn is_hopeless(sheet: Sheet, clues: Clues) -> Bool {

@@ -224,3 +224,15 @@ pub proof fn creases_settle_the_folding(made: Creases, wanted: Creases) {
   flaps_follow_creases(made, wanted, :columns)
   flaps_follow_creases(made, wanted, :rows)
 }
+
+pub proof fn same_creases_fold_alike(one: Creases, other: Creases) {
+  require every crease: Crease { one.has_crease(crease) == other.has_crease(crease) }
+  claim if one.width() == other.width() and one.height() == other.height() { one == other }
+
+  if one.width() == other.width() and one.height() == other.height() {
+    flaps_follow_creases(one, other, :columns)
+    flaps_follow_creases(one, other, :rows)
+    flaps_follow_creases(other, one, :columns)
+    flaps_follow_creases(other, one, :rows)
+  }
+}

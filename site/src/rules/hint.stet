@@ -1,18 +1,27 @@
 // The next thing to do, for a player who's stuck.
 import ./attempt { Attempt }
-import ./clues { Clues }
+import ./clues { Clues, explains }
 import ./faults { finishes }
-import ./fold { Crease, Creases }
+import ./fold { Crease, Creases, same_creases_fold_alike }
 import ./grid { Cell, Line, longest_side }
-import ./puzzle { Puzzle }
+import ./puzzle { Puzzle, same_holes_explain }
 import ./sheet { Sheet }
-import ./solver { Deduction, by_counting, cells_to_try, is_forced, is_well_argued, next_deduction }
+import ./solver {
+  Deduction, by_counting, cells_to_try, is_dead_end, is_forced, is_well_argued, next_deduction,
+}
 
 // A `deduce` has one or more cells that all take the same mark for the same reason.
 pub type Hint = smooth_out(Crease) | fold(Crease) | rub_out(Cell) | deduce(List<Deduction>)
 
 // Mistakes come first, since nothing that's deduced from one could be trusted.
 pub fn hint(sheet: Sheet, puzzle: Puzzle) -> Hint? {
+  // There's always a hint until the banner is finished.
+  claim if result is none
+      and sheet.creases.width() == puzzle.clues.width
+      and sheet.creases.height() == puzzle.clues.height {
+    explains(sheet, puzzle.clues)
+  }
+
   // A hint never has the player cut or keep the wrong cell, or take back a mark that was right.
   claim if result is some(:deduce(deductions)) {
     every each in deductions { puzzle.answer.is_cut(each.cell) == (each.mark is :cut) }
@@ -47,11 +56,21 @@ pub fn hint(sheet: Sheet, puzzle: Puzzle) -> Hint? {
       return :smooth_out(wrong)
     }
 
-    return :fold(try right.first_where(crease => not made.has(crease)))
+    missing = right.first_where(crease => not made.has(crease)) else {
+      proof same_creases_fold_alike(sheet.creases, answer.creases)
+      return none
+    }
+
+    return :fold(missing)
   }
 
   if first_mistake(sheet, answer) is some(cell) { return :rub_out(cell) }
-  first = plain_deduction(sheet, puzzle.clues) else try next_deduction(sheet, puzzle.clues)
+  first = plain_deduction(sheet, puzzle.clues) else next_deduction(sheet, puzzle.clues) else {
+    prove is_dead_end(sheet, puzzle.clues)
+    proof same_holes_explain(puzzle, sheet)
+    return none
+  }
+
   :deduce(with_its_like(first, sheet, puzzle.clues))
 }
 

@@ -2,9 +2,10 @@
 import ./clues { Clues, explains }
 import ./faults { crease_fault, first_fault }
 import ./fold { Creases }
-import ./grid { Cell }
+import ./grid { Cell, Grid }
+import ./pieces { holds_together, lifts_away }
 import ./sheet { Sheet }
-import ./solver { solve }
+import ./solver { is_dead_end, solve }
 
 pub spec fn have_same_holes(one: Sheet, other: Sheet) -> Bool {
   every cell: Cell {
@@ -23,6 +24,12 @@ pub type Puzzle { pub readonly clues: Clues, pub readonly answer: Sheet }
   // Nor do any other cuts.
   claim every other: Sheet {
     if explains(other, @clues) { have_same_holes(@answer, other) }
+  }
+  // A player who makes no mistake never has to guess a cell.
+  claim every played: Sheet {
+    if played.creases == @answer.creases and is_dead_end(played, @clues) {
+      have_same_holes(@answer, played)
+    }
   }
 
 // Rejects the clues unless reasoning alone fills in the sheet with these creases, and rules out
@@ -57,4 +64,30 @@ pub fn Puzzle.decoys(self) -> Int {
   @clues.possible_creases().count(creases => {
     creases != @answer.creases and crease_fault(Sheet(creases), @clues) is none
   })
+}
+
+// Cutting the answer's holes, with its creases in place, always finishes the banner.
+pub proof fn same_holes_explain(puzzle: Puzzle, sheet: Sheet) {
+  require sheet.creases == puzzle.answer.creases, have_same_holes(puzzle.answer, sheet)
+  claim explains(sheet, puzzle.clues)
+
+  spec answer = puzzle.answer
+  prove every count in puzzle.clues.counts {
+    sheet.count(count.line, :cut) == answer.count(count.line, :cut)
+  } by {
+    prove every along in 0..sheet.length_of(count.line) {
+      sheet.is_cut(count.line.cell(along)) == answer.is_cut(count.line.cell(along))
+    } by {
+      same_hole(answer, sheet, count.line.cell(along))
+    }
+  }
+
+  prove every cell: Cell { sheet.is_paper(cell) == answer.is_paper(cell) }
+  prove every part: Grid<Bool> { lifts_away(sheet, part) == lifts_away(answer, part) }
+  prove holds_together(sheet)
+}
+
+proof fn same_hole(one: Sheet, other: Sheet, cell: Cell) {
+  require have_same_holes(one, other), one.creases.has(cell)
+  claim one.is_cut(cell) == other.is_cut(cell)
 }

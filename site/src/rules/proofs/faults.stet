@@ -83,3 +83,132 @@ proof fn finishing_stays_within_reach(answer: Sheet, sheet: Sheet, line: Line) {
   single_layer_decides_parity(answer, line)
   single_layer_decides_parity(sheet, line)
 }
+
+// No further mark can hide a fault.
+pub proof fn faults_stay(later: Sheet, sheet: Sheet, fault: Fault) {
+  require adds_to(later, sheet), is_shown_by(fault, sheet)
+  claim if fault.count() is some(count) { not is_within_reach(later, count.line, count.holes) }
+  claim if fault is :torn { has_parted_cells(later) }
+
+  if fault.count() is some(count) {
+    prove finishes(later, sheet)
+    finishing_stays_within_reach(later, sheet, count.line)
+    room_only_shrinks(later, sheet, count.line, sheet.length_of(count.line))
+    counts_agree(sheet, count.line, :cut, sheet.length_of(count.line))
+    counts_agree(sheet, count.line, :blank, sheet.length_of(count.line))
+    counts_agree(later, count.line, :cut, sheet.length_of(count.line))
+    counts_agree(later, count.line, :blank, sheet.length_of(count.line))
+    prove if has_only_pairs_left(sheet, count.line) { has_only_pairs_left(later, count.line) } by {
+      prove every along in 0..sheet.length_of(count.line) {
+        sheet.at(count.line.cell(along)) is :blank or later.at(count.line.cell(along)) is not :blank
+      } by {
+        marks_stay(later, sheet, count.line.cell(along))
+      }
+    }
+  }
+
+  prove every part: Grid<Bool> {
+    if lifts_away(sheet, part) { lifts_away(later, part) }
+  }
+}
+
+proof fn marks_stay(later: Sheet, sheet: Sheet, cell: Cell) {
+  require adds_to(later, sheet)
+  claim sheet.at(cell) is :blank or later.at(cell) == sheet.at(cell)
+}
+
+proof fn room_only_shrinks(later: Sheet, sheet: Sheet, line: Line, end: Int) {
+  require adds_to(later, sheet), 0 <= end <= sheet.length_of(line)
+  claim count_before(later, line, :cut, end) + count_before(later, line, :blank, end)
+    <= count_before(sheet, line, :cut, end) + count_before(sheet, line, :blank, end)
+
+  if end > 0 {
+    room_only_shrinks(later, sheet, line, end - 1)
+    marks_stay(later, sheet, line.cell(end - 1))
+  }
+}
+
+// Marking a blank cell moves it, and its twin if it has one, from the blanks to that mark.
+proof fn marking_moves_a_stack(
+  sheet: Sheet,
+  line: Line,
+  along: Place,
+  mark: Mark,
+  counted: Mark,
+  end: Int,
+) {
+  require along < sheet.length_of(line), 0 <= end <= sheet.length_of(line)
+  require sheet.at(line.cell(along)) is :blank
+
+  spec other = twin(sheet.creases.of(line.axis.other()), along)
+  spec moved = Int(along < end) + Int(other != along and other < end)
+  claim count_before(sheet.marked(line.cell(along), mark), line, counted, end)
+    == count_before(sheet, line, counted, end)
+      + (if counted == mark { moved } else { 0 })
+      - (if counted is :blank { moved } else { 0 })
+
+  if end > 0 {
+    marking_moves_a_stack(sheet, line, along, mark, counted, end - 1)
+    prove sheet.creases.are_stacked(line.cell(along), line.cell(end - 1))
+      == (end - 1 == along or end - 1 == other)
+  }
+}
+
+proof fn count_after_marking(sheet: Sheet, line: Line, along: Place, mark: Mark, counted: Mark) {
+  require along < sheet.length_of(line), sheet.at(line.cell(along)) is :blank
+
+  spec moved = if sheet.creases.of(line.axis.other()).is_doubled(along) { 2 } else { 1 }
+  claim sheet.marked(line.cell(along), mark).count(line, counted)
+    == sheet.count(line, counted)
+      + (if counted == mark { moved } else { 0 })
+      - (if counted is :blank { moved } else { 0 })
+
+  marking_moves_a_stack(sheet, line, along, mark, counted, sheet.length_of(line))
+  counts_agree(sheet, line, counted, sheet.length_of(line))
+  counts_agree(sheet.marked(line.cell(along), mark), line, counted, sheet.length_of(line))
+}
+
+// A count can't tell apart two blank cells of its line that are equally thick.
+pub proof fn equally_thick_cells_are_alike(
+  sheet: Sheet,
+  count: Count,
+  one: Place,
+  other: Place,
+  mark: Mark,
+) {
+  spec line = count.line
+
+  require one < sheet.length_of(line), other < sheet.length_of(line), mark is not :blank
+  require sheet.at(line.cell(one)) is :blank, sheet.at(line.cell(other)) is :blank
+  require sheet.creases.layers(line.cell(one)) == sheet.creases.layers(line.cell(other))
+
+  spec first = sheet.marked(line.cell(one), mark)
+  spec second = sheet.marked(line.cell(other), mark)
+  claim is_within_reach(first, line, count.holes) == is_within_reach(second, line, count.holes)
+
+  spec fold = sheet.creases.of(line.axis.other())
+  prove fold.is_doubled(one) == fold.is_doubled(other)
+  count_after_marking(sheet, line, one, mark, :cut)
+  count_after_marking(sheet, line, one, mark, :blank)
+  count_after_marking(sheet, line, other, mark, :cut)
+  count_after_marking(sheet, line, other, mark, :blank)
+  pairs_after_marking(sheet, line, one, mark)
+  pairs_after_marking(sheet, line, other, mark)
+  prove has_only_pairs_left(first, line) == has_only_pairs_left(second, line)
+}
+
+proof fn pairs_after_marking(sheet: Sheet, line: Line, marked: Place, mark: Mark) {
+  require marked < sheet.length_of(line), mark is not :blank
+
+  spec fold = sheet.creases.of(line.axis.other())
+  claim has_only_pairs_left(sheet.marked(line.cell(marked), mark), line)
+    == every along in 0..fold.length {
+      along == marked or fold.is_doubled(along) or sheet.at(line.cell(along)) is not :blank
+    }
+
+  prove every along in 0..fold.length {
+    if not fold.is_doubled(along) {
+      sheet.creases.are_stacked(line.cell(marked), line.cell(along)) == (along == marked)
+    }
+  }
+}

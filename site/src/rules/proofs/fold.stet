@@ -2,7 +2,7 @@
 part of fold
 
 // The row or column that lies against this one, or else this one itself.
-spec fn twin(fold: Fold, place: Place) -> Place {
+pub spec fn twin(fold: Fold, place: Place) -> Place {
   require place < fold.length
 
   if place < 2 * fold.near { return 2 * fold.near - 1 - place }
