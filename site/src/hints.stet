@@ -1,7 +1,7 @@
 // The hint that's on show.
 import ./game
 import ./rules/attempt { Attempt }
-import ./rules/hint { follow, hint }
+import ./rules/hint { follow_hint, hint }
 import ./rules/level { PuzzleId }
 
 // A hint shows for only as long as the sheet is as it was when the player asked.
@@ -18,12 +18,12 @@ pub live cells = @shown?.cells() else []
 // The first press explains a step, and the second takes it.
 pub fn press() {
   if game.is_solved { return }
-  step = @shown else {
+  if @shown is none {
     @asked_about = (game.id, game.attempt)
     return
   }
 
   @asked_about = none
-  clues = game.clues
-  game.take_step(it => follow(edit it, step, clues))
+  puzzle = game.puzzle
+  game.take_step(it => follow_hint(edit it, puzzle))
 }

@@ -22,7 +22,8 @@ pub fn Attempt.fits(self, clues: Clues) -> Bool {
     and @creases.height() == clues.height
     and @creases.columns.crease_count() <= clues.column_creases
     and @creases.rows.crease_count() <= clues.row_creases
-    and (@cuts + @keeps).all(cell => @creases.has(cell))
+    and @cuts.all(cell => @creases.has(cell))
+    and @keeps.all(cell => @creases.has(cell))
 }
 
 pub fn Attempt.is_untouched(self) -> Bool {

@@ -1,5 +1,5 @@
 // The next thing to do, for a player who's stuck.
-import ./attempt { Attempt }
+import ./attempt { Attempt, mark_at }
 import ./clues { Clues, explains }
 import ./faults { finishes }
 import ./fold { Crease, Creases, same_creases_fold_alike }
@@ -38,6 +38,17 @@ pub fn hint(sheet: Sheet, puzzle: Puzzle) -> Hint? {
 
   claim if result is some(:smooth_out(crease)) {
     sheet.creases.has_crease(crease) and not puzzle.answer.creases.has_crease(crease)
+  }
+
+  // The creases are put right before any cell is, and a wrong one goes before another is made.
+  claim if result is some(step) {
+    (step is :fold(_) | :smooth_out(_)) == (sheet.creases != puzzle.answer.creases)
+  }
+
+  claim if result is some(:fold(_)) {
+    every crease: Crease {
+      if sheet.creases.has_crease(crease) { puzzle.answer.creases.has_crease(crease) }
+    }
   }
 
   // The page words a hint from its first cell, so there is one, and its reason is true of them all.
@@ -148,10 +159,62 @@ pub fn Hint.line(self) -> Line? {
   first.otherwise.count()?.line
 }
 
-pub fn follow(edit attempt: Attempt, hint: Hint, clues: Clues) {
-  match hint {
-    :smooth_out(crease) | :fold(crease) => attempt.toggle_crease(crease, clues)
-    :rub_out(cell) => attempt.mark(cell, :blank)
-    :deduce(deductions) => for each in deductions { attempt.mark(each.cell, each.mark) }
+// Does what the hint says.
+pub fn follow_hint(edit attempt: Attempt, puzzle: Puzzle) {
+  claim if (old attempt).fits(puzzle.clues) {
+    attempt.fits(puzzle.clues)
+      and (is_nearer(attempt, old attempt, puzzle.answer)
+        or explains(attempt.sheet(), puzzle.clues))
   }
+
+  spec before = attempt
+  sheet = attempt.sheet()
+  match hint(sheet, puzzle) else return {
+    :smooth_out(crease) | :fold(crease) => {
+      attempt.toggle_crease(crease, puzzle.clues)
+      prove if before.fits(puzzle.clues) { has_right(attempt.creases, crease, puzzle.answer) }
+    }
+    :rub_out(cell) => {
+      attempt.mark(cell, :blank)
+      prove score(attempt, cell, puzzle.answer) > score(before, cell, puzzle.answer)
+    }
+    :deduce(deductions) => for done, each in deductions {
+      invariant attempt.creases == before.creases
+      invariant if before.fits(puzzle.clues) { attempt.fits(puzzle.clues) }
+      invariant done == 0 or score(attempt, deductions[0].cell, puzzle.answer) == 2
+      invariant every cell: Cell {
+        score(attempt, cell, puzzle.answer) >= score(before, cell, puzzle.answer)
+      }
+
+      attempt.mark(each.cell, each.mark)
+    }
+  }
+}
+
+// Something has been put right and nothing spoiled: first among the creases, and then among the
+// cells. There are only so many of each, so that can't go on for ever.
+spec fn is_nearer(now: Attempt, before: Attempt, answer: Sheet) -> Bool {
+  if before.creases != answer.creases {
+    return (any crease: Crease {
+      has_right(now.creases, crease, answer) and not has_right(before.creases, crease, answer)
+    })
+      and every crease: Crease {
+        has_right(now.creases, crease, answer) or not has_right(before.creases, crease, answer)
+      }
+  }
+
+  now.creases == answer.creases
+    and (any cell: Cell { score(now, cell, answer) > score(before, cell, answer) })
+    and every cell: Cell { score(now, cell, answer) >= score(before, cell, answer) }
+}
+
+spec fn has_right(creases: Creases, crease: Crease, answer: Sheet) -> Bool {
+  creases.has_crease(crease) == answer.creases.has_crease(crease)
+}
+
+// A wrong mark scores 0, a blank 1 and a right mark 2.
+spec fn score(attempt: Attempt, cell: Cell, answer: Sheet) -> Int {
+  mark = mark_at(attempt, cell)
+  if mark is :blank { return 1 }
+  if (mark is :cut) == answer.is_cut(cell) { 2 } else { 0 }
 }

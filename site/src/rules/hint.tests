@@ -25,7 +25,8 @@ test "whatever a player has done, following the hints solves the puzzle" (
   // No stack needs more than two hints, which are to rub it out and to mark it.
   for _ in 0..2 * level.width * level.height {
     if puzzle.clues.are_met_by(attempt.sheet()) { break }
-    follow(edit attempt, hint(attempt.sheet(), puzzle) else panic("there's no hint"), puzzle.clues)
+    expect hint(attempt.sheet(), puzzle) is not none
+    follow_hint(edit attempt, puzzle)
   }
 
   expect attempt.creases == puzzle.answer.creases
