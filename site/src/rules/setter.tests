@@ -58,7 +58,8 @@ test "every level gets a lacy banner of its size, with some counts hidden" {
 }
 
 // The rest of this file is a slow model of the rules, which shares no code with them. It's for the
-// smallest level, whose one crease runs down the sheet. A row is a string such as "O##O#".
+// smallest level, whose one crease runs down the sheet, and brute_force.tests has another for every
+// level. A row is a string such as "O##O#".
 fn rows_that_fold_at(crease: Int) -> List<Text> {
   var rows = List<Text>()
   for bits in 0..128 {
