@@ -32,6 +32,10 @@ pub live sheet = @attempt.sheet()
 pub live standing = verdict(@sheet, @clues)
 pub live is_solved = @standing is :solved
 
+// What was saved of this puzzle when this tab last looked. It differs from `attempt` if a save
+// failed.
+var last_saved = @attempt
+
 // The banner on the table, if it was finished since its puzzle was opened.
 pub var just_finished: Banner? = none
 
@@ -47,21 +51,23 @@ fn linked_puzzle() -> PuzzleId? { PuzzleId.from_slug(try router.query("banner"))
 pub fn open(id: PuzzleId) {
   if id == @id { return }
   @id = id
-  @attempt = saved.attempt_at(id, @clues)
-  @stroke = none
-  @just_finished = none
-  @history.clear()
+  take_up(saved.attempt_at(id, @clues))
   saved.set_last_played(id)
   router.replace("?banner={id.slug()}")
 }
 
+fn take_up(work: Attempt) {
+  @attempt = work
+  @last_saved = work
+  @stroke = none
+  @just_finished = none
+  @history.clear()
+}
+
 // Takes over what another tab has done to this puzzle, so that neither tab erases the other's work.
 pub fn catch_up() {
-  theirs = saved.unfinished(@id, @clues) else return
-  if theirs == @attempt { return }
-  @attempt = theirs
-  @stroke = none
-  @history.clear()
+  theirs = saved.attempt_at(@id, @clues)
+  if theirs != @last_saved { take_up(theirs) }
 }
 
 pub fn pick_up(tool: Tool) { @tool = tool }
@@ -77,6 +83,7 @@ pub fn take_step(change: fn(edit Attempt)) {
 fn save() {
   saved.keep_attempt(@id, @attempt)
   if @is_solved { finish() }
+  @last_saved = saved.attempt_at(@id, @clues)
 }
 
 fn finish() {

@@ -15,7 +15,7 @@ data Progress is Json {
 live progress = storage.slot("progress", Progress {}, on.outside_change: game.catch_up())
 
 // The string has a slot of its own, since it only grows, and needn't be written at each snip.
-live string = storage.slot("banners", List<Banner>())
+live string = storage.slot("banners", List<Banner>(), on.outside_change: game.catch_up())
 
 pub live last_played = @progress.value.last_played
 
@@ -32,7 +32,7 @@ pub fn next_unfinished(from: PuzzleId) -> PuzzleId {
 
 pub fn set_last_played(id: PuzzleId) { @progress.change(it => it.last_played = id) }
 
-pub fn unfinished(id: PuzzleId, clues: Clues) -> Attempt? {
+fn unfinished(id: PuzzleId, clues: Clues) -> Attempt? {
   found = try @progress.value.unfinished.get(id)
   if found.fits(clues) { found } else { none }
 }
@@ -47,13 +47,11 @@ pub fn attempt_at(id: PuzzleId, clues: Clues) -> Attempt {
 }
 
 pub fn keep_attempt(id: PuzzleId, attempt: Attempt) {
+  // A blank sheet needn't be saved, unless the puzzle would otherwise open on its banner.
+  is_needless = attempt.is_untouched() and not is_finished(id)
   @progress.change(it => {
     it.last_played = id
-    if attempt.is_untouched() {
-      _ = it.unfinished.swap_remove(id)
-    } else {
-      it.unfinished[id] = attempt
-    }
+    if is_needless { _ = it.unfinished.swap_remove(id) } else { it.unfinished[id] = attempt }
   })
 }
 

@@ -1,5 +1,6 @@
-import test_tabs { css, open_tab, wait }
-import ./playing { cell, finish, picture }
+import random
+import test_tabs { BrowserTab, css, open_tab, wait }
+import ./playing { all_but_finish, cell, finish, picture }
 
 with test_tabs
 
@@ -72,6 +73,83 @@ test "two tabs on one puzzle share their work, and Undo can't erase the other's"
   second.click(cell(1, 2))
   expect picture(first)[0] == "OO....." and picture(second)[0] == "OO....."
   expect first.is_disabled("Undo") and second.is_enabled("Undo")
+}
+
+test "clearing the sheet in one tab clears it in the other" {
+  first = open_tab("/")
+  second = open_tab("/")
+  first.click(cell(1, 1))
+  expect picture(second)[0] == "O......"
+  first.click(each("Start over", "Undo", cell(1, 1)))
+  expect picture(first)[0] == "......." and picture(second)[0] == "......."
+  second.click(cell(1, 2))
+  expect picture(first)[0] == ".O....."
+}
+
+test "finishing a banner, and cutting it again, both reach the other tab and outlast a reload" {
+  first = open_tab("/")
+  second = open_tab("/")
+  finish(first)
+  expect picture(second) == picture(first) and second.is_visible("Next banner")
+  second.click("Cut it again")
+  wait(2s)
+  expect picture(first)[1] == "......." and first.count(css("dialog")) == 0
+  second.reload()
+  expect picture(second)[1] == "......." and second.count(css(".hung")) == 1
+}
+
+test "work on another puzzle leaves alone what this tab couldn't save" {
+  first = open_tab("/?banner=doorway-1")
+  second = open_tab("/?banner=doorway-2")
+  first.click(cell(1, 1))
+  first.set_storage_full(true)
+  first.click(cell(1, 2))
+  first.set_storage_full(false)
+  second.click(cell(1, 3))
+  expect picture(first)[0] == "OO....." and first.is_enabled("Undo")
+}
+
+test "work on another puzzle doesn't hold up a banner's showing" {
+  first = open_tab("/?banner=doorway-1")
+  second = open_tab("/?banner=doorway-2")
+  first.right_click(cell(1, 1))
+  finish(first)
+  second.click(cell(1, 3))
+  wait(1s)
+  expect first.count(css("dialog")) == 1 and second.count(css("dialog")) == 0
+}
+
+type Move = snip | dot | crease | undo | redo | start_over | hint | reload
+
+fn make_move(tab: BrowserTab, move: Move) {
+  match move {
+    :snip => tab.click(cell(1, 7))
+    :dot => tab.right_click(cell(1, 1))
+    :crease => tab.click("Crease between columns 2 and 3")
+    :undo => tab.press("control+z")
+    :redo => tab.press("control+shift+z")
+    :start_over => if tab.is_enabled("Start over") { tab.click("Start over") }
+    :hint => for _ in 0..2 { tab.press("h") }
+    :reload => tab.reload()
+  }
+}
+
+fn board(tab: BrowserTab) -> List<Int> {
+  [".cell.cut", ".cell.kept", ".crease", ".hung"].map(part => tab.count(css("{part}")))
+}
+
+// Each case takes seconds to start in Chromium, so this plays two long sessions and not many short.
+test "whatever is done in two tabs on one puzzle, they show the same sheet" {
+  set_time_limit(120s)
+  tabs = [open_tab("/"), open_tab("/")]
+  var rng = random.new(each(1, 2))
+  all_but_finish(tabs[0])
+  tabs[1].click(cell(1, 7))
+  tabs[0].click("Cut it again")
+  for _ in 0..60 {
+    make_move(tabs[rng.below(2)], Move.all[rng.below(Move.all.size)])
+    expect board(tabs[0]) == board(tabs[1])
+  }
 }
 
 test "the game goes on when the browser has no room to save it" {
