@@ -1,25 +1,56 @@
 // What the browser keeps from one visit to the next.
-import json { Json }
+import json { Json, RawJson }
 import storage
 import ./game
 import ./rules/attempt { Attempt }
 import ./rules/banner { Banner, hang }
 import ./rules/clues { Clues }
 import ./rules/level { PuzzleId }
+import ./rules/saved_string { SavedString, decode }
 
 data Progress is Json {
   last_played: PuzzleId = PuzzleId { level: :doorway, number: 1 },
   unfinished: Map<PuzzleId, Attempt> = Map(),
 }
 
-live progress = storage.slot("progress", Progress {}, on.outside_change: game.catch_up())
+data RawProgress is Json { last_played: RawJson?, unfinished: List<RawJson> = [] }
+
+// Each part is read by itself, so that one bad part doesn't lose the work on every puzzle.
+fn read_progress(text: Str) -> Progress? {
+  if decode<Progress>(text) is some(whole) { return whole }
+  raw = try json.try_decode<RawProgress>(text)
+  var found = Progress {}
+  if json.try_decode<PuzzleId>(raw.last_played?.text() else "") is some(id) {
+    found.last_played = id
+  }
+
+  for entry in raw.unfinished {
+    (id, attempt) = json.try_decode<(PuzzleId, Attempt)>(entry.text()) else continue
+    found.unfinished[id] = attempt
+  }
+
+  found
+}
+
+live progress = storage.slot(
+  "progress",
+  Progress {},
+  from_text: read_progress,
+  on.outside_change: game.catch_up(),
+)
 
 // The string has a slot of its own, since it only grows, and needn't be written at each snip.
-live string = storage.slot("banners", List<Banner>(), on.outside_change: game.catch_up())
+live string = storage.slot(
+  "banners",
+  SavedString {},
+  from_text: SavedString.from_text,
+  to_text: SavedString.to_text,
+  on.outside_change: game.catch_up(),
+)
 
 pub live last_played = @progress.value.last_played
 
-pub live banners = @string.value
+pub live banners = @string.value.banners
 
 pub fn is_finished(id: PuzzleId) -> Bool { @banners.any(banner => banner.id == id) }
 
@@ -56,7 +87,7 @@ pub fn keep_attempt(id: PuzzleId, attempt: Attempt) {
 }
 
 pub fn keep_banner(banner: Banner) {
-  @string.change(it => hang(edit it, banner))
+  @string.change(it => hang(edit it.banners, banner))
   if not @string.has_failed {
     @progress.change(it => _ = it.unfinished.swap_remove(banner.id))
   }

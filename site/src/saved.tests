@@ -55,6 +55,19 @@ test "saved work for a sheet of another size is ignored" {
   expect picture(tab)[0] == "......."
 }
 
+test "saved work that can't be read doesn't lose the work on another puzzle" {
+  tab = open_tab("/")
+  tab.click(cell(1, 1))
+  tab.click("Patio, 9 by 7")
+  tab.click(cell(1, 2))
+  text = tab.stored(:local, "progress") else ""
+  (sound, damaged) = each((`"patio"`, `"cathedral"`), (`"length":9`, `"length":99`))
+  expect text.contains(sound)
+  tab.store(:local, "progress", text.replace(sound, damaged))
+  tab.visit("/?banner=doorway-1")
+  expect picture(tab)[0] == "O......"
+}
+
 test "two tabs on different puzzles don't lose each other's work" {
   first = open_tab("/?banner=doorway-1")
   second = open_tab("/?banner=doorway-2")

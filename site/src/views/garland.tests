@@ -63,6 +63,18 @@ test "a level opens on its first puzzle that isn't on the string" {
   expect picture(tab)[1] == "OOOO..." and tab.count(css(".tick")) == 1
 }
 
+test "a saved banner that can't be read hides no other, and isn't erased" {
+  tab = open_tab("/")
+  finish(tab)
+  good = (tab.stored(:local, "banners") else "").strip_prefix("[") else panic("it's a list")
+  bad = each(`{"id":{"level":"cathedral","number":1},"work":{}}`, "null")
+  tab.store(:local, "banners", "[{bad},{good}")
+  tab.visit("/?banner=doorway-2")
+  expect tab.count(css(".hung")) == 1 and first_on_string(tab) == "See Doorway No. 1"
+  finish_second(tab)
+  expect tab.count(css(".hung")) == 2 and (tab.stored(:local, "banners") else "").contains(bad)
+}
+
 test "banners that are finished in two tabs hang on one string" {
   first = open_tab("/?banner=doorway-1")
   second = open_tab("/?banner=doorway-2")
