@@ -89,7 +89,8 @@ fn save() {
 fn finish() {
   @stroke = none
   @history.clear()
-  finished = Banner { id: @id, work: Attempt { ..@attempt, keeps: [] } }
+  finished = Banner.of(@id, @clues, Attempt { ..@attempt, keeps: [] })
+    else panic("a solved sheet makes a banner")
   saved.keep_banner(finished)
   @just_finished = finished
 }

@@ -48,6 +48,17 @@ live string = storage.slot(
   on.outside_change: game.catch_up(),
 )
 
+// A banner that was saved without its clues can only be checked by setting its puzzle. Saving the
+// string again spares each later visit that wait.
+task save_missing_clues {
+  text = Storage.get(:local, "banners") else return
+  @string.read_again()
+  found = @string.found else return
+  if found.to_text() != text {
+    _ = Storage.set_if_unchanged(:local, "banners", text, found.to_text())
+  }
+}
+
 pub live last_played = @progress.value.last_played
 
 pub live banners = @string.value.banners
@@ -71,7 +82,7 @@ fn unfinished(id: PuzzleId, clues: Clues) -> Attempt? {
 pub fn attempt_at(id: PuzzleId, clues: Clues) -> Attempt {
   if unfinished(id, clues) is some(found) { return found }
   for banner in @banners {
-    if banner.id == id and banner.work.fits(clues) { return banner.work }
+    if banner.id == id and banner.clues == clues and banner.work.fits(clues) { return banner.work }
   }
 
   Attempt(clues)

@@ -1,11 +1,46 @@
 // A finished banner.
 import json { Json }
 import ./attempt { Attempt }
+import ./clues { Clues, explains }
 import ./level { PuzzleId }
+import ./setter { set_puzzle }
 
-// It keeps its own creases and cuts, so that a long string can be drawn without setting each puzzle
-// again.
-pub data Banner is Json { key id: PuzzleId, work: Attempt }
+// It keeps its own creases, cuts and clues, so that a long string can be checked and drawn without
+// setting each puzzle again. Only `Banner.of` can make one, even from what's saved.
+pub type Banner {
+  pub readonly key id: PuzzleId,
+  pub readonly clues: Clues,
+  pub readonly work: Attempt,
+}
+  claim explains(@work.sheet(), @clues)
+  claim @id.level.suits(@clues)
+
+pub fn Banner.of(id: PuzzleId, clues: Clues, work: Attempt) -> Banner? {
+  claim (result is not none) == (id.level.suits(clues) and explains(work.sheet(), clues))
+  claim if result is some(banner) {
+    banner.id == id and banner.clues == clues and banner.work == work
+  }
+
+  if id.level.suits(clues) and clues.are_met_by(work.sheet()) {
+    Banner { id, clues, work }
+  } else {
+    none
+  }
+}
+
+// The first version of the page saved no clues.
+pub data SavedBanner is Json { id: PuzzleId, work: Attempt, clues: Clues? = none }
+
+pub Banner is Json
+
+pub Banner is StandIn {
+  fn stand_in(self) -> SavedBanner { SavedBanner { id: @id, work: @work, clues: @clues } }
+
+  fn from_stand_in(take saved: SavedBanner) -> Banner? {
+    clues = saved.clues else set_puzzle(saved.id.level, saved.id.number).clues
+    Banner.of(saved.id, clues, saved.work)
+  }
+}
 
 // The string has the newest banner first.
 pub fn hang(edit string: List<Banner>, banner: Banner) {

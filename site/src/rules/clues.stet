@@ -1,15 +1,16 @@
 // What the player is told, and what it takes to explain it.
+import json { Json }
 import ./fold { Creases, Fold }
 import ./grid { Axis, Length, Line }
 import ./pieces { holds_together, is_one_piece }
 import ./sheet { Sheet }
 
 // The number of holes in one row or column of the open sheet.
-pub data Count { line: Line, holes: Int }
+pub data Count is Json { line: Line, holes: Int }
 
 // The player has to be told how many creases there are. Otherwise the same holes, cut one by one
 // in a sheet that was never folded, would explain any counts.
-pub data Clues {
+pub data Clues is Json {
   width: Length,
   height: Length,
   column_creases: Int,

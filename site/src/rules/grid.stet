@@ -41,13 +41,14 @@ fn part_way(start: Place, end: Place, step: Int, steps: Int) -> Place {
 }
 
 pub type Axis = columns | rows
+pub Axis is Json
 
 pub fn Axis.other(self) -> Axis {
   if self is :columns { :rows } else { :columns }
 }
 
 // One column, or one row.
-pub data Line { axis: Axis, place: Place }
+pub data Line is Json { axis: Axis, place: Place }
 
 // The cell that's so far along this line, from the top or from the left.
 pub fn Line.cell(self, along: Place) -> Cell {

@@ -1,5 +1,6 @@
 // The four sizes of banner, named for the places where they might hang.
 import json { Json }
+import ./clues { Clues }
 import ./grid { Length }
 
 // `most_decoys` limits the wrong ways to fold a sheet that can't be dismissed at a glance.
@@ -13,6 +14,12 @@ pub table Level | label: Str | width: Length | height: Length | column_creases: 
 }
 
 pub Level is Json
+
+// Whether the clues are for a sheet of this size, with this many creases.
+pub fn Level.suits(self, clues: Clues) -> Bool {
+  (clues.width, clues.height) == (@width, @height)
+    and (clues.column_creases, clues.row_creases) == (@column_creases, @row_creases)
+}
 
 pub const last_number = 9999
 

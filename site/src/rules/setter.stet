@@ -16,6 +16,8 @@ const moves_before_starting_over = 150
 
 // The same level and number always give the same puzzle.
 pub fn set_puzzle(level: Level, number: Int) -> Puzzle {
+  claim level.suits(result.clues)
+
   (clues, creases) = invent(level, number)
   Puzzle.of(clues, creases) else panic("the setter only proposes clues that it has seen accepted")
 }

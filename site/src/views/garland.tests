@@ -1,4 +1,4 @@
-import test_tabs { BrowserTab, css, open_tab }
+import test_tabs { BrowserTab, css, open_blank_tab, open_tab }
 import ../playing { all_but_finish, cell, finish, picture }
 
 with test_tabs
@@ -73,6 +73,40 @@ test "a saved banner that can't be read hides no other, and isn't erased" {
   expect tab.count(css(".hung")) == 1 and first_on_string(tab) == "See Doorway No. 1"
   finish_second(tab)
   expect tab.count(css(".hung")) == 2 and (tab.stored(:local, "banners") else "").contains(bad)
+}
+
+// Opens the page with Doorway No. 1 on the string, as the first version of the page saved it.
+fn open_with_old_banner(snips: [(Int, Int)]) -> BrowserTab {
+  cuts =
+    snips.map(((column, row)) => `{"column":` + "{column}" + `,"row":` + "{row}" + `}`).join(",")
+  tab = open_blank_tab()
+  tab.store(
+    :local,
+    "banners",
+    `[{"id":{"level":"doorway","number":1},"work":{"creases":{"columns":{"length":7,"near":2,"far":0},`
+      + `"rows":{"length":5,"near":0,"far":0}},"cuts":[`
+      + cuts
+      + `],"keeps":[]}}]`,
+  )
+
+  tab.visit("/")
+  tab
+}
+
+test "a banner that the first version saved still hangs, and is saved again with its clues" {
+  tab = open_with_old_banner([
+    (0, 1), (1, 1), (0, 2), (6, 3), (0, 4), (1, 4), (4, 4), (6, 4), (6, 0),
+  ])
+  expect first_on_string(tab) == "See Doorway No. 1" and picture(tab)[4] == "OOOOO.O"
+  expect (tab.stored(:local, "banners") else "").contains(`"clues"`)
+  tab.reload()
+  expect first_on_string(tab) == "See Doorway No. 1"
+}
+
+test "a saved banner with a single hole doesn't hang" {
+  tab = open_with_old_banner([(6, 0)])
+  expect tab.count(css(".hung")) == 0 and tab.count(css(".tick")) == 0
+  expect picture(tab)[0] == "......."
 }
 
 test "banners that are finished in two tabs hang on one string" {
