@@ -95,6 +95,13 @@ fn finish() {
   @just_finished = finished
 }
 
+// The browser may have had room to save the last snip, but not the banner.
+task hang_leftover {
+  restart on @id
+
+  if @is_solved and not saved.is_finished(@id) { save() }
+}
+
 pub fn open_next() { open(saved.next_unfinished(@id)) }
 
 pub fn toggle_crease(crease: Crease) {

@@ -49,6 +49,7 @@ pub fn hang(edit string: List<Banner>, banner: Banner) {
   // A puzzle that's solved twice hangs once, and no other banner is ever taken down.
   claim every at in 1..string.size { string[at].id != banner.id }
   claim every other in old string { other.id == banner.id or string.has(other) }
+  claim string[1..] == (old string).filter(other => other.id != banner.id)
 
   string.retain(other => other.id != banner.id)
   string.insert(0, banner)

@@ -109,6 +109,17 @@ test "a saved banner with a single hole doesn't hang" {
   expect picture(tab)[0] == "......."
 }
 
+// That's what's left if the browser had room to save the last snip, but not the banner.
+test "a finished sheet that isn't on the string joins it when it's next opened" {
+  tab = open_tab("/")
+  all_but_finish(tab)
+  work = tab.stored(:local, "progress") else ""
+  tab.visit("/?banner=doorway-2")
+  tab.store(:local, "progress", work.replace(`"cuts":[`, `"cuts":[{"column":6,"row":0},`))
+  if each(true, false) { tab.click("Previous puzzle") } else { tab.visit("/?banner=doorway-1") }
+  expect picture(tab)[0] == "......O" and tab.count(css(".hung")) == 1
+}
+
 test "banners that are finished in two tabs hang on one string" {
   first = open_tab("/?banner=doorway-1")
   second = open_tab("/?banner=doorway-2")
