@@ -130,6 +130,15 @@ test "the keyboard moves round the sheet, stops at its edge, and uses both tools
   expect tab.is_focused(cell(2, 2))
 }
 
+test "the keyboard also goes left, takes the scissors back, undoes and redoes" {
+  tab = open_tab("/")
+  tab.focus(cell(1, 3))
+  for key in ["k", "c", "left", "space", "control+z"] { tab.press(key) }
+  expect picture(tab)[0] == "......."
+  tab.press("control+shift+z")
+  expect picture(tab)[0] == ".O....."
+}
+
 test "starting over clears the creases and the cuts, and can be undone" {
   tab = open_tab("/")
   expect tab.is_disabled("Start over") and tab.is_disabled("Undo")

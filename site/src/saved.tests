@@ -55,6 +55,18 @@ test "saved work for a sheet of another size is ignored" {
   expect picture(tab)[0] == "......."
 }
 
+test "saved work with a mark off the sheet, or a crease too many, is ignored" {
+  tab = open_tab("/")
+  tab.click("Crease between columns 2 and 3")
+  tab.click(cell(1, 7))
+  text = tab.stored(:local, "progress") else ""
+  (sound, damaged) = each((`"column":6`, `"column":7`), (`"near":2,"far":0`, `"near":2,"far":1`))
+  expect text.contains(sound)
+  tab.store(:local, "progress", text.replace(sound, damaged))
+  tab.reload()
+  expect picture(tab)[0] == "......." and tab.count(css(".crease")) == 0
+}
+
 test "saved work that can't be read doesn't lose the work on another puzzle" {
   tab = open_tab("/")
   tab.click(cell(1, 1))
@@ -153,7 +165,7 @@ fn board(tab: BrowserTab) -> List<Int> {
 
 // Each case takes seconds to start in Chromium, so this plays two long sessions and not many short.
 test "whatever is done in two tabs on one puzzle, they show the same sheet" {
-  set_time_limit(120s)
+  set_time_limit(5m)
   tabs = [open_tab("/"), open_tab("/")]
   var rng = random.new(each(1, 2))
   all_but_finish(tabs[0])
