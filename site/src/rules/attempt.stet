@@ -108,7 +108,6 @@ pub fn refolded(start: Attempt, wanted: Creases, clues: Clues) -> Attempt {
   var attempt = copy start
   arrows = wanted.list()
   for done, crease in arrows {
-    invariant attempt.fits(clues)
     invariant every made in arrows[..done] { attempt.creases.has_crease(made) }
 
     if not attempt.creases.list().has(crease) { attempt.toggle_crease(crease, clues) }

@@ -139,13 +139,7 @@ pub fn Creases.cells(self) -> List<Cell> {
 
   var cells = List<Cell>()
   for row in 0..@height() {
-    invariant cells.all_distinct(cell => cell)
-    invariant every cell: Cell {
-      cells.has(cell) == (cell.row < row and cell.column < @width())
-    }
-
     for column in 0..@width() {
-      invariant cells.all_distinct(cell => cell)
       invariant every cell: Cell {
         cells.has(cell)
           == (cell.column < @width()

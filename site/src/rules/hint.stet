@@ -77,6 +77,7 @@ pub fn hint(sheet: Sheet, puzzle: Puzzle) -> Hint? {
 
   if first_mistake(sheet, answer) is some(cell) { return :rub_out(cell) }
   first = plain_deduction(sheet, puzzle.clues) else next_deduction(sheet, puzzle.clues) else {
+    // With no mistake and nothing to deduce, the Puzzle's last claim says that every hole is cut.
     prove is_dead_end(sheet, puzzle.clues)
     proof same_holes_explain(puzzle, sheet)
     return none
@@ -129,12 +130,6 @@ fn with_its_like(first: Deduction, sheet: Sheet, clues: Clues) -> List<Deduction
   for along in 0..sheet.length_of(count.line) {
     invariant like.has(first)
       or along <= if count.line.axis is :rows { first.cell.column } else { first.cell.row }
-    invariant every each in like {
-      is_forced(each, sheet, clues)
-        and is_well_argued(each, sheet, clues)
-        and each.mark == first.mark
-        and each.otherwise == first.otherwise
-    }
 
     cell = count.line.cell(along)
     if sheet.at(cell) is not :blank { continue }

@@ -148,7 +148,6 @@ pub fn scraps(sheet: Sheet) -> List<Cell> {
       count_same(paper, cell => piece.at(cell), cell => are_joined(sheet, one, cell))
     }
 
-    prove cells.has(start)
     if cells.size > largest.size { largest = cells }
     unseen.retain(cell => not piece.at(cell))
   }

@@ -122,12 +122,6 @@ pub fn cells_to_try(sheet: Sheet, count: Count) -> List<Cell> {
 
   var cells = List<Cell>()
   for along in 0..sheet.length_of(count.line) {
-    invariant every cell in cells {
-      sheet.at(cell) is :blank and is_in_line(sheet, cell, count.line)
-    }
-
-    invariant has_each_thickness(cells, sheet, count.line, along)
-
     cell = count.line.cell(along)
     if sheet.at(cell) is not :blank { continue }
     layers = sheet.creases.layers(cell)
@@ -167,7 +161,6 @@ pub fn next_deduction(sheet: Sheet, clues: Clues) -> Deduction? {
   } by {
     stacks_hold_alike(sheet, cell)
     prove packet.has(sheet.creases.landing(cell))
-    prove sheet.at(sheet.creases.landing(cell)) is :blank
   }
 
   none
@@ -192,6 +185,7 @@ pub fn solve(creases: Creases, clues: Clues) -> Sheet {
 
   var sheet = Sheet(creases)
   while next_deduction(sheet, clues) is some(deduction) {
+    // No mark so far has ruled out an answer, or gone further than a careful player would.
     invariant every answer: Sheet {
       if answer.creases == creases and explains(answer, clues) { finishes(answer, sheet) }
     }

@@ -205,10 +205,4 @@ proof fn pairs_after_marking(sheet: Sheet, line: Line, marked: Place, mark: Mark
     == every along in 0..fold.length {
       along == marked or fold.is_doubled(along) or sheet.at(line.cell(along)) is not :blank
     }
-
-  prove every along in 0..fold.length {
-    if not fold.is_doubled(along) {
-      sheet.creases.are_stacked(line.cell(marked), line.cell(along)) == (along == marked)
-    }
-  }
 }

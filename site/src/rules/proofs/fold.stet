@@ -26,12 +26,6 @@ proof fn stack_within(creases: Creases, cell: Cell, cells: [Cell]) {
   if cells.last() is some(last) {
     stack_within(creases, cell, cells[..cells.size - 1])
     prove not cells[..cells.size - 1].has(last)
-    prove creases.are_stacked(cell, last)
-      == ((last.column == cell.column or last.column == column)
-        and (last.row == cell.row or last.row == row))
-    prove every each: Cell {
-      cells.has(each) == (cells[..cells.size - 1].has(each) or each == last)
-    }
   }
 }
 

@@ -46,7 +46,6 @@ proof fn fit_alike(sheet: Sheet, count: Count, one: Cell, other: Cell) {
 
   spec first = place_along(count.line, one)
   spec second = place_along(count.line, other)
-  prove count.line.cell(first) == one and count.line.cell(second) == other
   equally_thick_cells_are_alike(sheet, count, first, second, :cut)
   equally_thick_cells_are_alike(sheet, count, first, second, :kept)
 }
@@ -58,9 +57,6 @@ proof fn stacks_hold_alike(sheet: Sheet, cell: Cell) {
   spec bottom = sheet.creases.landing(cell)
   claim sheet.creases.has(bottom) and sheet.creases.landing(bottom) == bottom
   claim holds_either_way(sheet, cell) == holds_either_way(sheet, bottom)
-
-  prove sheet.marked(cell, :cut) == sheet.marked(bottom, :cut)
-  prove sheet.marked(cell, :kept) == sheet.marked(bottom, :kept)
 }
 
 // What can be deduced from some marks can still be deduced from more. So a player who has those
@@ -73,11 +69,9 @@ proof fn deductions_keep(played: Sheet, sheet: Sheet, deduction: Deduction, clue
   spec cell = deduction.cell
   spec opposite = if deduction.mark is :cut { Mark.kept } else { Mark.cut }
   if played.at(cell) is :blank {
-    prove adds_to(played.marked(cell, opposite), sheet.marked(cell, opposite))
     faults_stay(played.marked(cell, opposite), sheet.marked(cell, opposite), deduction.otherwise)
     if deduction.otherwise.count() is some(count) {
       prove says_nothing(played, count)
-      prove fits_either_way(played, cell, count)
     } else {
       prove holds_either_way(played, cell)
     }
