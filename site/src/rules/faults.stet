@@ -49,6 +49,15 @@ pub spec fn is_shown_by(fault: Fault, sheet: Sheet) -> Bool {
   }
 }
 
+// Any count that a fault names is one of the clues.
+pub spec fn is_about(fault: Fault, clues: Clues) -> Bool {
+  match fault {
+    :unequal(one, other) => clues.counts.has(one) and clues.counts.has(other)
+    :too_many(count) | :too_few(count) | :odd(count) => clues.counts.has(count)
+    :torn => true
+  }
+}
+
 pub spec fn has_parted_cells(sheet: Sheet) -> Bool {
   any one: Cell {
     any other: Cell {
@@ -63,7 +72,7 @@ spec fn is_kept(sheet: Sheet, cell: Cell) -> Bool {
 
 // Whether two counts that lie on top of one another differ.
 pub fn crease_fault(sheet: Sheet, clues: Clues) -> Fault? {
-  claim if result is some(fault) { is_shown_by(fault, sheet) }
+  claim if result is some(fault) { is_shown_by(fault, sheet) and is_about(fault, clues) }
   claim if result is not none { is_hopeless(sheet, clues) }
 
   for one in clues.counts {
@@ -155,7 +164,7 @@ pub fn is_torn(sheet: Sheet) -> Bool {
 }
 
 pub fn first_fault(sheet: Sheet, clues: Clues) -> Fault? {
-  claim if result is some(fault) { is_shown_by(fault, sheet) }
+  claim if result is some(fault) { is_shown_by(fault, sheet) and is_about(fault, clues) }
   claim if result is not none { is_hopeless(sheet, clues) }
 
   if crease_fault(sheet, clues) is some(fault) { return fault }

@@ -1,6 +1,6 @@
 // How the player is doing, judged only by what they can see.
 import ./clues { Clues, explains }
-import ./faults { Fault, first_fault, is_hopeless, is_shown_by }
+import ./faults { Fault, first_fault, is_about, is_hopeless, is_shown_by }
 import ./grid { Axis }
 import ./pieces { holds_together, scraps }
 import ./sheet { Sheet }
@@ -14,7 +14,7 @@ pub fn verdict(sheet: Sheet, clues: Clues) -> Verdict {
   claim if result is :faulty(_) { is_hopeless(sheet, clues) }
 
   // Whatever else they're told is true too.
-  claim if result is :faulty(fault) { is_shown_by(fault, sheet) }
+  claim if result is :faulty(fault) { is_shown_by(fault, sheet) and is_about(fault, clues) }
   claim if result is :loose_paper { not holds_together(sheet) }
   claim if result is :needs_crease(axis) {
     sheet.creases.of(axis).crease_count() < clues.crease_count(axis)
