@@ -39,43 +39,80 @@ The brief left these open, so they were decided here:
 - The hem, the scallops and the fine lace are added to a finished banner as decoration, and aren't
   counted as holes.
 
+And about what's saved:
+
+- **A number always stands for the same puzzle,** since links and saved work rely on that.
+- **Two tabs on one puzzle show the same sheet,** through Start over, finishing and cutting again.
+  Taking over the other tab's work clears Undo.
+- **A saved banner that's unfinished or can't be read doesn't hang,** and hides no other. It stays in
+  storage, in case a newer version wrote it. Unfinished work that can't be read is dropped, for that
+  puzzle alone.
+
 ## What's proved
 
-These hold for every input. The claims are in site/src/rules.
+These hold for every input. The claims are in site/src/rules. They're about calls that return, so
+nothing here proves that the solver or the setter ends.
 
 - **Stacked cells always match,** on the player's sheet as on the setter's. Two cells are stacked
   just when the creases mirror one onto the other (sheet.stet, fold.stet).
+- **A snip makes one, two or four new holes,** as many as there are cells in its stack. That's the
+  number by which a hole's shape is chosen (sheet.stet, fold.stet).
 - **A sheet is called finished exactly when** it has the right number of creases, meets every count,
   and has paper left, no part of which can be lifted away from the rest (verdict.stet, pieces.stet).
 - **Every puzzle has an answer, and only one.** Any sheet that explains its clues, folded in any way
   that the flaps allow, has the same creases and the same holes. The setter's drafts are each
   checked, and what's proved is that this check lets no other kind of puzzle through (puzzle.stet).
-- **A sheet that's judged to have a fault can't be finished** without moving a crease or taking back
-  a mark (verdict.stet). The reverse isn't so, since a wrong move may not show at once.
-- **A hint to cut or keep a cell agrees with the answer,** and a hint to take back a mark is about
-  one that's wrong (hint.stet).
+  A puzzle also has its size's width, height and number of creases (setter.stet).
+- **Once the creases are right, no cell has to be guessed,** in whatever order a player makes right
+  marks (puzzle.stet, solver.stet).
+- **Every folding that the clues allow can be made,** from any other, by pressing the arrows of the
+  missing creases. An arrow makes or smooths out its own crease, and only removes another that can't
+  stay beside a new one (attempt.stet, fold.stet).
 - **Marking a cell changes its stack and nothing else,** and moving a crease forgets no mark
   (attempt.stet).
+- **A sheet that's judged to have a fault can't be finished** without moving a crease or taking back
+  a mark, and the fault that's named is really there (verdict.stet). The reverse isn't so, since a
+  wrong move may not show at once.
+- **A count is broken exactly when** its line has too many holes, too little room, or an odd number
+  to go with only pairs to cut, or lies on a different count. It's met exactly when it isn't broken
+  and has its holes. An echo is right if the creases are (tally.stet).
+- **The loose paper is all but one whole piece,** and no piece is larger than that one (pieces.stet).
+- **There's always a hint until the banner is finished, and it's right.** It names a crease that's
+  wrong or missing, a wrong mark, or one or more blank cells with their right mark and a true reason.
+  Following it puts something right, and spoils no right crease, nor any mark once the creases are
+  in place (hint.stet).
+- **Every banner is a finished sheet of its size,** by the clues that it keeps, even one that's read
+  from storage (banner.stet). That those are its number's clues is only tested. Setting every puzzle
+  on the string at each visit would be too slow, so a saved banner is trusted about its clues, and
+  one whose number or clues were edited by hand can still hang.
 - **Hanging a banner takes down no other puzzle's,** and a puzzle that's solved twice hangs once
   (banner.stet).
 
 ## What's only tested
 
-- That the setter finds a puzzle at all. The gate tries a few of each size, and compares the smallest
-  with a brute-force search that shares none of the rules' code. `slow/every_puzzle.sh` sets all
-  39,996, and should be run after any change to the setter or the solver. Such a change may also
-  alter which puzzle a number stands for.
-- That a snip makes one, two or four holes, which is tried for every way to fold the largest sheet.
-- That there's always a hint, that the hints about creases are right, and that following them ends in
-  the answer.
-- Everything on the page: what it draws and says, which fault it names, the colors of the counts,
-  dragging, the keyboard, undo, saving, links and downloads. The animations were only looked at.
+- That the setter finds a puzzle at all, and which puzzle a number stands for. The gate pins 52 of
+  each size. `slow/every_puzzle.sh` sets and pins all 39,996 in about four minutes, and should be run
+  after any change to the rules or the toolchain.
+- That the claims mean what the brief does. A brute-force search that shares none of the rules' code
+  finds the same answer to 25 puzzles of each size, and judges every cut of some small sheets.
+- Reading and writing what's saved: damaged entries, banners from the first version, a full browser,
+  and two tabs. The tabs take turns in the tests. If two save within a few milliseconds, the browser
+  may lose one's change.
+- Everything on the page: what it draws and says, that it has an arrow for every crease, which fault
+  it names first, the colors, stripes and shapes that it gives to the rules' answers, dragging, the
+  keyboard, undo, links and downloads. The animations were only looked at.
+
+## What's checked as it runs
+
+- That a saved fold's flaps don't meet, and that saved work fits its puzzle. Other work is ignored.
+- That the setter's last draft is a sound puzzle, and that a solved sheet makes a banner. The page
+  reports an error if either isn't so.
 
 ## The code
 
 | In site/src | |
 |-|-|
-| rules/ | The puzzle, with no vars or views: folds, sheets, clues, the solver, the setter and hints |
+| rules/ | The puzzle, with no vars or views: folds, sheets, clues, the solver, the setter, hints and banners. Its longer lemmas are in rules/proofs/ |
 | game.stet, hints.stet, saved.stet, keys.stet | The page's state, and what changes it |
 | art/ | The colors, and the SVG outlines of the holes and the banners |
 | views/ | The board, the string and the dialogs, each with its styles |
