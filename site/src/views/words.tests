@@ -1,4 +1,6 @@
 import ../rules/clues { Count }
+import ../rules/helpers { sheet_of }
+import ../rules/setter { set_puzzle }
 
 const five_in_row_2 = Count { line: Line { axis: :rows, place: 1 }, holes: 5 }
 
@@ -17,4 +19,28 @@ test "a hint's words give its own reason" {
     == "Keep: a snip there would leave row 2 an odd number short, with only pairs to cut."
   expect advice(:cut, :torn) == "Cut: holes have walled it off from the paper that you're keeping."
   expect advice(:kept, :torn) == "Keep: a snip there would part the paper that you're keeping."
+}
+
+test "a crease's hint doesn't blame the counts, when a sheet that falls apart can meet them" {
+  in_pieces = sheet_of(
+    [
+      "####O########",
+      "###OOOOOOOOOO",
+      "###OOOOOOOOOO",
+      "####O########",
+      "OOOO###OO##OO",
+      "#########OO##",
+      "###OO#OOOOOOO",
+      "###OO#OOOOOOO",
+      "#########OO##",
+    ],
+    across: (1, 3),
+    down: (2, 2),
+  )
+
+  clues = set_puzzle(:plaza, 1).clues
+  expect clues.allow(in_pieces.creases)
+  expect clues.counts.all(count => in_pieces.count(count.line, :cut) == count.holes)
+  expect hint(:fold(Crease { axis: :columns, after: 2 })).contains("one piece")
+  expect hint(:smooth_out(Crease { axis: :columns, after: 1 })).contains("one piece")
 }
