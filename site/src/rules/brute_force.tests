@@ -8,10 +8,17 @@ import ./setter { set_puzzle }
 import ./sheet { Sheet }
 
 // Each crease is the number of cells before it. In the picture, O is a hole and # is paper.
-data Answer { across: List<Int>, down: List<Int>, picture: List<Text> }
+pub data Answer { across: List<Int>, down: List<Int>, picture: List<Text> }
 
 // A sheet that's being filled in, in reading order. A cell that's not yet decided is a ?.
-data Draft { width: Int, height: Int, across: List<Int>, down: List<Int>, cells: List<u8> }
+data Draft {
+  width: Int,
+  height: Int,
+  across: List<Int>,
+  down: List<Int>,
+  cells: List<u8>,
+  must_hold: Bool,
+}
 
 // No fold is in half, and two flaps leave some paper showing between them.
 fn crease_choices(length: Int, count: Int) -> List<List<Int>> {
@@ -62,7 +69,8 @@ fn Draft.may_hold(self) -> Bool {
 
 // Tries a cell both ways. It's one from the counted line that has the least choice, which only
 // makes a dead end show sooner.
-fn search(draft: Draft, counts: [Count], edit found: List<Answer>) {
+fn search(draft: Draft, counts: [Count], most: Int, edit found: List<Answer>) {
+  if found.size >= most { return }
   var next = draft.cells.find('?'), least_choice = Int.max_value()
   for count in counts {
     line = draft.counted_by(count)
@@ -73,7 +81,7 @@ fn search(draft: Draft, counts: [Count], edit found: List<Answer>) {
     if not open.is_empty() and choice < least_choice { (next, least_choice) = (open[0], choice) }
   }
 
-  if not draft.may_hold() { return }
+  if draft.must_hold and not draft.may_hold() { return }
   cell = next else {
     picture = draft.cells.chunks(draft.width).map(row => row.utf8_lossy())
     return found.push(Answer { across: draft.across, down: draft.down, picture })
@@ -82,17 +90,25 @@ fn search(draft: Draft, counts: [Count], edit found: List<Answer>) {
   for symbol in "O#".bytes {
     var decided = copy draft
     decided.decide(cell, symbol)
-    search(decided, counts, edit found)
+    search(decided, counts, most, edit found)
   }
 }
 
-fn every_answer(clues: Clues) -> List<Answer> {
+// Without `must_hold` the paper may fall apart, and one answer is given for each folding that has
+// any.
+pub fn every_answer(clues: Clues, must_hold: Bool = true) -> List<Answer> {
   var found = List<Answer>()
   (width, height) = (clues.width, clues.height)
   for across in crease_choices(width, clues.column_creases) {
     for down in crease_choices(height, clues.row_creases) {
       cells = List.filled(width * height, u8('?'))
-      search(Draft { width, height, across, down, cells }, clues.counts, edit found)
+      most = if must_hold { Int.max_value() } else { found.size + 1 }
+      search(
+        Draft { width, height, across, down, cells, must_hold },
+        clues.counts,
+        most,
+        edit found,
+      )
     }
   }
 

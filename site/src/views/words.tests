@@ -1,5 +1,7 @@
+import ../rules/brute_force { every_answer }
 import ../rules/clues { Count }
 import ../rules/helpers { sheet_of }
+import ../rules/level { Level }
 import ../rules/setter { set_puzzle }
 
 const five_in_row_2 = Count { line: Line { axis: :rows, place: 1 }, holes: 5 }
@@ -43,4 +45,22 @@ test "a crease's hint doesn't blame the counts, when a sheet that falls apart ca
   expect clues.counts.all(count => in_pieces.count(count.line, :cut) == count.holes)
   expect hint(:fold(Crease { axis: :columns, after: 2 })).contains("one piece")
   expect hint(:smooth_out(Crease { axis: :columns, after: 1 })).contains("one piece")
+}
+
+// The model is only held to the rules that the hint's words give as its reason.
+test "the reason that's given for making or smoothing out any crease is true" {
+  set_time_limit(120s)
+  puzzle = set_puzzle(each(Level.all), each(1..=10))
+  whole = every_answer(puzzle.clues)
+  in_any_state = every_answer(puzzle.clues, must_hold: false)
+  for axis in Axis.all {
+    for after in 1..puzzle.answer.creases.of(axis).length {
+      named = Crease { axis, after }
+      is_right = puzzle.answer.creases.list().has(named)
+      said = hint(if is_right { :fold(named) } else { :smooth_out(named) })
+      for answer in if said.contains("one piece") { whole } else { in_any_state } {
+        expect (if axis is :columns { answer.across } else { answer.down }).has(after) == is_right
+      }
+    }
+  }
 }
