@@ -97,10 +97,8 @@ fn ringed(deductions: [Deduction]) -> Text {
 
 pub fn hint(hint: Hint) -> Text {
   match hint {
-    :smooth_out(wrong) =>
-      "There's no crease {crease(wrong)}. No way of cutting fits the counts if it's folded there."
-    :fold(right) =>
-      "There's a crease {crease(right)}. No way of folding fits the counts without it."
+    :smooth_out(wrong) => "There's no crease {crease(wrong)}. Folded there, no sheet can fit the clues and stay in one piece."
+    :fold(right) => "There's a crease {crease(right)}. Without it, no sheet can fit the clues and stay in one piece."
     :rub_out(wrong) =>
       "The ringed cell ({cell(wrong).lower_ascii()}) is marked wrongly, so take that back."
     :deduce(deductions) => {
