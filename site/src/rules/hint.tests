@@ -1,5 +1,5 @@
 import ./grid { Axis, Place }
-import ./helpers { cell }
+import ./helpers { cell, sheet_of }
 import ./level { Level }
 import ./setter { set_puzzle }
 import ./sheet { Mark }
@@ -31,4 +31,25 @@ test "whatever a player has done, following the hints solves the puzzle" (
 
   expect attempt.creases == puzzle.answer.creases
   expect attempt.sheet().holes() == puzzle.answer.holes()
+}
+
+test "the cell that a hint calls walled off is the layer that really is" {
+  puzzle = set_puzzle(:street, 1264)
+  (columns, rows) = (puzzle.answer.creases.columns, puzzle.answer.creases.rows)
+  sheet = sheet_of(
+    [
+      "OOOO##OOOO#",
+      "O##OO######",
+      "###########",
+      "O##O.O#OO#O",
+      "####O######",
+      "####O######",
+      "O##O.O#OO#O",
+    ],
+    across: (columns.near, columns.far),
+    down: (rows.near, rows.far),
+  )
+
+  expect hint(sheet, puzzle)
+    == :deduce([Deduction { cell: cell(4, 6), mark: :cut, otherwise: :torn }])
 }
