@@ -4,6 +4,7 @@ import ./clues { Clues, explains }
 import ./faults { finishes }
 import ./fold { Crease, Creases, same_creases_fold_alike }
 import ./grid { Cell, Line, longest_side }
+import ./pieces { are_joined }
 import ./puzzle { Puzzle, same_holes_explain }
 import ./sheet { Sheet }
 import ./solver {
@@ -60,6 +61,13 @@ pub fn hint(sheet: Sheet, puzzle: Puzzle) -> Hint? {
     }
   }
 
+  // A cell that's to be cut because it's walled off really is, and isn't just stacked with one.
+  claim if result is some(:deduce(deductions)) {
+    every each in deductions {
+      if each.otherwise is :torn and each.mark is :cut { is_walled_off(sheet, each.cell) }
+    }
+  }
+
   answer = puzzle.answer
   if sheet.creases != answer.creases {
     (made, right) = (sheet.creases.list(), answer.creases.list())
@@ -84,6 +92,13 @@ pub fn hint(sheet: Sheet, puzzle: Puzzle) -> Hint? {
   }
 
   :deduce(with_its_like(first, sheet, puzzle.clues))
+}
+
+// No paper leads from this cell to any that's kept.
+spec fn is_walled_off(sheet: Sheet, cell: Cell) -> Bool {
+  every other: Cell {
+    if sheet.creases.has(other) and sheet.at(other) is :kept { not are_joined(sheet, other, cell) }
+  }
 }
 
 // A line that's full, or that has no room to spare, is easier to see than odds and evens.
