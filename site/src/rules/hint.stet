@@ -1,10 +1,10 @@
 // The next thing to do, for a player who's stuck.
 import ./attempt { Attempt, mark_at }
 import ./clues { Clues, explains }
-import ./faults { finishes }
+import ./faults { finishes, has_parted_cells, is_torn }
 import ./fold { Crease, Creases, same_creases_fold_alike }
 import ./grid { Cell, Line, longest_side }
-import ./pieces { are_joined }
+import ./pieces { are_joined, piece_with }
 import ./puzzle { Puzzle, same_holes_explain }
 import ./sheet { Sheet }
 import ./solver {
@@ -91,6 +91,11 @@ pub fn hint(sheet: Sheet, puzzle: Puzzle) -> Hint? {
     return none
   }
 
+  if first.otherwise is :torn and first.mark is :cut {
+    prove not is_torn(sheet)
+    return :deduce([Deduction { ..first, cell: walled_off_layer(sheet, first.cell) }])
+  }
+
   :deduce(with_its_like(first, sheet, puzzle.clues))
 }
 
@@ -99,6 +104,19 @@ spec fn is_walled_off(sheet: Sheet, cell: Cell) -> Bool {
   every other: Cell {
     if sheet.creases.has(other) and sheet.at(other) is :kept { not are_joined(sheet, other, cell) }
   }
+}
+
+// The solver only tries the bottom of a stack, but the holes may have walled off any of its layers.
+fn walled_off_layer(sheet: Sheet, cell: Cell) -> Cell {
+  proved require sheet.creases.has(cell) and sheet.at(cell) is :blank
+  proved require has_parted_cells(sheet.marked(cell, :kept)) and not has_parted_cells(sheet)
+  claim sheet.creases.has(result) and sheet.creases.are_stacked(cell, result)
+  claim is_walled_off(sheet, result)
+
+  cells = sheet.creases.cells()
+  kept = cells.first_where(each => sheet.at(each) is :kept) else return cell
+  piece = piece_with(sheet, kept)
+  cells.first_where(each => sheet.creases.are_stacked(cell, each) and not piece.at(each)) else cell
 }
 
 // A line that's full, or that has no room to spare, is easier to see than odds and evens.
