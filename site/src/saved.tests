@@ -144,6 +144,32 @@ test "work on another puzzle doesn't hold up a banner's showing" {
   expect first.count(css("dialog")) == 1 and second.count(css("dialog")) == 0
 }
 
+// Makes a snip at row 1, column 7 as another tab would, while this one is frozen and can't hear it.
+fn snip_unheard(tab: BrowserTab) {
+  text = tab.stored(:local, "progress") else panic("the sheet has been started")
+  snipped = text.replace(`"cuts":[`, `"cuts":[{"column":6,"row":0},`)
+  tab.store(:local, "progress", snipped, is_heard: false)
+}
+
+test "a tab that missed another's snip doesn't erase it, and shows what's saved" {
+  tab = open_tab("/")
+  tab.press_in(cell(1, 1), "space")
+  snip_unheard(tab)
+  tab.press_in(cell(1, 2), "space")
+  shown = picture(tab)
+  tab.reload()
+  expect picture(tab)[0].ends_with("O") and picture(tab) == shown
+}
+
+test "a tab that missed another's snip shows it as soon as it's looked at again" {
+  tab = open_tab("/")
+  tab.press_in(cell(1, 1), "space")
+  tab.hide()
+  snip_unheard(tab)
+  tab.show()
+  expect picture(tab)[0] == "O.....O"
+}
+
 type Move = snip | dot | crease | undo | redo | start_over | hint | reload
 
 fn make_move(tab: BrowserTab, move: Move) {
