@@ -35,3 +35,27 @@ pub fn finish(tab: BrowserTab) {
   all_but_finish(tab)
   tab.click(cell(1, 7))
 }
+
+pub type Play = snip | dot | crease | undo | redo | start_over | hint | solve
+
+pub type Plays = List<Play> where it.size <= 5
+
+// This plays by the keyboard, which needs no Chromium, so a test can afford to draw many cases.
+pub fn play(tab: BrowserTab, move: Play) {
+  match move {
+    :snip => for key in ["c", "space"] { tab.press_in(cell(1, 7), key) }
+    :dot => for key in ["k", "space"] { tab.press_in(cell(1, 1), key) }
+    :crease => tab.press_in("Crease between columns 2 and 3", "space")
+    :undo => tab.press("control+z")
+    :redo => tab.press("control+shift+z")
+    :start_over => if is_solved(tab) {
+      tab.press_in("Cut it again", "space")
+    } else if tab.is_enabled("Start over") {
+      tab.press_in("Start over", "space")
+    }
+    :hint => for _ in 0..2 { tab.press("h") }
+    :solve => while not is_solved(tab) { tab.press("h") }
+  }
+}
+
+fn is_solved(tab: BrowserTab) -> Bool { tab.count(css(".message.solved")) == 1 }

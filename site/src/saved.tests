@@ -1,6 +1,6 @@
 import random
-import test_tabs { BrowserTab, css, open_tab, wait }
-import ./playing { all_but_finish, cell, finish, picture }
+import test_tabs { BrowserTab, css, open_blank_tab, open_tab, wait }
+import ./playing { Play, Plays, all_but_finish, cell, finish, picture, play }
 
 with test_tabs
 
@@ -201,6 +201,37 @@ test "whatever is done in two tabs on one puzzle, they show the same sheet" {
     make_move(tabs[rng.below(2)], Move.all[rng.below(Move.all.size)])
     expect board(tabs[0]) == board(tabs[1])
   }
+}
+
+fn copy_unheard(from: BrowserTab, to: BrowserTab) {
+  for key in ["progress", "banners"] {
+    to.store(:local, key, from.stored(:local, key), is_heard: false)
+  }
+}
+
+test "whatever a tab has missed, and whatever it does next, the other's sheet stays saved" (
+  mine: Plays,
+  theirs: Plays,
+  late: Play,
+) {
+  set_time_limit(120s)
+  tab = open_tab("/")
+  for move in mine { play(tab, move) }
+  other = open_blank_tab(browser: "other")
+  copy_unheard(tab, other)
+  other.visit("/")
+  before = picture(other)
+  for move in theirs { play(other, move) }
+  other.reload()
+
+  // There has to be something to miss, and `late` has to be a single move.
+  if picture(other) == before or late is :solve { return }
+  stale = board(tab)
+  copy_unheard(other, tab)
+  play(tab, late)
+  expect board(tab) == stale or board(tab) == board(other)
+  tab.reload()
+  expect board(tab) == board(other)
 }
 
 test "the game goes on when the browser has no room to save it" {
