@@ -81,6 +81,11 @@ pub fn take_step(change: fn(edit Attempt)) {
 }
 
 fn save() {
+  // A move on a sheet that another tab has since changed would erase that work, so it gives way.
+  seen = @last_saved
+  saved.read_again()
+  if saved.attempt_at(@id, @clues) != seen { return }
+
   saved.keep_attempt(@id, @attempt)
   if @is_solved { finish() }
   @last_saved = saved.attempt_at(@id, @clues)
@@ -118,7 +123,9 @@ pub fn use_tool(cell: Cell, tool: Tool) {
 pub fn begin_stroke(pointer: Int, cell: Cell, tool: Tool) {
   from = @sheet.at(cell)
   use_tool(cell, tool)
-  if @is_solved { return }
+
+  // There's no step to go on with if the sheet is finished, or has given way to another tab's.
+  if not @can_undo { return }
   @stroke = Stroke { pointer, from, to: @sheet.at(cell), last: cell }
 }
 

@@ -59,6 +59,19 @@ task save_missing_clues {
   }
 }
 
+pub fn read_again() {
+  @string.read_again()
+  @progress.read_again()
+}
+
+// A tab that's frozen, or in the back/forward cache, doesn't hear what the others save.
+task read_on_return {
+  loop {
+    await Window.wait_for(["visibilitychange", "pageshow"])
+    read_again()
+  }
+}
+
 pub live last_played = @progress.value.last_played
 
 pub live banners = @string.value.banners
