@@ -250,3 +250,13 @@ test "a banner can be finished and admired when there's no room to save it" {
   tab.click("Cut another")
   expect tab.texts(css("h2")) == ["Doorway No. 2"]
 }
+
+test "a banner that there was no room for is saved once there is, even if it's cut again" {
+  tab = open_tab("/")
+  tab.set_storage_full(true)
+  play(tab, :solve)
+  tab.set_storage_full(false)
+  tab.press_in(each("Cut it again", "Next banner"), "space")
+  tab.reload()
+  expect tab.count(css(".hung")) == 1
+}
