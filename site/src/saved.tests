@@ -260,3 +260,21 @@ test "a banner that there was no room for is saved once there is, even if it's c
   tab.reload()
   expect tab.count(css(".hung")) == 1
 }
+
+type Outages = List<(Bool, Play)> where it.size <= 6
+
+test "whichever saves fail, the next that doesn't saves all that the page shows" (moves: Outages) {
+  set_time_limit(120s)
+  tab = open_tab("/")
+  for (is_full, move) in moves {
+    tab.set_storage_full(is_full)
+    play(tab, move)
+  }
+
+  tab.set_storage_full(false)
+  play(tab, :start_over)
+  play(tab, :dot)
+  shown = board(tab)
+  tab.reload()
+  expect board(tab) == shown
+}
