@@ -85,7 +85,17 @@ pub fn next_unfinished(from: PuzzleId) -> PuzzleId {
   id
 }
 
-pub fn set_last_played(id: PuzzleId) { @progress.change(it => it.last_played = id) }
+// A slot's next save includes whatever it failed to save, but the string's may never come.
+fn retry_string() {
+  if @string.has_failed {
+    @string.change(_ => {})
+  }
+}
+
+pub fn set_last_played(id: PuzzleId) {
+  retry_string()
+  @progress.change(it => it.last_played = id)
+}
 
 fn unfinished(id: PuzzleId, clues: Clues) -> Attempt? {
   found = try @progress.value.unfinished.get(id)
@@ -102,6 +112,8 @@ pub fn attempt_at(id: PuzzleId, clues: Clues) -> Attempt {
 }
 
 pub fn keep_attempt(id: PuzzleId, attempt: Attempt) {
+  retry_string()
+
   // A blank sheet needn't be saved, unless the puzzle would otherwise open on its banner.
   is_needless = attempt.is_untouched() and not is_finished(id)
   @progress.change(it => {
