@@ -79,6 +79,26 @@ test "a drag across a crease doesn't mend the holes that it has just made" {
   expect picture(tab)[1] == "OOOO..."
 }
 
+test "a drag that goes round the outside of the sheet doesn't cut across it" {
+  tab = open_tab("/")
+  tab.point_at(cell(1, 1), 9.0, 9.0)
+  tab.pointer_down()
+  tab.point_at(cell(1, 1), 9.0, -20.0)
+  tab.point_at(cell(1, 7), 9.0, -20.0)
+  tab.point_at(cell(1, 7), 9.0, 9.0)
+  tab.pointer_up()
+  expect picture(tab)[0] == "O.....O"
+}
+
+test "a fast drag that ends past the edge cuts all the way to it" {
+  tab = open_tab("/")
+  tab.point_at(cell(2, 1), 9.0, 9.0)
+  tab.pointer_down()
+  tab.point_at(cell(2, 7), 110.0, 9.0)
+  tab.pointer_up()
+  expect picture(tab)[1] == "OOOOOOO"
+}
+
 test "an undo in the middle of a drag ends the drag" {
   tab = open_tab("/")
   tab.point_at(cell(2, 1), 9.0, 9.0)
