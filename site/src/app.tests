@@ -1,3 +1,4 @@
+import random
 import test_tabs { css, open_blank_tab, open_tab, role, wait }
 import ./playing { all_but_finish, cell, picture }
 
@@ -97,6 +98,37 @@ test "a fast drag that ends past the edge cuts all the way to it" {
   tab.point_at(cell(2, 7), 110.0, 9.0)
   tab.pointer_up()
   expect picture(tab)[1] == "OOOOOOO"
+}
+
+// Each drag goes in straight or diagonal leaps, on the sheet or in the ring of cells round it.
+test "a drag cuts just the cells that it passes over, wherever it goes" {
+  set_time_limit(120s)
+  tab = open_tab("/")
+  size = tab.bounding_box(css(".paper")).width / 7.0
+  var rng = random.new(1)
+  for _ in 0..12 {
+    var x = rng.below(7), y = rng.below(5)
+    var passed: List<(Int, Int)> = [(x, y)]
+    tab.hover(cell(y + 1, x + 1))
+    tab.pointer_down()
+    for _ in 0..6 {
+      (right, down) = (rng.below(3) - 1, rng.below(3) - 1)
+      for _ in 0..rng.below(9) {
+        if not (-1 <= x + right <= 7 and -1 <= y + down <= 5) { break }
+        (x, y) = (x + right, y + down)
+        passed.push((x, y))
+      }
+
+      tab.point_at(css(".paper"), (F64(x) + 0.5) * size, (F64(y) + 0.5) * size)
+    }
+
+    tab.pointer_up()
+    expect picture(tab) == List.filled_by(5, row => {
+      List.filled_by(7, column => if passed.has((column, row)) { "O" } else { "." }).join("")
+    })
+
+    tab.click("Start over")
+  }
 }
 
 test "an undo in the middle of a drag ends the drag" {
