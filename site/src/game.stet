@@ -4,7 +4,7 @@ import extra/undo
 import ./rules/attempt { Attempt }
 import ./rules/banner { Banner }
 import ./rules/fold { Crease }
-import ./rules/grid { Cell }
+import ./rules/grid { Cell, Spot }
 import ./rules/level { PuzzleId }
 import ./rules/setter { set_puzzle }
 import ./rules/sheet { Mark }
@@ -21,7 +21,7 @@ pub fn Tool.other(self) -> Tool {
 }
 
 // A drag does to each cell what it did to the first, but only if it finds the same mark there.
-data Stroke { pointer: Int, from: Mark, to: Mark, last: Cell }
+data Stroke { pointer: Int, from: Mark, to: Mark, last: Spot }
 
 pub var id = linked_puzzle() else saved.last_played
 pub live puzzle = set_puzzle(@id.level, @id.number)
@@ -126,16 +126,18 @@ pub fn begin_stroke(pointer: Int, cell: Cell, tool: Tool) {
 
   // There's no step to go on with if the sheet is finished, or has given way to another tab's.
   if not @can_undo { return }
-  @stroke = Stroke { pointer, from, to: @sheet.at(cell), last: cell }
+  last = Spot { column: cell.column, row: cell.row }
+  @stroke = Stroke { pointer, from, to: @sheet.at(cell), last }
 }
 
 // The rest of a drag is part of the step that its first cell began.
-pub fn extend_stroke(pointer: Int, cell: Cell) {
+pub fn extend_stroke(pointer: Int, spot: Spot) {
   drag = @stroke else return
-  if drag.pointer != pointer or drag.last == cell { return }
-  @stroke = Stroke { ..drag, last: cell }
-  for passed in drag.last.way_to(cell) {
-    if @sheet.at(passed) == drag.from { @attempt.mark(passed, drag.to) }
+  if drag.pointer != pointer or drag.last == spot { return }
+  @stroke = Stroke { ..drag, last: spot }
+  for passed in drag.last.way_to(spot) {
+    cell = @sheet.creases.cell_at(passed) else continue
+    if @sheet.at(cell) == drag.from { @attempt.mark(cell, drag.to) }
     if @is_solved { break }
   }
 

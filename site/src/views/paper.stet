@@ -2,7 +2,7 @@
 import ../art/motif { Motif }
 import ../game
 import ../hints
-import ../rules/grid { Cell, Place }
+import ../rules/grid { Cell, Place, Spot }
 import ../rules/pieces { scraps }
 import ./words
 
@@ -22,12 +22,11 @@ fn nearest_cell(column: Int, row: Int) -> Cell {
 fn cell_id(cell: Cell) -> HtmlName { "cell-{cell.row}-{cell.column}" }
 
 fn drag_over(event: PointerEvent) {
-  if not (0.0 <= event.x < event.width and 0.0 <= event.y < event.height) { return }
   column = (event.x / event.width * F64(game.clues.width)).floor().to_int() else return
   row = (event.y / event.height * F64(game.clues.height)).floor().to_int() else return
-  cell = nearest_cell(column, row)
-  if not event.touch { @pointed = cell }
-  game.extend_stroke(event.id, cell)
+  spot = Spot { column, row }
+  if not event.touch { @pointed = game.sheet.creases.cell_at(spot) }
+  game.extend_stroke(event.id, spot)
 }
 
 fn press(event: PointerEvent, cell: Cell) {
