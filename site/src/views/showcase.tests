@@ -1,5 +1,5 @@
 import test_tabs { css, open_tab, wait }
-import ../playing { finish }
+import ../playing { finish, play }
 
 with test_tabs
 
@@ -12,6 +12,14 @@ test "a banner is shown a moment after it's finished, and leads on to the next p
   tab.click("Cut another")
   wait(2s)
   expect tab.count(css("dialog")) == 0 and tab.texts(css("h2")) == ["Doorway No. 2"]
+}
+
+test "the last puzzle of a size leads round to the first" {
+  tab = open_tab("/?banner=doorway-9999")
+  play(tab, :solve)
+  wait(1s)
+  tab.click("Cut another")
+  expect tab.texts(css("h2")) == ["Doorway No. 1"]
 }
 
 test "someone who has already moved on isn't interrupted" {
