@@ -78,11 +78,8 @@ pub live banners = @string.value.banners
 
 pub fn is_finished(id: PuzzleId) -> Bool { @banners.any(banner => banner.id == id) }
 
-// The first puzzle from this one on that isn't on the string yet, or else the last of its level.
 pub fn next_unfinished(from: PuzzleId) -> PuzzleId {
-  var id = from
-  while is_finished(id) { id = id.plus(1) else break }
-  id
+  from.first_not_in(@banners.map(banner => banner.id))
 }
 
 // A slot's next save includes whatever it failed to save, but the string's may never come.

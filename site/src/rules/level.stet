@@ -43,6 +43,20 @@ pub fn PuzzleId.plus(self, places: Int) -> PuzzleId? {
   PuzzleId { ..self, number: try Number.of(@number + places) }
 }
 
+// The first puzzle from this one on that isn't finished yet, or else the last of its level.
+pub fn PuzzleId.first_not_in(self, finished: [PuzzleId]) -> PuzzleId {
+  claim result.level == @level
+
+  // Nobody is led to a finished puzzle while its level has another to do.
+  claim if finished.has(result) {
+    every number: Number { finished.has(PuzzleId { ..self, number }) }
+  }
+
+  var id = copy self
+  while finished.has(id) { id = id.plus(1) else break }
+  id
+}
+
 test "a slug reads back" (id: PuzzleId) { expect PuzzleId.from_slug(id.slug()) == id }
 
 expect PuzzleId.from_slug(each("", "patio", "patio-0", "patio-10000", "attic-1", "patio-1x"))
