@@ -43,7 +43,7 @@ pub fn PuzzleId.plus(self, places: Int) -> PuzzleId? {
   PuzzleId { ..self, number: try Number.of(@number + places) }
 }
 
-// The first puzzle from this one on that isn't finished yet, or else the last of its level.
+// The first puzzle from this one on that isn't finished yet. No. 1 comes after the last.
 pub fn PuzzleId.first_not_in(self, finished: [PuzzleId]) -> PuzzleId {
   claim result.level == @level
 
@@ -52,9 +52,23 @@ pub fn PuzzleId.first_not_in(self, finished: [PuzzleId]) -> PuzzleId {
     every number: Number { finished.has(PuzzleId { ..self, number }) }
   }
 
-  var id = copy self
-  while finished.has(id) { id = id.plus(1) else break }
-  id
+  // No puzzle that's still to do is passed over.
+  claim every number: Number {
+    if (number - @number).floor_mod(last_number)
+        < (result.number - @number).floor_mod(last_number) {
+      finished.has(PuzzleId { ..self, number })
+    }
+  }
+
+  for number in @number..=last_number {
+    if not finished.has(PuzzleId { ..self, number }) { return PuzzleId { ..self, number } }
+  }
+
+  for number in 1..@number {
+    if not finished.has(PuzzleId { ..self, number }) { return PuzzleId { ..self, number } }
+  }
+
+  self
 }
 
 test "a slug reads back" (id: PuzzleId) { expect PuzzleId.from_slug(id.slug()) == id }
