@@ -21,6 +21,27 @@ It's written in Stet, whose pages are experimental. It has only been tried in Ch
     stet prove          # proves its claims
     stet release        # writes the site to site/dist
 
+## Questions for the owner
+
+The brief doesn't settle these, so each is left as it was built.
+
+1. **May a banner come up under two numbers?** 3,892 of the 9,999 Doorways have the same holes as an
+   earlier one, as Nos. 104 and 169 do, and so do 1,112 of the Patios. Skipping them would change
+   what a number stands for, and so break links and saved work.
+2. **Should a pinch to zoom leave the sheet alone?** Each finger marks the cell that it lands on,
+   and Undo takes those back. A second finger could instead cancel the first one's mark.
+3. **Is one warning enough when saving fails?** Once it's dismissed, later failures are silent. If
+   another tab has saved meanwhile, this one can't save again until it's reloaded, which loses what
+   it holds. And Cut it again gives up a banner that there's still no room for. A warning could stay
+   up for as long as anything is unsaved.
+4. **May a killed browser lose the last minute's saves, and two tabs that save within a few
+   milliseconds lose one's change?** Stet's `storage.records` avoids the first, and the second for
+   different puzzles, but all that's saved would have to be moved there.
+5. **May a saved banner that was edited by hand hang?** One with another number ticks off that
+   puzzle too. Checking each against its puzzle would add some 40 ms for each Plaza to every visit.
+6. **Should unfinished work that can't be read be kept,** as a banner is? It's dropped at the next
+   save. Only a hand edit, or going back to an older version of the page, can cause that.
+
 ## The rules
 
 1. Cells that lay on top of one another are all cut or all whole.
@@ -38,12 +59,16 @@ The brief left these open, so they were decided here:
 - **A banner is only finished when its creases are in place,** as well as its holes.
 - The hem, the scallops and the fine lace are added to a finished banner as decoration, and aren't
   counted as holes.
+- **Next banner** leads to the next puzzle of that size that isn't on the string, and No. 1 comes
+  after No. 9999.
 
 And about what's saved:
 
 - **A number always stands for the same puzzle,** since links and saved work rely on that.
 - **Two tabs on one puzzle show the same sheet,** through Start over, finishing and cutting again.
-  Taking over the other tab's work clears Undo.
+  Taking over the other tab's work clears Undo. A tab that has missed some catches up when it's next
+  shown, or at its next move, which is then dropped.
+- **What there was no room to save is tried again** at each later move or change of puzzle.
 - **A saved banner that's unfinished or can't be read doesn't hang,** and hides no other. It stays in
   storage, in case a newer version wrote it. Unfinished work that can't be read is dropped, for that
   puzzle alone.
@@ -72,21 +97,25 @@ nothing here proves that the solver or the setter ends.
   (attempt.stet).
 - **A sheet that's judged to have a fault can't be finished** without moving a crease or taking back
   a mark, and the fault that's named is really there (verdict.stet). The reverse isn't so, since a
-  wrong move may not show at once.
+  wrong move may not show at once. No sheet can be finished while a crease is missing, so it's only
+  tested that right marks are never faulted then.
 - **A count is broken exactly when** its line has too many holes, too little room, or an odd number
   to go with only pairs to cut, or lies on a different count. It's met exactly when it isn't broken
   and has its holes. An echo is right if the creases are (tally.stet).
 - **The loose paper is all but one whole piece,** and no piece is larger than that one (pieces.stet).
 - **There's always a hint until the banner is finished, and it's right.** It names a crease that's
   wrong or missing, a wrong mark, or one or more blank cells with their right mark and a true reason.
-  Following it puts something right, and spoils no right crease, nor any mark once the creases are
-  in place (hint.stet).
+  A cell that it calls walled off has no way through to any kept paper. Following it puts something
+  right, and spoils no right crease, nor any mark once the creases are in place (hint.stet). Putting
+  the reasons into words is only tested.
 - **Every banner is a finished sheet of its size,** by the clues that it keeps, even one that's read
   from storage (banner.stet). That those are its number's clues is only tested. Setting every puzzle
   on the string at each visit would be too slow, so a saved banner is trusted about its clues, and
   one whose number or clues were edited by hand can still hang.
 - **Hanging a banner takes down no other puzzle's,** and a puzzle that's solved twice hangs once
   (banner.stet).
+- **The search for the next puzzle** passes over none that's still to do, and only ends on a
+  finished one if all of that size are (level.stet).
 
 ## What's only tested
 
@@ -94,10 +123,10 @@ nothing here proves that the solver or the setter ends.
   each size. `slow/every_puzzle.sh` sets and pins all 39,996 in about four minutes, and should be run
   after any change to the rules or the toolchain.
 - That the claims mean what the brief does. A brute-force search that shares none of the rules' code
-  finds the same answer to 25 puzzles of each size, and judges every cut of some small sheets.
+  finds the same answer to 25 puzzles of each size, and judges every cut of some small sheets. It
+  also checks what a hint would say of each crease, in 10 of each size.
 - Reading and writing what's saved: damaged entries, banners from the first version, a full browser,
-  and two tabs. The tabs take turns in the tests. If two save within a few milliseconds, the browser
-  may lose one's change.
+  and two tabs, even if one misses the other's saves. The tabs take turns in the tests.
 - Everything on the page: what it draws and says, that it has an arrow for every crease, which fault
   it names first, the colors, stripes and shapes that it gives to the rules' answers, dragging, the
   keyboard, undo, links and downloads. The animations were only looked at.

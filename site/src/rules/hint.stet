@@ -92,6 +92,7 @@ pub fn hint(sheet: Sheet, puzzle: Puzzle) -> Hint? {
   }
 
   if first.otherwise is :torn and first.mark is :cut {
+    // No mark is wrong, so the paper that's kept so far is all joined.
     prove not is_torn(sheet)
     return :deduce([Deduction { ..first, cell: walled_off_layer(sheet, first.cell) }])
   }
