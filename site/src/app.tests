@@ -164,14 +164,14 @@ test "a drag stops at the snip that finishes the banner" {
   expect picture(tab)[4] == "OOOOO.O" and tab.count(css(".hung")) == 1
 }
 
-test "two fingers on the sheet don't cut a line between them" {
+test "two fingers on the sheet cut nothing, under them or between them" {
   tab = open_blank_tab()
   tab.add_touch_screen()
   tab.visit("/")
   tab.finger_down(cell(1, 1), 9.0, 9.0)
   tab.finger_down(cell(1, 7), 9.0, 9.0, finger: 2)
   tab.finger_move(cell(1, 1), 12.0, 9.0)
-  expect picture(tab)[0] == "O.....O"
+  expect picture(tab)[0] == "......."
 }
 
 test "the keyboard moves round the sheet, stops at its edge, and uses both tools" {

@@ -59,3 +59,15 @@ pub fn play(tab: BrowserTab, move: Play) {
 }
 
 fn is_solved(tab: BrowserTab) -> Bool { tab.count(css(".message.solved")) == 1 }
+
+// The row and the column of each hole, in reading order.
+pub fn holes(tab: BrowserTab) -> List<(Int, Int)> {
+  var found = List<(Int, Int)>()
+  for row, line in picture(tab) {
+    for column in 0..line.size {
+      if line[column] == 'O' { found.push((row + 1, column + 1)) }
+    }
+  }
+
+  found
+}

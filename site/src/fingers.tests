@@ -1,0 +1,99 @@
+import test_tabs { BrowserTab, css, open_blank_tab, open_tab }
+import ./playing { all_but_finish, cell, holes, picture }
+
+with test_tabs
+
+fn open_phone(slug: Str) -> BrowserTab {
+  tab = open_blank_tab()
+  tab.add_touch_screen()
+  tab.resize(390, 844)
+  tab.visit("/?banner={slug}")
+  tab
+}
+
+fn below_sheet() -> Text { css(".message") }
+
+fn lift_both(tab: BrowserTab) {
+  for finger in [1, 2] { tab.finger_up(finger: finger) }
+}
+
+test "a pinch leaves a blank sheet blank, with nothing to undo and nothing saved" {
+  tab = open_phone("plaza-1")
+  tab.finger_down(cell(5, 6), 9.0, 9.0)
+  tab.finger_down(cell(5, 8), 9.0, 9.0, finger: 2)
+  tab.finger_move(cell(5, 3), 9.0, 9.0)
+  tab.finger_move(cell(5, 11), 9.0, 9.0, finger: 2)
+  lift_both(tab)
+  expect holes(tab) == [] and tab.is_disabled("Undo") and tab.stored_keys(:local) == []
+  tab.reload()
+  expect holes(tab) == []
+}
+
+test "a pinch that begins on a hole doesn't mend it, or lose what Redo would bring back" {
+  tab = open_phone("plaza-4")
+  for target in [cell(1, 1), cell(1, 2), "Undo"] { tab.tap(target) }
+  tab.finger_down(cell(1, 1), 9.0, 9.0)
+  tab.finger_down(cell(1, 5), 9.0, 9.0, finger: 2)
+  tab.finger_move(cell(1, 9), 9.0, 9.0, finger: 2)
+  lift_both(tab)
+  expect holes(tab) == [(1, 1)] and tab.is_enabled("Redo")
+  tab.tap("Redo")
+  expect holes(tab) == [(1, 1), (1, 2)]
+}
+
+test "a second finger off the sheet takes back a drag, which marks no more once that has lifted" {
+  tab = open_phone("plaza-2")
+  tab.tap("Keep")
+  tab.finger_down(cell(1, 1), 9.0, 9.0)
+  tab.finger_move(cell(1, 3), 9.0, 9.0)
+  expect picture(tab)[0] == "###.........."
+  tab.finger_down(each(below_sheet(), "Redo"), 9.0, 9.0, finger: 2)
+  tab.finger_up(finger: 2)
+  tab.finger_move(cell(1, 5), 9.0, 9.0)
+  tab.finger_up()
+  expect tab.count(css(".cell.kept")) == 0
+
+  tab.finger_down(below_sheet(), 9.0, 9.0)
+  tab.finger_down(cell(1, 1), 9.0, 9.0, finger: 2)
+  lift_both(tab)
+  expect tab.count(css(".cell.kept")) == 0
+
+  tab.tap(cell(2, 2))
+  expect tab.count(css(".cell.kept")) == 1 and picture(tab)[1] == ".#..........."
+}
+
+test "a banner that the first finger has finished stays finished" {
+  tab = open_phone("doorway-1")
+  all_but_finish(tab)
+  tab.finger_down(cell(1, 7), 9.0, 9.0)
+  tab.finger_down(cell(1, 1), 9.0, 9.0, finger: 2)
+  lift_both(tab)
+  expect picture(tab)[0] == "......O" and tab.count(css(".hung")) == 1
+  tab.reload()
+  expect picture(tab)[0] == "......O" and tab.count(css(".hung")) == 1
+}
+
+test "one finger's drag is one step to undo, and reaches another tab" {
+  tab = open_phone("doorway-1")
+  other = open_tab("/")
+  tab.finger_down(cell(1, 1), 9.0, 9.0)
+  tab.finger_move(cell(1, 3), 9.0, 9.0)
+  tab.finger_up()
+  expect picture(tab)[0] == "OOO...." and picture(other)[0] == "OOO...."
+  tab.tap("Undo")
+  expect holes(tab) == [] and tab.is_disabled("Undo")
+}
+
+test "a finger's marks outlast whatever interrupts its drag" {
+  tab = open_phone("doorway-1")
+  tab.finger_down(cell(1, 1), 9.0, 9.0)
+  tab.finger_move(cell(1, 2), 9.0, 9.0)
+  match each("call", "reload", "redo", "next") {
+    "call" => tab.cancel_touch()
+    "redo" => tab.press("control+shift+z")
+    "next" => tab.press_in("Next puzzle", "space")
+    else => tab.reload()
+  }
+
+  expect picture(open_tab("/?banner=doorway-1"))[0] == "OO....."
+}
