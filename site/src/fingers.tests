@@ -1,3 +1,4 @@
+import random
 import test_tabs { BrowserTab, css, open_blank_tab, open_tab }
 import ./playing { all_but_finish, cell, holes, picture }
 
@@ -96,4 +97,49 @@ test "a finger's marks outlast whatever interrupts its drag" {
   }
 
   expect picture(open_tab("/?banner=doorway-1"))[0] == "OO....."
+}
+
+// A point on the sheet, or one time in four on the page below it.
+fn somewhere(edit rng: random.Rng) -> (F64, F64) {
+  (F64(10 + rng.below(310)), F64(if rng.below(4) == 0 { 290 } else { 10 + rng.below(210) }))
+}
+
+// One finger may drag first. Once a second has landed, up to three come, move and go in any order.
+fn touch_with_several(tab: BrowserTab, edit rng: random.Rng) {
+  paper = css(".paper")
+  var down = List<Int>()
+  for step in 0..8 {
+    finger = if step < 2 { 1 } else if step == 2 { 2 } else { 1 + rng.below(3) }
+    (x, y) = somewhere(edit rng)
+    if not down.has(finger) {
+      tab.finger_down(paper, x, y, finger: finger)
+      down.push(finger)
+    } else if rng.below(2) == 0 {
+      tab.finger_move(paper, x, y, finger: finger)
+    } else if down.size > 1 {
+      tab.finger_up(finger: finger)
+      down.retain(other => other != finger)
+    }
+  }
+
+  for finger in down { tab.finger_up(finger: finger) }
+}
+
+test "whatever several fingers do, the sheet, what's saved, Undo and Redo stay as they were" {
+  set_time_limit(3m)
+  var rng = random.new(each(1, 2))
+  other = open_tab("/")
+  tab = open_phone("doorway-1")
+  for target in [cell(2, 2), cell(3, 4), cell(4, 6), "Undo"] { tab.tap(target) }
+  before = (picture(tab), tab.stored(:local, "progress"))
+  for _ in 0..12 {
+    tab.press(if rng.below(2) == 0 { "c" } else { "k" })
+    touch_with_several(tab, edit rng)
+    expect (picture(tab), tab.stored(:local, "progress")) == before and picture(other) == before.0
+  }
+
+  tab.press("control+shift+z")
+  expect holes(tab) == [(2, 2), (3, 4), (4, 6)] and tab.is_disabled("Redo")
+  for _ in 0..3 { tab.press("control+z") }
+  expect holes(tab) == [] and tab.is_disabled("Undo")
 }
