@@ -28,18 +28,16 @@ The brief doesn't settle these, so each is left as it was built.
 1. **May a banner come up under two numbers?** 3,892 of the 9,999 Doorways have the same holes as an
    earlier one, as Nos. 104 and 169 do, and so do 1,112 of the Patios. Skipping them would change
    what a number stands for, and so break links and saved work.
-2. **Should a pinch to zoom leave the sheet alone?** Each finger marks the cell that it lands on,
-   and Undo takes those back. A second finger could instead cancel the first one's mark.
-3. **Is one warning enough when saving fails?** Once it's dismissed, later failures are silent. If
+2. **Is one warning enough when saving fails?** Once it's dismissed, later failures are silent. If
    another tab has saved meanwhile, this one can't save again until it's reloaded, which loses what
    it holds. And Cut it again gives up a banner that there's still no room for. A warning could stay
    up for as long as anything is unsaved.
-4. **May a killed browser lose the last minute's saves, and two tabs that save within a few
+3. **May a killed browser lose the last minute's saves, and two tabs that save within a few
    milliseconds lose one's change?** Stet's `storage.records` avoids the first, and the second for
    different puzzles, but all that's saved would have to be moved there.
-5. **May a saved banner that was edited by hand hang?** One with another number ticks off that
+4. **May a saved banner that was edited by hand hang?** One with another number ticks off that
    puzzle too. Checking each against its puzzle would add some 40 ms for each Plaza to every visit.
-6. **Should unfinished work that can't be read be kept,** as a banner is? It's dropped at the next
+5. **Should unfinished work that can't be read be kept,** as a banner is? It's dropped at the next
    save. Only a hand edit, or going back to an older version of the page, can cause that.
 
 ## The rules
@@ -61,6 +59,9 @@ The brief left these open, so they were decided here:
   counted as holes.
 - **Next banner** leads to the next puzzle of that size that isn't on the string, and No. 1 comes
   after No. 9999.
+- **A touch with two or more fingers marks nothing,** and only zooms. The second finger takes back
+  what the first has marked, unless that finished the banner. So a finger's marks are saved, and
+  become a step to undo, when it lifts or is interrupted.
 
 And about what's saved:
 

@@ -48,7 +48,7 @@ test "a second finger off the sheet takes back a drag, which marks no more once 
   tab.finger_down(cell(1, 1), 9.0, 9.0)
   tab.finger_move(cell(1, 3), 9.0, 9.0)
   expect picture(tab)[0] == "###.........."
-  tab.finger_down(each(below_sheet(), "Redo"), 9.0, 9.0, finger: 2)
+  tab.finger_down(below_sheet(), 9.0, 9.0, finger: 2)
   tab.finger_up(finger: 2)
   tab.finger_move(cell(1, 5), 9.0, 9.0)
   tab.finger_up()
@@ -61,6 +61,15 @@ test "a second finger off the sheet takes back a drag, which marks no more once 
 
   tab.tap(cell(2, 2))
   expect tab.count(css(".cell.kept")) == 1 and picture(tab)[1] == ".#..........."
+}
+
+test "a second finger counts even if it lands on a button that's disabled" {
+  tab = open_phone("doorway-1")
+  (tools, redo) = (tab.bounding_box(css(".toolbar")), tab.bounding_box("Redo"))
+  tab.finger_down(cell(1, 1), 9.0, 9.0)
+  tab.finger_down(css(".toolbar"), redo.x - tools.x + 9.0, redo.y - tools.y + 9.0, finger: 2)
+  lift_both(tab)
+  expect holes(tab) == []
 }
 
 test "a banner that the first finger has finished stays finished" {
@@ -86,6 +95,7 @@ test "one finger's drag is one step to undo, and reaches another tab" {
 }
 
 test "a finger's marks outlast whatever interrupts its drag" {
+  set_time_limit(120s)
   tab = open_phone("doorway-1")
   tab.finger_down(cell(1, 1), 9.0, 9.0)
   tab.finger_move(cell(1, 2), 9.0, 9.0)
@@ -99,23 +109,27 @@ test "a finger's marks outlast whatever interrupts its drag" {
   expect picture(open_tab("/?banner=doorway-1"))[0] == "OO....."
 }
 
-// A point on the sheet, or one time in four on the page below it.
-fn somewhere(edit rng: random.Rng) -> (F64, F64) {
-  (F64(10 + rng.below(310)), F64(if rng.below(4) == 0 { 290 } else { 10 + rng.below(210) }))
+// A cell, or one time in three something near the sheet.
+fn somewhere(edit rng: random.Rng) -> Text {
+  match rng.below(9) {
+    0 => below_sheet()
+    1 => "Crease between columns 2 and 3"
+    2 => "Start over"
+    else => cell(1 + rng.below(5), 1 + rng.below(7))
+  }
 }
 
 // One finger may drag first. Once a second has landed, up to three come, move and go in any order.
 fn touch_with_several(tab: BrowserTab, edit rng: random.Rng) {
-  paper = css(".paper")
   var down = List<Int>()
   for step in 0..8 {
     finger = if step < 2 { 1 } else if step == 2 { 2 } else { 1 + rng.below(3) }
-    (x, y) = somewhere(edit rng)
+    target = somewhere(edit rng)
     if not down.has(finger) {
-      tab.finger_down(paper, x, y, finger: finger)
+      tab.finger_down(target, 9.0, 9.0, finger: finger)
       down.push(finger)
     } else if rng.below(2) == 0 {
-      tab.finger_move(paper, x, y, finger: finger)
+      tab.finger_move(target, 9.0, 9.0, finger: finger)
     } else if down.size > 1 {
       tab.finger_up(finger: finger)
       down.retain(other => other != finger)

@@ -20,8 +20,16 @@ pub fn Tool.other(self) -> Tool {
   if self is :scissors { :pencil } else { :scissors }
 }
 
+// A tool takes away its own mark, and replaces any other.
+fn Tool.mark_over(self, found: Mark) -> Mark {
+  if found == @mark { :blank } else { @mark }
+}
+
 // A drag does to each cell what it did to the first, but only if it finds the same mark there.
-data Stroke { pointer: Int, from: Mark, to: Mark, last: Spot }
+//
+// A finger may turn out to be the start of a pinch. So its marks are only on the screen, and not
+// saved or in the history, until it's settled. `before_touch` is the work that it began on.
+data Stroke { pointer: Int, from: Mark, to: Mark, last: Spot, before_touch: Attempt? = none }
 
 pub var id = linked_puzzle() else saved.last_played
 pub live puzzle = set_puzzle(@id.level, @id.number)
@@ -50,6 +58,7 @@ fn linked_puzzle() -> PuzzleId? { PuzzleId.from_slug(try router.query("banner"))
 
 pub fn open(id: PuzzleId) {
   if id == @id { return }
+  settle_stroke()
   @id = id
   take_up(saved.attempt_at(id, @clues))
   saved.set_last_played(id)
@@ -74,8 +83,8 @@ pub fn pick_up(tool: Tool) { @tool = tool }
 
 // Makes a change that's one step of the history. A finished sheet is safe from a stray click.
 pub fn take_step(change: fn(edit Attempt)) {
+  settle_stroke()
   if @is_solved { return }
-  @stroke = none
   @history.change(edit @attempt, change)
   save()
 }
@@ -114,9 +123,8 @@ pub fn toggle_crease(crease: Crease) {
   take_step(it => it.toggle_crease(crease, given))
 }
 
-// A tool takes away its own mark, and replaces any other.
 pub fn use_tool(cell: Cell, tool: Tool) {
-  mark = if @sheet.at(cell) == tool.mark { Mark.blank } else { tool.mark }
+  mark = tool.mark_over(@sheet.at(cell))
   take_step(it => it.mark(cell, mark))
 }
 
@@ -130,6 +138,17 @@ pub fn begin_stroke(pointer: Int, cell: Cell, tool: Tool) {
   @stroke = Stroke { pointer, from, to: @sheet.at(cell), last }
 }
 
+pub fn begin_touch(pointer: Int, cell: Cell, tool: Tool) {
+  settle_stroke()
+  if @is_solved { return }
+  from = @sheet.at(cell)
+  to = tool.mark_over(from)
+  last = Spot { column: cell.column, row: cell.row }
+  @stroke = Stroke { pointer, from, to, last, before_touch: @attempt }
+  @attempt.mark(cell, to)
+  if @is_solved { settle_stroke() }
+}
+
 // The rest of a drag is part of the step that its first cell began.
 pub fn extend_stroke(pointer: Int, spot: Spot) {
   drag = @stroke else return
@@ -141,15 +160,27 @@ pub fn extend_stroke(pointer: Int, spot: Spot) {
     if @is_solved { break }
   }
 
-  save()
+  if drag.before_touch is none { save() } else if @is_solved { settle_stroke() }
 }
 
 pub fn end_stroke(pointer: Int) {
-  if @stroke?.pointer == pointer { @stroke = none }
+  if @stroke?.pointer == pointer { settle_stroke() }
+}
+
+// Ends the drag, and keeps what it has marked.
+pub fn settle_stroke() {
+  drag = @stroke.take() else return
+  @history.record(drag.before_touch else return)
+  save()
+}
+
+pub fn take_back_touch() {
+  @attempt = @stroke?.before_touch else return
+  @stroke = none
 }
 
 pub fn start_over() {
-  @stroke = none
+  settle_stroke()
   @just_finished = none
   if not @is_solved { @history.record(@attempt) }
   @attempt = Attempt(@clues)
@@ -157,11 +188,11 @@ pub fn start_over() {
 }
 
 pub fn undo_step() {
-  @stroke = none
+  settle_stroke()
   if @history.undo(edit @attempt) { save() }
 }
 
 pub fn redo_step() {
-  @stroke = none
+  settle_stroke()
   if @history.redo(edit @attempt) { save() }
 }

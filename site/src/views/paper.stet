@@ -1,5 +1,6 @@
 // The paper itself, which is a grid of cells to cut.
 import ../art/motif { Motif }
+import ../fingers
 import ../game
 import ../hints
 import ../rules/grid { Cell, Place, Spot }
@@ -31,8 +32,11 @@ fn drag_over(event: PointerEvent) {
 
 fn press(event: PointerEvent, cell: Cell) {
   is_other_tool = event.button == 2 or event.shift or event.ctrl
-  if event.button is 0 | 2 {
-    game.begin_stroke(event.id, cell, if is_other_tool { game.tool.other() } else { game.tool })
+  tool = if is_other_tool { game.tool.other() } else { game.tool }
+  if event.touch {
+    if not fingers.are_several { game.begin_touch(event.id, cell, tool) }
+  } else if event.button is 0 | 2 {
+    game.begin_stroke(event.id, cell, tool)
   }
 }
 
