@@ -58,7 +58,7 @@ pub fn play(tab: BrowserTab, move: Play) {
   }
 }
 
-fn is_solved(tab: BrowserTab) -> Bool { tab.count(css(".message.solved")) == 1 }
+pub fn is_solved(tab: BrowserTab) -> Bool { tab.count(css(".message.solved")) == 1 }
 
 // The row and the column of each hole, in reading order.
 pub fn holes(tab: BrowserTab) -> List<(Int, Int)> {
@@ -70,4 +70,11 @@ pub fn holes(tab: BrowserTab) -> List<(Int, Int)> {
   }
 
   found
+}
+
+// The scissors have to be in hand. Like `play`, this needs no Chromium.
+pub fn snip(tab: BrowserTab, row: Int, column: Int) { tab.press_in(cell(row, column), "space") }
+
+pub fn is_hung(tab: BrowserTab, title: Str) -> Bool {
+  tab.count(css(".hung[aria-label='See {title}']")) == 1
 }
