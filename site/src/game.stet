@@ -40,9 +40,8 @@ pub live sheet = @attempt.sheet()
 pub live standing = verdict(@sheet, @clues)
 pub live is_solved = @standing is :solved
 
-// What was saved of this puzzle when this tab last looked. It differs from `attempt` if a save
-// failed.
-var last_saved = @attempt
+// What `saved` had of this puzzle when this tab last looked.
+var last_seen = @attempt
 
 // The banner on the table, if it was finished since its puzzle was opened.
 pub var just_finished: Banner? = none
@@ -60,14 +59,15 @@ pub fn open(id: PuzzleId) {
   if id == @id { return }
   settle_stroke()
   @id = id
+  saved.read_again()
+  saved.save(id)
   take_up(saved.attempt_at(id, @clues))
-  saved.set_last_played(id)
   router.replace("?banner={id.slug()}")
 }
 
 fn take_up(work: Attempt) {
   @attempt = work
-  @last_saved = work
+  @last_seen = work
   @stroke = none
   @just_finished = none
   @history.clear()
@@ -75,8 +75,9 @@ fn take_up(work: Attempt) {
 
 // Takes over what another tab has done to this puzzle, so that neither tab erases the other's work.
 pub fn catch_up() {
+  saved.read_again()
   theirs = saved.attempt_at(@id, @clues)
-  if theirs != @last_saved { take_up(theirs) }
+  if theirs != @last_seen { take_up(theirs) }
 }
 
 pub fn pick_up(tool: Tool) { @tool = tool }
@@ -91,13 +92,15 @@ pub fn take_step(change: fn(edit Attempt)) {
 
 fn save() {
   // A move on a sheet that another tab has since changed would erase that work, so it gives way.
-  seen = @last_saved
-  saved.read_again()
-  if saved.attempt_at(@id, @clues) != seen { return }
+  seen = @last_seen
+  catch_up()
+  if @last_seen == seen {
+    saved.keep_attempt(@id, @clues, @attempt)
+    if @is_solved { finish() }
+  }
 
-  saved.keep_attempt(@id, @attempt)
-  if @is_solved { finish() }
-  @last_saved = saved.attempt_at(@id, @clues)
+  saved.save(@id)
+  @last_seen = saved.attempt_at(@id, @clues)
 }
 
 fn finish() {

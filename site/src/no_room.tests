@@ -51,7 +51,7 @@ test "a banner hangs even if another tab's sheet of its puzzle wins, be that bla
   first.set_storage_full(true)
   play(first, :solve)
   first.set_storage_full(false)
-  second = open_tab("/")
+  second = open_tab("/?banner=doorway-1")
   column = each(1, 2)
   saved: List<(Int, Int)> = if column == 1 { [] } else { [(1, 1), (1, 2)] }
   snip(second, 1, column)
@@ -78,4 +78,20 @@ test "a tab that missed another's saves still puts its own beside them" {
   expect is_solved(first)
   first.reload()
   expect is_solved(first) and first.count(css(".hung")) == 2
+}
+
+test "saved text that can't be read at all is set aside, and not erased" {
+  tab = open_tab("/")
+  key = each("progress", "banners")
+  tab.store(:local, key, "torn")
+  tab.reload()
+  if each(true, false) {
+    tab.set_storage_full(true)
+    play(tab, :solve)
+    tab.set_storage_full(false)
+  }
+
+  play(tab, :solve)
+  play(tab, :start_over)
+  expect tab.stored(:local, "{key}.unread") == "torn"
 }

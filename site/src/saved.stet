@@ -3,15 +3,12 @@ import json { Json, RawJson }
 import storage
 import ./game
 import ./rules/attempt { Attempt }
-import ./rules/banner { Banner, hang }
+import ./rules/banner { Banner, hung_on }
 import ./rules/clues { Clues }
 import ./rules/level { PuzzleId }
+import ./rules/progress { Progress }
 import ./rules/saved_string { SavedString, decode }
-
-data Progress is Json {
-  last_played: PuzzleId = PuzzleId { level: :doorway, number: 1 },
-  unfinished: Map<PuzzleId, Attempt> = Map(),
-}
+import ./rules/unsaved { Unsaved }
 
 data RawProgress is Json { last_played: RawJson?, unfinished: List<RawJson> = [] }
 
@@ -32,49 +29,73 @@ fn read_progress(text: Str) -> Progress? {
   found
 }
 
-live progress = storage.slot(
-  "progress",
-  Progress {},
-  from_text: read_progress,
-  on.outside_change: game.catch_up(),
-)
+live progress_slot = storage.slot("progress", Progress {}, from_text: read_progress)
 
 // The string has a slot of its own, since it only grows, and needn't be written at each snip.
-live string = storage.slot(
+live string_slot = storage.slot(
   "banners",
   SavedString {},
   from_text: SavedString.from_text,
   to_text: SavedString.to_text,
-  on.outside_change: game.catch_up(),
 )
+
+// A slot whose save has failed shows what it couldn't save, and takes nothing from other tabs. So
+// until it saves again, what's really there is read from these.
+var progress_text = ""
+var string_text = ""
+
+live progress = if @progress_slot.has_failed {
+  read_progress(@progress_text) else Progress {}
+} else {
+  @progress_slot.value
+}
+
+live string = if @string_slot.has_failed {
+  SavedString.from_text(@string_text) else SavedString {}
+} else {
+  @string_slot.value
+}
+
+var unsaved = Unsaved()
 
 // A banner that was saved without its clues can only be checked by setting its puzzle. Saving the
 // string again spares each later visit that wait.
 task save_missing_clues {
   text = Storage.get(:local, "banners") else return
-  @string.read_again()
-  found = @string.found else return
+  @string_slot.read_again()
+  found = @string_slot.found else return
   if found.to_text() != text {
     _ = Storage.set_if_unchanged(:local, "banners", text, found.to_text())
   }
 }
 
-pub fn read_again() {
-  @string.read_again()
-  @progress.read_again()
+fn read_slots() {
+  @string_slot.read_again()
+  @progress_slot.read_again()
+  if @string_slot.has_failed { @string_text = Storage.get(:local, "banners") else "" }
+  if @progress_slot.has_failed { @progress_text = Storage.get(:local, "progress") else "" }
 }
+
+pub fn read_again() {
+  read_slots()
+  @unsaved.give_way(@progress, @string.banners)
+}
+
+live other_tabs = storage.watch("", on.outside_change: game.catch_up())
 
 // A tab that's frozen, or in the back/forward cache, doesn't hear what the others save.
 task read_on_return {
   loop {
     await Window.wait_for(["visibilitychange", "pageshow"])
-    read_again()
+    game.catch_up()
   }
 }
 
-pub live last_played = @progress.value.last_played
+pub live last_played = @progress.last_played
 
-pub live banners = @string.value.banners
+live unsaved_banners = @unsaved.banners
+
+pub live banners = hung_on(@string.banners, @unsaved_banners)
 
 pub fn is_finished(id: PuzzleId) -> Bool { @banners.any(banner => banner.id == id) }
 
@@ -82,46 +103,27 @@ pub fn next_unfinished(from: PuzzleId) -> PuzzleId {
   from.first_not_in(@banners.map(banner => banner.id))
 }
 
-// A slot's next save includes whatever it failed to save, but the string's may never come.
-fn retry_string() {
-  if @string.has_failed {
-    @string.change(_ => {})
-  }
-}
-
-pub fn set_last_played(id: PuzzleId) {
-  retry_string()
-  @progress.change(it => it.last_played = id)
-}
-
-fn unfinished(id: PuzzleId, clues: Clues) -> Attempt? {
-  found = try @progress.value.unfinished.get(id)
-  if found.fits(clues) { found } else { none }
-}
-
 pub fn attempt_at(id: PuzzleId, clues: Clues) -> Attempt {
-  if unfinished(id, clues) is some(found) { return found }
-  for banner in @banners {
-    if banner.id == id and banner.clues == clues and banner.work.fits(clues) { return banner.work }
-  }
-
-  Attempt(clues)
+  @unsaved.attempt_at(id) else @progress.attempt_at(@string.banners, id, clues)
 }
 
-pub fn keep_attempt(id: PuzzleId, attempt: Attempt) {
-  retry_string()
-
-  // A blank sheet needn't be saved, unless the puzzle would otherwise open on its banner.
-  is_needless = attempt.is_untouched() and not is_finished(id)
-  @progress.change(it => {
-    it.last_played = id
-    if is_needless { _ = it.unfinished.swap_remove(id) } else { it.unfinished[id] = attempt }
-  })
+// These two only hold the work. `save` writes it.
+pub fn keep_attempt(id: PuzzleId, clues: Clues, work: Attempt) {
+  @unsaved.keep(id, clues, @progress.attempt_at(@string.banners, id, clues), work)
 }
 
-pub fn keep_banner(banner: Banner) {
-  @string.change(it => hang(edit it.banners, banner))
-  if not @string.has_failed {
-    @progress.change(it => _ = it.unfinished.swap_remove(banner.id))
+pub fn keep_banner(banner: Banner) { @unsaved.keep_banner(banner) }
+
+// Saves all that this tab holds, beside what `read_again` has just found.
+pub fn save(last_played: PuzzleId) {
+  if not @unsaved.banners.is_empty() {
+    @string_slot.set(SavedString { ..@string, banners: @banners })
+    read_slots()
   }
+
+  var next = Progress { ..@progress, last_played }
+  @unsaved.put_in(edit next, @string.banners)
+  @progress_slot.set(next)
+  read_slots()
+  @unsaved.forget_saved(@progress, @string.banners)
 }

@@ -54,3 +54,10 @@ pub fn hang(edit string: List<Banner>, banner: Banner) {
   string.retain(other => other.id != banner.id)
   string.insert(0, banner)
 }
+
+// The string with some newer banners on it.
+pub fn hung_on(string: [Banner], newer: [Banner]) -> List<Banner> {
+  var longer = List<Banner>()
+  longer.extend(newer)
+  longer + string.filter(banner => not newer.any(other => other.id == banner.id))
+}

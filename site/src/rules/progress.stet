@@ -1,0 +1,37 @@
+// The sheets that the browser keeps beside the string of banners.
+import json { Json }
+import ./attempt { Attempt }
+import ./banner { Banner }
+import ./clues { Clues }
+import ./level { PuzzleId }
+
+pub data Progress is Json {
+  last_played: PuzzleId = PuzzleId { level: :doorway, number: 1 },
+  unfinished: Map<PuzzleId, Attempt> = Map(),
+}
+
+fn is_banner_of(banner: Banner, id: PuzzleId, clues: Clues) -> Bool {
+  banner.id == id and banner.clues == clues and banner.work.fits(clues)
+}
+
+pub fn is_hung(string: [Banner], id: PuzzleId, clues: Clues) -> Bool {
+  string.any(banner => is_banner_of(banner, id, clues))
+}
+
+pub fn is_done(work: Attempt, clues: Clues) -> Bool { clues.are_met_by(work.sheet()) }
+
+// The sheet that a puzzle opens on.
+pub fn Progress.attempt_at(self, string: [Banner], id: PuzzleId, clues: Clues) -> Attempt {
+  if @unfinished.get(id) is some(found) and found.fits(clues) { return found }
+  for banner in string {
+    if is_banner_of(banner, id, clues) { return banner.work }
+  }
+
+  Attempt(clues)
+}
+
+pub fn Progress.keep(edit self, string: [Banner], id: PuzzleId, clues: Clues, work: Attempt) {
+  // With no sheet here, a puzzle opens on its banner if it has one, and is blank otherwise.
+  is_needless = if is_hung(string, id, clues) { is_done(work, clues) } else { work.is_untouched() }
+  if is_needless { _ = @unfinished.swap_remove(id) } else { @unfinished[id] = work }
+}

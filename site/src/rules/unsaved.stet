@@ -1,0 +1,49 @@
+// The work that one tab holds until the browser has saved it.
+import ./attempt { Attempt }
+import ./banner { Banner, hang }
+import ./clues { Clues }
+import ./level { PuzzleId }
+import ./progress { Progress, is_done, is_hung }
+
+// `base` is the sheet that was saved when this tab last looked.
+data Draft { clues: Clues, base: Attempt, work: Attempt }
+
+// Two finished sheets can only differ in their dots, and the order of their snips.
+fn Draft.is_saved(self) -> Bool {
+  @work == @base or (is_done(@work, @clues) and is_done(@base, @clues))
+}
+
+pub type Unsaved { drafts: Map<PuzzleId, Draft>, pub readonly banners: List<Banner> }
+
+pub fn Unsaved.new() -> Unsaved { Unsaved { drafts: Map(), banners: [] } }
+
+pub fn Unsaved.attempt_at(self, id: PuzzleId) -> Attempt? { @drafts.get(id)?.work }
+
+pub fn Unsaved.keep(edit self, id: PuzzleId, clues: Clues, base: Attempt, work: Attempt) {
+  @drafts[id] = Draft { clues, base, work }
+}
+
+pub fn Unsaved.keep_banner(edit self, banner: Banner) { hang(edit @banners, banner) }
+
+pub fn Unsaved.put_in(self, edit progress: Progress, string: [Banner]) {
+  for id, draft in @drafts { progress.keep(string, id, draft.clues, draft.work) }
+}
+
+// Where another tab has saved a sheet since this one looked, that sheet wins.
+pub fn Unsaved.give_way(edit self, progress: Progress, string: [Banner]) {
+  for id, edit draft in @drafts {
+    theirs = progress.attempt_at(string, id, draft.clues)
+    if theirs != draft.base { draft.work = theirs }
+  }
+
+  @forget_saved(progress, string)
+}
+
+pub fn Unsaved.forget_saved(edit self, progress: Progress, string: [Banner]) {
+  @banners.retain(banner => not is_hung(string, banner.id, banner.clues))
+  for id, edit draft in @drafts { draft.base = progress.attempt_at(string, id, draft.clues) }
+
+  // Hanging a banner changes what its puzzle opens on, so even a saved sheet is held until then.
+  waiting = @banners.map(banner => banner.id)
+  @drafts.retain((id, draft) => not draft.is_saved() or waiting.has(id))
+}
