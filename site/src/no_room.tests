@@ -1,6 +1,6 @@
 // What happens to work that the browser has no room to save.
 import test_tabs { css, open_tab }
-import ./playing { holes, is_hung, is_solved, play, snip }
+import ./playing { holes, is_hung, is_solved, play, snip, warns }
 
 with test_tabs
 
@@ -8,11 +8,15 @@ test "once there's room, the next move saves all that failed, beside another tab
   first = open_tab("/?banner=patio-3")
   snip(first, 4, 5)
   first.set_storage_full(true)
-  snip(first, 1, 1)
-  snip(first, 1, 2)
+  for column in [1, 2] {
+    snip(first, 1, column)
+    expect warns(first)
+  }
+
   first.set_storage_full(false)
   snip(open_tab("/?banner=doorway-4"), 2, 2)
   snip(first, 6, 6)
+  expect not warns(first)
   first.reload()
   expect holes(first) == [(1, 1), (1, 2), (4, 5), (6, 6)]
   first.visit("/?banner=doorway-4")
@@ -39,7 +43,7 @@ test "where two tabs have changed one puzzle, the sheet that was saved wins" {
   first.hide()
   snip(open_tab("/?banner=patio-3"), 7, 9)
   first.show()
-  expect holes(first) == [(7, 9)]
+  expect holes(first) == [(7, 9)] and not warns(first)
   snip(first, 1, 2)
   first.reload()
   expect holes(first) == [(1, 2), (7, 9)]

@@ -1,5 +1,5 @@
 // Steps and questions that the page tests share.
-import test_tabs { BrowserTab, css }
+import test_tabs { BrowserTab, css, role }
 
 // Rows and columns are counted from 1 here, as they are on the page.
 pub fn cell(row: Int, column: Int) -> Text { "Row {row}, column {column}" }
@@ -78,3 +78,5 @@ pub fn snip(tab: BrowserTab, row: Int, column: Int) { tab.press_in(cell(row, col
 pub fn is_hung(tab: BrowserTab, title: Str) -> Bool {
   tab.count(css(".hung[aria-label='See {title}']")) == 1
 }
+
+pub fn warns(tab: BrowserTab) -> Bool { tab.count(role(:alert)) > 0 }
