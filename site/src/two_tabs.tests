@@ -1,7 +1,7 @@
 // Two tabs and a browser that fills up, held against a plain model of what they should keep.
 import random
 import test_tabs { BrowserTab, css, open_tab }
-import ./playing { cell, is_solved, play, snip }
+import ./playing { cell, is_solved, play, snip, warns }
 
 with test_tabs
 
@@ -96,6 +96,7 @@ test "whichever saves fail, and whatever the other tab saves, each tab keeps and
     for at, tab in tabs {
       expect_work(tab, model.shown(at))
       expect tab.count(css(".hung")) == model.hung(at)
+      expect warns(tab) == (model.unsaved[at] != Kept {})
     }
 
     if step % 20 != 0 { continue }
