@@ -28,9 +28,7 @@ The brief doesn't settle these, so each is left as it was built.
 1. **May a banner come up under two numbers?** 3,892 of the 9,999 Doorways have the same holes as an
    earlier one, as Nos. 104 and 169 do, and so do 1,112 of the Patios. Skipping them would change
    what a number stands for, and so break links and saved work.
-2. **Is one warning enough when saving fails?** Once it's dismissed, later failures are silent.
-   And Cut it again gives up a banner that there's still no room for. A warning could stay
-   up for as long as anything is unsaved.
+2. **May Cut it again give up a banner** that there's still no room for?
 3. **May a killed browser lose the last minute's saves, and two tabs that save within a few
    milliseconds lose one's change?** Stet's `storage.records` avoids the first, and the second for
    different puzzles, but all that's saved would have to be moved there.
@@ -71,6 +69,8 @@ And about what's saved:
 - **What there was no room to save is tried again** at each later move or change of puzzle, on every
   puzzle, beside what other tabs have saved. Where another tab has saved the same puzzle meanwhile,
   its sheet wins. A banner that either tab finished hangs, once.
+- **One warning shows for as long as any move or banner is unsaved,** in place of the line under the
+  title. It can't be dismissed. Which puzzle is open isn't work, so that alone brings no warning.
 - **A saved banner that's unfinished or can't be read doesn't hang,** and hides no other. It stays in
   storage, in case a newer version wrote it. Unfinished work that can't be read is dropped, for that
   puzzle alone.

@@ -11,6 +11,7 @@ import ./views/picker { LevelPicker, NumberPicker }
 import ./views/showcase { Showcase }
 import ./views/status { CreaseCounts, Status }
 import ./views/toolbar { Toolbar }
+import ./views/warning { WarningOver }
 
 // The setter solves hundreds of drafts for each puzzle, which is much quicker in Wasm.
 const config = site.Config { base: "./", wasm: ["site/src/rules/setter"] }
@@ -21,7 +22,9 @@ view Page() {
     <main>
       <header>
         <h1>"Cuts in the " <em>"Folded Banner"</em></h1>
-        <p>"This sheet was folded, snipped and opened again. Find the creases and the cuts."</p>
+        <WarningOver>
+          <p>"This sheet was folded, snipped and opened again. Find the creases and the cuts."</p>
+        </WarningOver>
         <LevelPicker/>
       </header>
       <section class="table" aria-label="The puzzle">

@@ -29,7 +29,7 @@ fn read_progress(text: Str) -> Progress? {
   found
 }
 
-live progress_slot = storage.slot("progress", Progress {}, from_text: read_progress)
+live progress_slot = storage.slot("progress", Progress {}, from_text: read_progress, shows_notice: false)
 
 // The string has a slot of its own, since it only grows, and needn't be written at each snip.
 live string_slot = storage.slot(
@@ -37,6 +37,7 @@ live string_slot = storage.slot(
   SavedString {},
   from_text: SavedString.from_text,
   to_text: SavedString.to_text,
+  shows_notice: false,
 )
 
 // A slot whose save has failed shows what it couldn't save, and takes nothing from other tabs. So
@@ -57,6 +58,8 @@ live string = if @string_slot.has_failed {
 }
 
 var unsaved = Unsaved()
+
+pub live is_behind = not @unsaved.is_empty()
 
 // A banner that was saved without its clues can only be checked by setting its puzzle. Saving the
 // string again spares each later visit that wait.

@@ -17,6 +17,8 @@ pub type Unsaved { drafts: Map<PuzzleId, Draft>, pub readonly banners: List<Bann
 
 pub fn Unsaved.new() -> Unsaved { Unsaved { drafts: Map(), banners: [] } }
 
+pub fn Unsaved.is_empty(self) -> Bool { @drafts.is_empty() and @banners.is_empty() }
+
 pub fn Unsaved.attempt_at(self, id: PuzzleId) -> Attempt? { @drafts.get(id)?.work }
 
 pub fn Unsaved.keep(edit self, id: PuzzleId, clues: Clues, base: Attempt, work: Attempt) {
