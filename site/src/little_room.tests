@@ -1,0 +1,82 @@
+// A browser that has room for a sheet, but not for its banner. This needs Chromium's real quota.
+import test_tabs { BrowserTab, css, open_tab }
+import ./playing { finish, holes, is_hung, is_solved, snip, warns }
+
+with test_tabs
+
+const quota = 5 * 1024 * 1024
+
+// A finished Doorway's sheet fits in this many characters, and its banner doesn't.
+const room_for_a_sheet = 650
+
+fn leave_room(tab: BrowserTab, room: Int) {
+  used = ["progress", "banners"].sum(key => key.size + (tab.stored(:local, key)?.size else 0))
+  tab.store(:local, "filler", "x".repeat(quota - "filler".size - used - room))
+}
+
+fn open_with_little_room() -> BrowserTab {
+  tab = open_tab("/?banner=doorway-1")
+  leave_room(tab, room_for_a_sheet)
+  tab
+}
+
+test "Cut it again clears the screen, but saves nothing over a sheet whose banner isn't saved" {
+  set_time_limit(120s)
+  tab = open_with_little_room()
+  finish(tab)
+  expect tab.stored(:local, "banners") is none and warns(tab)
+  tab.press_in("Cut it again", "space")
+  expect holes(tab) == [] and is_hung(tab, "Doorway No. 1") and warns(tab)
+  snip(tab, 1, 1)
+  tab.reload()
+  expect is_hung(tab, "Doorway No. 1") and is_solved(tab)
+}
+
+test "once the banner is saved, so is the sheet that was cut again" {
+  set_time_limit(120s)
+  tab = open_with_little_room()
+  finish(tab)
+  tab.press_in("Cut it again", "space")
+  snip(tab, 1, 1)
+  tab.store(:local, "filler", none)
+
+  // Another tab may be the one that finds room for the banner.
+  if each(true, false) { expect not warns(open_tab("/?banner=doorway-2")) }
+  snip(tab, 1, 2)
+  expect not warns(tab)
+  tab.reload()
+  expect is_hung(tab, "Doorway No. 1") and holes(tab) == [(1, 1), (1, 2)]
+}
+
+test "Cut it again in a second tab doesn't erase the banner either" {
+  set_time_limit(120s)
+  first = open_with_little_room()
+  second = open_tab("/?banner=doorway-1")
+  finish(first)
+  first.close()
+  second.press_in("Cut it again", "space")
+  expect holes(second) == [] and warns(second)
+  second.reload()
+  expect is_hung(second, "Doorway No. 1") and is_solved(second)
+}
+
+test "a banner that's only saved as its sheet still hangs after Next banner and a reload" {
+  set_time_limit(120s)
+  tab = open_with_little_room()
+  finish(tab)
+  tab.press_in("Next banner", "space")
+  tab.reload()
+  expect tab.texts(css("h2")) == ["Doorway No. 2"] and is_hung(tab, "Doorway No. 1") and warns(tab)
+}
+
+test "the first room that's made goes to a finished sheet, even one that's been cut again" {
+  set_time_limit(120s)
+  tab = open_tab("/?banner=doorway-1")
+  leave_room(tab, 0)
+  finish(tab)
+  tab.press_in("Cut it again", "space")
+  leave_room(tab, room_for_a_sheet)
+  snip(tab, 1, 1)
+  tab.reload()
+  expect is_hung(tab, "Doorway No. 1") and is_solved(tab)
+}
