@@ -1,6 +1,7 @@
 // A browser that has room for a sheet, but not for its banner. This needs Chromium's real quota.
-import test_tabs { BrowserTab, css, open_tab }
-import ./playing { finish, holes, is_hung, is_solved, snip, warns }
+import random
+import test_tabs { BrowserTab, css, open_blank_tab, open_tab }
+import ./playing { finish, holes, is_hung, is_solved, picture, play, snip, warns }
 
 with test_tabs
 
@@ -79,4 +80,43 @@ test "the first room that's made goes to a finished sheet, even one that's been 
   snip(tab, 1, 1)
   tab.reload()
   expect is_hung(tab, "Doorway No. 1") and is_solved(tab)
+}
+
+fn banners(tab: BrowserTab) -> List<Text> {
+  [1, 2].map(number => "Doorway No. {number}").filter(title => is_hung(tab, title))
+}
+
+// Shows what a reload would, in another browser, so that looking saves nothing in this one.
+fn reload_in(mirror: BrowserTab, tab: BrowserTab) {
+  for key in ["progress", "banners"] {
+    mirror.store(:local, key, tab.stored(:local, key), is_heard: false)
+  }
+
+  mirror.visit(tab.address())
+}
+
+test "however little room there is, no press loses a banner, and no warning means no loss" {
+  set_time_limit(5m)
+  var rng = random.new(each(1, 2))
+  tabs = [open_with_little_room(), open_tab("/?banner=doorway-1")]
+  mirror = open_blank_tab(browser: "mirror")
+  var kept = List<Text>()
+  for _ in 0..24 {
+    tab = tabs[rng.below(2)]
+    match rng.below(8) {
+      0 => leave_room(tab, [0, room_for_a_sheet, 2000][rng.below(3)])
+      1 | 2 => tab.press_in(
+        if tab.is_enabled("Previous puzzle") { "Previous puzzle" } else { "Next puzzle" },
+        "space",
+      )
+      3 => play(tab, :snip)
+      4 | 5 => play(tab, :start_over)
+      else => play(tab, :solve)
+    }
+
+    reload_in(mirror, tab)
+    expect kept.all(title => is_hung(mirror, title))
+    kept = banners(mirror)
+    expect warns(tab) or (picture(mirror), kept) == (picture(tab), banners(tab))
+  }
 }

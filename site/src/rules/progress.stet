@@ -31,6 +31,11 @@ pub fn Progress.attempt_at(self, string: [Banner], id: PuzzleId, clues: Clues) -
 }
 
 pub fn Progress.keep(edit self, string: [Banner], id: PuzzleId, clues: Clues, work: Attempt) {
+  // Whatever is saved, the only copy of a banner is never lost.
+  claim if not is_hung(string, id, clues) and is_done((old self).attempt_at(string, id, clues), clues) {
+    @unfinished == old @unfinished
+  }
+
   // With no sheet here, a puzzle opens on its banner if it has one, and is blank otherwise.
   is_needless = if is_hung(string, id, clues) { is_done(work, clues) } else { work.is_untouched() }
   if is_needless { _ = @unfinished.swap_remove(id) } else { @unfinished[id] = work }
