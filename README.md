@@ -28,13 +28,12 @@ The brief doesn't settle these, so each is left as it was built.
 1. **May a banner come up under two numbers?** 3,892 of the 9,999 Doorways have the same holes as an
    earlier one, as Nos. 104 and 169 do, and so do 1,112 of the Patios. Skipping them would change
    what a number stands for, and so break links and saved work.
-2. **May Cut it again give up a banner** that there's still no room for?
-3. **May a killed browser lose the last minute's saves, and two tabs that save within a few
+2. **May a killed browser lose the last minute's saves, and two tabs that save within a few
    milliseconds lose one's change?** Stet's `storage.records` avoids the first, and the second for
    different puzzles, but all that's saved would have to be moved there.
-4. **May a saved banner that was edited by hand hang?** One with another number ticks off that
+3. **May a saved banner that was edited by hand hang?** One with another number ticks off that
    puzzle too. Checking each against its puzzle would add some 40 ms for each Plaza to every visit.
-5. **Should unfinished work that can't be read be kept,** as a banner is? It's dropped at the next
+4. **Should unfinished work that can't be read be kept,** as a banner is? It's dropped at the next
    save. Only a hand edit, or going back to an older version of the page, can cause that.
 
 ## The rules
@@ -69,6 +68,8 @@ And about what's saved:
 - **What there was no room to save is tried again** at each later move or change of puzzle, on every
   puzzle, beside what other tabs have saved. Where another tab has saved the same puzzle meanwhile,
   its sheet wins. A banner that either tab finished hangs, once.
+- **Nothing is saved over a finished sheet until its banner is saved.** Cut it again still clears the
+  screen. Meanwhile every tab hangs that banner, warns of it, and tries to save it, as does a reload.
 - **One warning shows for as long as any move or banner is unsaved,** in place of the line under the
   title. It can't be dismissed. Which puzzle is open isn't work, so that alone brings no warning.
 - **A saved banner that's unfinished or can't be read doesn't hang,** and hides no other. It stays in

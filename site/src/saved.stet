@@ -6,11 +6,12 @@ import ./rules/attempt { Attempt }
 import ./rules/banner { Banner, hung_on }
 import ./rules/clues { Clues }
 import ./rules/level { PuzzleId }
-import ./rules/progress { Progress }
+import ./rules/progress { Progress, is_hung }
 import ./rules/saved_string { SavedString, decode }
+import ./rules/setter { set_puzzle }
 import ./rules/unsaved { Unsaved }
 
-data RawProgress is Json { last_played: RawJson?, unfinished: List<RawJson> = [] }
+data RawProgress is Json { last_played: RawJson?, unfinished: List<RawJson> = [], unhung: List<RawJson> = [] }
 
 // Each part is read by itself, so that one bad part doesn't lose the work on every puzzle.
 fn read_progress(text: Str) -> Progress? {
@@ -26,6 +27,7 @@ fn read_progress(text: Str) -> Progress? {
     found.unfinished[id] = attempt
   }
 
+  found.unhung = raw.unhung.filter_map(entry => json.try_decode<PuzzleId>(entry.text()))
   found
 }
 
@@ -82,6 +84,23 @@ fn read_slots() {
 pub fn read_again() {
   read_slots()
   @unsaved.give_way(@progress, @string.banners)
+  for id in @progress.unhung {
+    if not is_finished(id) { keep_leftover(id, set_puzzle(id.level, id.number).clues) }
+  }
+}
+
+// Some tab had room to save a finished sheet, but not its banner. This one holds that too.
+fn keep_leftover(id: PuzzleId, clues: Clues) {
+  found = @progress.attempt_at(@string.banners, id, clues)
+  banner = Banner.of(id, clues, Attempt { ..found, keeps: [] }) else return
+  if is_hung(@banners, id, clues) { return }
+  @unsaved.keep(id, clues, found, attempt_at(id, clues))
+  keep_banner(banner)
+}
+
+task save_leftovers {
+  read_again()
+  if @is_behind { save(@last_played) }
 }
 
 live other_tabs = storage.watch("", on.outside_change: game.catch_up())
@@ -112,6 +131,8 @@ pub fn attempt_at(id: PuzzleId, clues: Clues) -> Attempt {
 
 // These two only hold the work. `save` writes it.
 pub fn keep_attempt(id: PuzzleId, clues: Clues, work: Attempt) {
+  // The sheet that this replaces may be a leftover that an older version didn't list as unhung.
+  keep_leftover(id, clues)
   @unsaved.keep(id, clues, @progress.attempt_at(@string.banners, id, clues), work)
 }
 

@@ -5,9 +5,12 @@ import ./banner { Banner }
 import ./clues { Clues }
 import ./level { PuzzleId }
 
+// `unhung` names the sheets here that are finished, but whose banners there was no room for. They
+// could only be found otherwise by setting every puzzle that has been started.
 pub data Progress is Json {
   last_played: PuzzleId = PuzzleId { level: :doorway, number: 1 },
   unfinished: Map<PuzzleId, Attempt> = Map(),
+  unhung: List<PuzzleId> = [],
 }
 
 fn is_banner_of(banner: Banner, id: PuzzleId, clues: Clues) -> Bool {
@@ -36,7 +39,13 @@ pub fn Progress.keep(edit self, string: [Banner], id: PuzzleId, clues: Clues, wo
     @unfinished == old @unfinished
   }
 
-  // With no sheet here, a puzzle opens on its banner if it has one, and is blank otherwise.
-  is_needless = if is_hung(string, id, clues) { is_done(work, clues) } else { work.is_untouched() }
-  if is_needless { _ = @unfinished.swap_remove(id) } else { @unfinished[id] = work }
+  has_banner = is_hung(string, id, clues)
+  if has_banner or not is_done(@attempt_at(string, id, clues), clues) {
+    // With no sheet here, a puzzle opens on its banner if it has one, and is blank otherwise.
+    is_needless = if has_banner { is_done(work, clues) } else { work.is_untouched() }
+    if is_needless { _ = @unfinished.swap_remove(id) } else { @unfinished[id] = work }
+  }
+
+  @unhung.retain(other => other != id)
+  if not has_banner and is_done(@attempt_at(string, id, clues), clues) { @unhung.push(id) }
 }

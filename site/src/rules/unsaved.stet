@@ -5,8 +5,9 @@ import ./clues { Clues }
 import ./level { PuzzleId }
 import ./progress { Progress, is_done, is_hung }
 
-// `base` is the sheet that was saved when this tab last looked.
-data Draft { clues: Clues, base: Attempt, work: Attempt }
+// `base` is the sheet that was saved when this tab last looked. `finished` is one that this tab
+// finished on its way from there to `work`.
+data Draft { clues: Clues, base: Attempt, work: Attempt, finished: Attempt? = none }
 
 // Two finished sheets can only differ in their dots, and the order of their snips.
 fn Draft.is_saved(self) -> Bool {
@@ -22,20 +23,28 @@ pub fn Unsaved.is_empty(self) -> Bool { @drafts.is_empty() and @banners.is_empty
 pub fn Unsaved.attempt_at(self, id: PuzzleId) -> Attempt? { @drafts.get(id)?.work }
 
 pub fn Unsaved.keep(edit self, id: PuzzleId, clues: Clues, base: Attempt, work: Attempt) {
-  @drafts[id] = Draft { clues, base, work }
+  finished = copy @drafts.get(id)?.finished
+  @drafts[id] = Draft { clues, base, work, finished }
 }
 
-pub fn Unsaved.keep_banner(edit self, banner: Banner) { hang(edit @banners, banner) }
+pub fn Unsaved.keep_banner(edit self, banner: Banner) {
+  hang(edit @banners, banner)
+  if edit @drafts.get(banner.id) is some(draft) { draft.finished = banner.work }
+}
 
 pub fn Unsaved.put_in(self, edit progress: Progress, string: [Banner]) {
-  for id, draft in @drafts { progress.keep(string, id, draft.clues, draft.work) }
+  for id, draft in @drafts {
+    // Until its banner is saved, a finished sheet matters more than what has been cut since.
+    sheet = if is_hung(string, id, draft.clues) { draft.work } else { draft.finished else draft.work }
+    progress.keep(string, id, draft.clues, sheet)
+  }
 }
 
 // Where another tab has saved a sheet since this one looked, that sheet wins.
 pub fn Unsaved.give_way(edit self, progress: Progress, string: [Banner]) {
   for id, edit draft in @drafts {
     theirs = progress.attempt_at(string, id, draft.clues)
-    if theirs != draft.base { draft.work = theirs }
+    if theirs != draft.base { draft = Draft { ..draft, work: theirs, finished: none } }
   }
 
   @forget_saved(progress, string)
