@@ -11,7 +11,11 @@ import ./rules/saved_string { SavedString, decode }
 import ./rules/setter { set_puzzle }
 import ./rules/unsaved { Unsaved }
 
-data RawProgress is Json { last_played: RawJson?, unfinished: List<RawJson> = [], unhung: List<RawJson> = [] }
+data RawProgress is Json {
+  last_played: RawJson?,
+  unfinished: List<RawJson> = [],
+  unhung: List<RawJson> = [],
+}
 
 // Each part is read by itself, so that one bad part doesn't lose the work on every puzzle.
 fn read_progress(text: Str) -> Progress? {
@@ -31,7 +35,8 @@ fn read_progress(text: Str) -> Progress? {
   found
 }
 
-live progress_slot = storage.slot("progress", Progress {}, from_text: read_progress, shows_notice: false)
+live progress_slot =
+  storage.slot("progress", Progress {}, from_text: read_progress, shows_notice: false)
 
 // The string has a slot of its own, since it only grows, and needn't be written at each snip.
 live string_slot = storage.slot(

@@ -57,6 +57,11 @@ pub fn hang(edit string: List<Banner>, banner: Banner) {
 
 // The string with some newer banners on it.
 pub fn hung_on(string: [Banner], newer: [Banner]) -> List<Banner> {
+  claim every banner in newer { result.has(banner) }
+  claim every banner in string {
+    any kept in result { kept.id == banner.id }
+  }
+
   var longer = List<Banner>()
   longer.extend(newer)
   longer + string.filter(banner => not newer.any(other => other.id == banner.id))

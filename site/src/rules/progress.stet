@@ -35,8 +35,13 @@ pub fn Progress.attempt_at(self, string: [Banner], id: PuzzleId, clues: Clues) -
 
 pub fn Progress.keep(edit self, string: [Banner], id: PuzzleId, clues: Clues, work: Attempt) {
   // Whatever is saved, the only copy of a banner is never lost.
-  claim if not is_hung(string, id, clues) and is_done((old self).attempt_at(string, id, clues), clues) {
+  claim if not is_hung(string, id, clues)
+      and is_done((old self).attempt_at(string, id, clues), clues) {
     @unfinished == old @unfinished
+  }
+
+  claim every other: PuzzleId {
+    other == id or @unfinished.get(other) == (old @unfinished).get(other)
   }
 
   has_banner = is_hung(string, id, clues)

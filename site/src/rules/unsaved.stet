@@ -33,15 +33,29 @@ pub fn Unsaved.keep_banner(edit self, banner: Banner) {
 }
 
 pub fn Unsaved.put_in(self, edit progress: Progress, string: [Banner]) {
+  claim every id: PuzzleId {
+    @drafts.has(id) or progress.unfinished.get(id) == (old progress).unfinished.get(id)
+  }
+
   for id, draft in @drafts {
     // Until its banner is saved, a finished sheet matters more than what has been cut since.
-    sheet = if is_hung(string, id, draft.clues) { draft.work } else { draft.finished else draft.work }
+    sheet = if is_hung(string, id, draft.clues) {
+      draft.work
+    } else {
+      draft.finished else draft.work
+    }
+
     progress.keep(string, id, draft.clues, sheet)
   }
 }
 
 // Where another tab has saved a sheet since this one looked, that sheet wins.
 pub fn Unsaved.give_way(edit self, progress: Progress, string: [Banner]) {
+  // A sheet may lose, but a banner never does.
+  claim every banner in old @banners {
+    @banners.has(banner) or is_hung(string, banner.id, banner.clues)
+  }
+
   for id, edit draft in @drafts {
     theirs = progress.attempt_at(string, id, draft.clues)
     if theirs != draft.base { draft = Draft { ..draft, work: theirs, finished: none } }
@@ -51,6 +65,10 @@ pub fn Unsaved.give_way(edit self, progress: Progress, string: [Banner]) {
 }
 
 pub fn Unsaved.forget_saved(edit self, progress: Progress, string: [Banner]) {
+  claim every banner in old @banners {
+    @banners.has(banner) or is_hung(string, banner.id, banner.clues)
+  }
+
   @banners.retain(banner => not is_hung(string, banner.id, banner.clues))
   for id, edit draft in @drafts { draft.base = progress.attempt_at(string, id, draft.clues) }
 
