@@ -15,8 +15,16 @@ test "one warning stays for as long as anything is unsaved, and can't be dismiss
   expect tab.texts(role(:alert)) == [words] and tab.count(css("button")) == buttons
   tab.press("escape")
   wait(1m)
-  snip(tab, 1, 3)
-  tab.press_in("Next puzzle", "space")
+
+  // If it went and came back, a screen reader would say it again.
+  always(
+    () => warns(tab),
+    () => {
+      snip(tab, 1, 3)
+      tab.press_in("Next puzzle", "space")
+    },
+  )
+
   expect tab.texts(role(:alert)) == [words]
   tab.set_storage_full(false)
   tab.press_in("Next puzzle", "space")
