@@ -21,20 +21,13 @@ It's written in Stet, whose pages are experimental. It has only been tried in Ch
     stet prove          # proves its claims
     stet release        # writes the site to site/dist
 
-## Questions for the owner
+## Limits
 
-The brief doesn't settle these, so each is left as it was built.
-
-1. **May a banner come up under two numbers?** 3,892 of the 9,999 Doorways have the same holes as an
-   earlier one, as Nos. 104 and 169 do, and so do 1,112 of the Patios. Skipping them would change
-   what a number stands for, and so break links and saved work.
-2. **May a killed browser lose the last minute's saves, and two tabs that save within a few
-   milliseconds lose one's change?** Stet's `storage.records` avoids the first, and the second for
-   different puzzles, but all that's saved would have to be moved there.
-3. **May a saved banner that was edited by hand hang?** One with another number ticks off that
-   puzzle too. Checking each against its puzzle would add some 40 ms for each Plaza to every visit.
-4. **Should unfinished work that can't be read be kept,** as a banner is? It's dropped at the next
-   save. Only a hand edit, or going back to an older version of the page, can cause that.
+- The same holes may come up under two numbers, as in Doorways No. 104 and 169.
+- A browser that's killed may lose its last minute, and two tabs that save within milliseconds may
+  lose one change.
+- A saved banner that was edited by hand may hang.
+- Unfinished work that can't be read is dropped.
 
 ## The rules
 
@@ -117,6 +110,12 @@ nothing here proves that the solver or the setter ends.
   one whose number or clues were edited by hand can still hang.
 - **Hanging a banner takes down no other puzzle's,** and a puzzle that's solved twice hangs once
   (banner.stet).
+- **Putting a sheet among the saved ones changes no other puzzle's,** and changes nothing if that
+  puzzle's saved sheet is finished and has no saved banner (progress.stet, unsaved.stet). That the
+  sheet is put there otherwise is only tested.
+- **Catching up with what's saved never drops a tab's unsaved banner,** until the saved string has
+  one for its puzzle (unsaved.stet). Giving these rules what's really stored, and writing their
+  answers, is only tested.
 - **The search for the next puzzle** passes over none that's still to do, and only ends on a
   finished one if all of that size are (level.stet).
 
@@ -129,10 +128,13 @@ nothing here proves that the solver or the setter ends.
   finds the same answer to 25 puzzles of each size, and judges every cut of some small sheets. It
   also checks what a hint would say of each crease, in 10 of each size.
 - Reading and writing what's saved: damaged entries, banners from the first version, a full browser,
-  and two tabs, even if one misses the other's saves. The tabs take turns in the tests.
+  one with room for a sheet but not its banner, and two tabs, even if one misses the other's saves.
+  A plain model says what two tabs show and save, and when they warn. The tabs take turns in the tests.
+- That a touch of several fingers changes nothing. The fingers are Chromium's, and no real phone's.
 - Everything on the page: what it draws and says, that it has an arrow for every crease, which fault
   it names first, the colors, stripes and shapes that it gives to the rules' answers, dragging, the
-  keyboard, undo, links and downloads. The animations were only looked at.
+  keyboard, undo, links, downloads and where the warning lies. The animations, and that a pinch
+  still zooms, were only looked at. No screen reader was tried.
 
 ## What's checked as it runs
 
@@ -144,11 +146,11 @@ nothing here proves that the solver or the setter ends.
 
 | In site/src | |
 |-|-|
-| rules/ | The puzzle, with no vars or views: folds, sheets, clues, the solver, the setter, hints and banners. Its longer lemmas are in rules/proofs/ |
-| game.stet, hints.stet, saved.stet, keys.stet | The page's state, and what changes it |
+| rules/ | The puzzle, with no vars or views: folds, sheets, clues, the solver, the setter, hints, banners, and how unsaved work joins what's saved. Its longer lemmas are in rules/proofs/ |
+| game.stet, hints.stet, saved.stet, keys.stet, fingers.stet | The page's state, and what changes it |
 | art/ | The colors, and the SVG outlines of the holes and the banners |
 | views/ | The board, the string and the dialogs, each with its styles |
 
 It uses Stet's look, icons, dialog, toasts, tooltips, shortcuts and undo. It leaves out widgets/tabs
 for the four sizes, since a tab is selected as the arrow keys pass over it, and each would set and
-open a puzzle.
+open a puzzle. The warning isn't a toast, since one can be dismissed, and would lie over the tools.
