@@ -120,6 +120,7 @@ task read_on_return {
 
 pub live last_played = @progress.last_played
 
+// With this between them, a snip doesn't make the whole string again.
 live unsaved_banners = @unsaved.banners
 
 pub live banners = hung_on(@string.banners, @unsaved_banners)
