@@ -7,7 +7,9 @@ columns. Find the creases and the cuts, and the banner joins the string across t
 - **Fold** by pressing an arrow under or beside the sheet. Counts mirror each other across a crease.
 - **Cut** by clicking or dragging. The scissors go through every layer.
 - **Keep** a cell whole with a dot, by right-clicking or with the Keep tool. Dots are only notes.
-- **Hint** explains one step, and takes it if you press again.
+- **Cross out** an arrow that you've ruled out, in the same two ways. Crosses are only notes too.
+- **Hint** explains one step, and takes it if you press again. Where only cutting shows that a crease
+  is wrong, **Show me** tries it on a spare sheet.
 - The arrow keys, Space, C, K, H and Ctrl+Z do the same from a keyboard.
 
 There are four sizes, with 9,999 numbered puzzles in each. A link such as `?banner=patio-12` gives
@@ -28,6 +30,8 @@ It's written in Stet, whose pages are experimental. It has only been tried in Ch
   lose one change.
 - A saved banner that was edited by hand may hang.
 - Unfinished work that can't be read is dropped.
+- The warning that work isn't saved may scroll out of sight.
+- Another tab's save of the same puzzle wins over a drag that's under way.
 
 ## The rules
 
@@ -51,6 +55,24 @@ The brief left these open, so they were decided here:
 - **A touch with two or more fingers marks nothing,** and only zooms. The second finger takes back
   what the first has marked, unless that finished the banner. So a finger's marks are saved, and
   become a step to undo, when it lifts or is interrupted.
+
+About crosses, hints and trials:
+
+- **No arrow is ever both folded and crossed out.** Crossing out a crease smooths it out, and folding
+  at a cross removes it. A right-click crosses out whichever tool is in hand.
+- **Crosses are work,** to undo, save and start over, but never decide whether a banner is finished.
+  A finished banner shows none, and keeps none.
+- **A wrong arrow's reason** is the first that's true of a clash, no partner and a trial. Of several
+  clashing pairs, the hint names the one nearest the crease.
+- **Until the creases are right, a hint is about one arrow:** a right one that's crossed out, or else
+  a wrong one that's folded, or else one that the crosses leave no folding without, or else the wrong
+  one with the earliest reason. Ties go to the arrows under the sheet, and then to the lowest number.
+- **Every reason, and every step of a trial, is true.** Following hints from any sheet, with any
+  crosses, finishes the banner.
+- **A trial goes through every whole folding** that has its crease, no clash and no cross, in the order
+  of their arrows. Each starts blank, and ends at its first fault.
+- **Watching a trial changes no work,** nor what Undo and Redo will do. The game's keys do nothing
+  meanwhile. It closes if another tab changes the sheet.
 
 And about what's saved:
 
