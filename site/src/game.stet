@@ -106,7 +106,7 @@ fn save() {
 fn finish() {
   @stroke = none
   @history.clear()
-  finished = Banner.of(@id, @clues, Attempt { ..@attempt, keeps: [] })
+  finished = Banner.of(@id, @clues, @attempt.without_notes())
     else panic("a solved sheet makes a banner")
   saved.keep_banner(finished)
   @just_finished = finished

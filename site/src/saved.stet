@@ -97,7 +97,7 @@ pub fn read_again() {
 // Some tab had room to save a finished sheet, but not its banner. This one holds that too.
 fn keep_leftover(id: PuzzleId, clues: Clues) {
   found = @progress.attempt_at(@string.banners, id, clues)
-  banner = Banner.of(id, clues, Attempt { ..found, keeps: [] }) else return
+  banner = Banner.of(id, clues, found.without_notes()) else return
   if is_hung(@banners, id, clues) { return }
   @unsaved.keep(id, clues, found, attempt_at(id, clues))
   keep_banner(banner)

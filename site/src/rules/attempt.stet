@@ -7,7 +7,14 @@ import ./sheet { Mark, Sheet }
 
 // Each mark is remembered where it was made, and goes through whatever lies on that cell now. So
 // the player can try another crease and come back without losing anything.
-pub data Attempt is Json { creases: Creases, cuts: List<Cell> = [], keeps: List<Cell> = [] }
+pub data Attempt is Json {
+  creases: Creases,
+  cuts: List<Cell> = [],
+  keeps: List<Cell> = [],
+  crosses: List<Crease> = [],
+}
+  // No arrow is ever both folded and crossed out.
+  where crosses.all(cross => not creases.list().has(cross))
 
 pub fn Attempt.new(clues: Clues) -> Attempt {
   claim result.is_untouched()
@@ -24,11 +31,15 @@ pub fn Attempt.fits(self, clues: Clues) -> Bool {
     and @creases.rows.crease_count() <= clues.row_creases
     and @cuts.all(cell => @creases.has(cell))
     and @keeps.all(cell => @creases.has(cell))
+    and @crosses.all(cross => clues.has_arrow(cross))
 }
 
 pub fn Attempt.is_untouched(self) -> Bool {
-  @creases.list().is_empty() and @cuts.is_empty() and @keeps.is_empty()
+  @creases.list().is_empty() and @cuts.is_empty() and @keeps.is_empty() and @crosses.is_empty()
 }
+
+// Dots and crosses are only notes, which a finished banner doesn't keep.
+pub fn Attempt.without_notes(self) -> Attempt { Attempt { ..self, keeps: [], crosses: [] } }
 
 // If a new crease lays a snip on a kept cell, the scissors win.
 pub spec fn mark_at(attempt: Attempt, cell: Cell) -> Mark {
@@ -62,7 +73,7 @@ fn mark_all(edit sheet: Sheet, cells: [Cell], mark: Mark) {
 
 pub fn Attempt.mark(edit self, cell: Cell, mark: Mark) {
   // It changes that whole stack, and nothing else.
-  claim @creases == old @creases
+  claim @creases == old @creases and @crosses == old @crosses
   claim every other: Cell {
     mark_at(self, other)
       == if @creases.are_stacked(cell, other) { mark } else { mark_at(old self, other) }
@@ -88,14 +99,39 @@ pub fn Attempt.toggle_crease(edit self, crease: Crease, clues: Clues) {
     == (old @creases).of(crease.axis).toggled(crease.after, clues.crease_count(crease.axis))
   claim @creases.of(crease.axis.other()) == (old @creases).of(crease.axis.other())
 
+  claim every other: Crease {
+    @crosses.has(other) == (other != crease and (old @crosses).has(other))
+  }
+
   // Work that didn't fit would be thrown away at the next visit.
   claim if (old self).fits(clues) { @fits(clues) }
 
+  @crosses.retain(other => other != crease)
   fold = @creases.of(crease.axis).toggled(crease.after, clues.crease_count(crease.axis))
   match crease.axis {
     :columns => @creases.columns = fold
     :rows => @creases.rows = fold
   }
+}
+
+pub fn Attempt.toggle_cross(edit self, arrow: Crease) {
+  claim @cuts == old @cuts and @keeps == old @keeps
+  claim every other: Crease {
+    @crosses.has(other) == ((old @crosses).has(other) != (other == arrow))
+  }
+
+  // It smooths out its own crease, if that's made, and no other.
+  claim every other: Crease {
+    @creases.has_crease(other) == (other != arrow and (old @creases).has_crease(other))
+  }
+
+  claim every clues: Clues {
+    if (old self).fits(clues) and clues.has_arrow(arrow) { @fits(clues) }
+  }
+
+  if @crosses.has(arrow) { return @crosses.retain(other => other != arrow) }
+  @creases = @creases.without(arrow)
+  @crosses.push(arrow)
 }
 
 // However the sheet is folded now, the player can fold it in any way that the clues allow, by

@@ -30,3 +30,36 @@ test "a snip can be mended from either of its holes" {
   attempt.mark(cell(3, 0), :blank)
   expect picture_of(attempt.sheet()) == ["......."]
 }
+
+test "a cross and a crease take each other's place, and no snip is forgotten" {
+  var attempt = Attempt(strip)
+  attempt.toggle_crease(after(2), strip)
+  attempt.mark(cell(0, 0), :cut)
+  attempt.toggle_cross(after(2))
+  expect picture_of(attempt.sheet()) == ["O......"] and attempt.crosses == [after(2)]
+  attempt.toggle_crease(after(2), strip)
+  expect picture_of(attempt.sheet()) == ["O..O..."] and attempt.crosses == []
+}
+
+test "a cross is work, until a second press takes it away" {
+  var attempt = Attempt(strip)
+  attempt.toggle_cross(after(5))
+  expect not attempt.is_untouched() and attempt.fits(strip)
+  attempt.toggle_cross(after(5))
+  expect attempt == Attempt(strip)
+}
+
+test "work doesn't fit if it has a cross where there's no arrow" {
+  cross = each(after(0), after(7), Crease { axis: :rows, after: 1 })
+  expect not Attempt { ..Attempt(strip), crosses: [cross] }.fits(strip)
+}
+
+test "work from before there were crosses is read, and a folded cross isn't" {
+  folded =
+    `{"creases":{"columns":{"length":7,"near":2,"far":0},"rows":{"length":1,"near":0,"far":0}},`
+      + `"cuts":[{"column":0,"row":0}],"keeps":[]`
+  expect json.try_decode<Attempt>(folded + "}").map(work => picture_of(work.sheet())) == ["O..O..."]
+  expect json.try_decode<Attempt>(folded + `,"crosses":[{"axis":"columns","after":3}]}`)?.crosses
+    == [after(3)]
+  expect json.try_decode<Attempt>(folded + `,"crosses":[{"axis":"columns","after":2}]}`) is none
+}

@@ -1,7 +1,7 @@
 // What the player is told, and what it takes to explain it.
 import json { Json }
-import ./fold { Creases, Fold }
-import ./grid { Axis, Length, Line }
+import ./fold { Crease, Creases, Fold }
+import ./grid { Axis, Length, Line, Place }
 import ./pieces { holds_together, is_one_piece }
 import ./sheet { Sheet }
 
@@ -35,6 +35,16 @@ pub fn Clues.of(sheet: Sheet) -> Clues {
 
 pub fn Clues.crease_count(self, axis: Axis) -> Int {
   if axis is :columns { @column_creases } else { @row_creases }
+}
+
+pub fn Clues.length(self, axis: Axis) -> Length {
+  if axis is :columns { @width } else { @height }
+}
+
+// There's an arrow wherever the sheet could be folded, which is never in half.
+pub fn Clues.has_arrow(self, crease: Crease) -> Bool {
+  length = @length(crease.axis)
+  @crease_count(crease.axis) > 0 and 0 < crease.after < length and 2 * crease.after != length
 }
 
 // Whether a sheet is of the right size, and has the right number of creases each way.

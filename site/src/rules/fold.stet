@@ -102,7 +102,7 @@ pub fn Fold.every_way(length: Length, crease_count: Int) -> List<Fold> {
 }
 
 // One crease, with `after` columns or rows before it.
-pub data Crease { axis: Axis, after: Place }
+pub data Crease is Json { axis: Axis, after: Place }
 
 // All the creases of one sheet. The creases in `columns` run down it, between its columns.
 pub data Creases is Json { columns: Fold, rows: Fold }
@@ -124,6 +124,12 @@ pub fn Creases.list(self) -> List<Crease> {
 
   @columns.creases().map(after => Crease { axis: :columns, after: Place(after) })
     + @rows.creases().map(after => Crease { axis: :rows, after: Place(after) })
+}
+
+pub fn Creases.without(self, crease: Crease) -> Creases {
+  if not @list().has(crease) { return self }
+  fold = @of(crease.axis).toggled(crease.after, 2)
+  if crease.axis is :columns { Creases { ..self, columns: fold } } else { Creases { ..self, rows: fold } }
 }
 
 pub fn Creases.width(self) -> Length { @columns.length }

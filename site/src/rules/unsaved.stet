@@ -9,7 +9,7 @@ import ./progress { Progress, is_done, is_hung }
 // finished on its way from there to `work`.
 data Draft { clues: Clues, base: Attempt, work: Attempt, finished: Attempt? = none }
 
-// Two finished sheets can only differ in their dots, and the order of their snips.
+// Two finished sheets can only differ in their notes, and the order of their snips.
 fn Draft.is_saved(self) -> Bool {
   @work == @base or (is_done(@work, @clues) and is_done(@base, @clues))
 }
