@@ -1,6 +1,6 @@
 import random
 import test_tabs { BrowserTab, css, open_blank_tab, open_tab }
-import ./playing { all_but_finish, cell, holes, picture }
+import ./playing { all_but_finish, after_column, cell, crosses, holes, picture }
 
 with test_tabs
 
@@ -70,6 +70,26 @@ test "a second finger counts even if it lands on a button that's disabled" {
   tab.finger_down(css(".toolbar"), redo.x - tools.x + 9.0, redo.y - tools.y + 9.0, finger: 2)
   lift_both(tab)
   expect holes(tab) == []
+}
+
+test "a pinch, or a tap with two fingers, crosses out no arrow and takes no cross away" {
+  tab = open_phone("patio-3")
+  for target in ["Keep", after_column(2)] { tab.tap(target) }
+  (first, second) = each(
+    (after_column(2), after_column(6)),
+    (after_column(6), below_sheet()),
+    (below_sheet(), after_column(6)),
+  )
+  tab.finger_down(first, 9.0, 9.0)
+  tab.finger_down(second, 9.0, 9.0, finger: 2)
+  if each(true, false) { tab.finger_move(after_column(8), 9.0, 9.0, finger: 2) }
+  lift_both(tab)
+
+  // Some systems answer a tap with two fingers with the context menu.
+  tab.fire_event(after_column(6), "contextmenu")
+  expect crosses(tab) == [after_column(2)]
+  tab.tap("Undo")
+  expect crosses(tab) == [] and tab.is_disabled("Undo")
 }
 
 test "a banner that the first finger has finished stays finished" {

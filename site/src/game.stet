@@ -106,8 +106,8 @@ fn save() {
 fn finish() {
   @stroke = none
   @history.clear()
-  finished = Banner.of(@id, @clues, @attempt.without_notes())
-    else panic("a solved sheet makes a banner")
+  finished =
+    Banner.of(@id, @clues, @attempt.without_notes()) else panic("a solved sheet makes a banner")
   saved.keep_banner(finished)
   @just_finished = finished
 }
@@ -121,9 +121,12 @@ task hang_leftover {
 
 pub fn open_next() { open(saved.next_unfinished(@id)) }
 
-pub fn toggle_crease(crease: Crease) {
+pub fn press_arrow(arrow: Crease, tool: Tool) {
   given = @clues
-  take_step(it => it.toggle_crease(crease, given))
+  match tool {
+    :scissors => take_step(it => it.toggle_crease(arrow, given))
+    :pencil => take_step(it => it.toggle_cross(arrow))
+  }
 }
 
 pub fn use_tool(cell: Cell, tool: Tool) {

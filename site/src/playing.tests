@@ -4,6 +4,25 @@ import test_tabs { BrowserTab, css, role }
 // Rows and columns are counted from 1 here, as they are on the page.
 pub fn cell(row: Int, column: Int) -> Text { "Row {row}, column {column}" }
 
+pub fn after_column(column: Int) -> Text { "Crease between columns {column} and {column + 1}" }
+
+pub fn after_row(row: Int) -> Text { "Crease between rows {row} and {row + 1}" }
+
+// The arrows that match a selector, with those under the sheet first.
+pub fn arrows(tab: BrowserTab, selector: Str) -> List<Text> {
+  every_arrow =
+    List.filled_by(12, at => after_column(at + 1)) + List.filled_by(8, at => after_row(at + 1))
+  every_arrow.filter(label => tab.count(css(".handle{selector}[aria-label='{label}']")) == 1)
+}
+
+// An arrow counts only if it's both drawn and described as crossed out.
+pub fn crosses(tab: BrowserTab) -> List<Text> {
+  expect tab.count(css(".crossed")) == tab.count(css(".handle[aria-description]"))
+  arrows(tab, ".crossed[aria-description='crossed out']")
+}
+
+pub fn folds(tab: BrowserTab) -> List<Text> { arrows(tab, "[aria-pressed=true]") }
+
 // The sheet on the screen, with O for a hole, # for a kept cell and a dot for a blank one.
 pub fn picture(tab: BrowserTab) -> List<Text> {
   width = tab.count(css(".counts.of-columns .count"))
@@ -36,7 +55,7 @@ pub fn finish(tab: BrowserTab) {
   tab.click(cell(1, 7))
 }
 
-pub type Play = snip | dot | crease | undo | redo | start_over | hint | solve
+pub type Play = snip | dot | crease | cross | undo | redo | start_over | hint | solve
 
 pub type Plays = List<Play> where it.size <= 5
 
@@ -45,7 +64,8 @@ pub fn play(tab: BrowserTab, move: Play) {
   match move {
     :snip => for key in ["c", "space"] { tab.press_in(cell(1, 7), key) }
     :dot => for key in ["k", "space"] { tab.press_in(cell(1, 1), key) }
-    :crease => tab.press_in("Crease between columns 2 and 3", "space")
+    :crease => for key in ["c", "space"] { tab.press_in(after_column(2), key) }
+    :cross => for key in ["k", "space"] { tab.press_in(after_column(2), key) }
     :undo => tab.press("control+z")
     :redo => tab.press("control+shift+z")
     :start_over => if is_solved(tab) {

@@ -170,13 +170,14 @@ test "a tab that missed another's snip shows it as soon as it's looked at again"
   expect picture(tab)[0] == "O.....O"
 }
 
-type Move = snip | dot | crease | undo | redo | start_over | hint | reload
+type Move = snip | dot | crease | cross | undo | redo | start_over | hint | reload
 
 fn make_move(tab: BrowserTab, move: Move) {
   match move {
     :snip => tab.click(cell(1, 7))
     :dot => tab.right_click(cell(1, 1))
     :crease => tab.click("Crease between columns 2 and 3")
+    :cross => tab.right_click("Crease between columns 2 and 3")
     :undo => tab.press("control+z")
     :redo => tab.press("control+shift+z")
     :start_over => if tab.is_enabled("Start over") { tab.click("Start over") }
@@ -186,7 +187,7 @@ fn make_move(tab: BrowserTab, move: Move) {
 }
 
 fn board(tab: BrowserTab) -> List<Int> {
-  [".cell.cut", ".cell.kept", ".crease", ".hung"].map(part => tab.count(css("{part}")))
+  [".cell.cut", ".cell.kept", ".crease", ".crossed", ".hung"].map(part => tab.count(css("{part}")))
 }
 
 // Each case takes seconds to start in Chromium, so this plays two long sessions and not many short.

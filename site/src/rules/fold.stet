@@ -129,7 +129,11 @@ pub fn Creases.list(self) -> List<Crease> {
 pub fn Creases.without(self, crease: Crease) -> Creases {
   if not @list().has(crease) { return self }
   fold = @of(crease.axis).toggled(crease.after, 2)
-  if crease.axis is :columns { Creases { ..self, columns: fold } } else { Creases { ..self, rows: fold } }
+  if crease.axis is :columns {
+    Creases { ..self, columns: fold }
+  } else {
+    Creases { ..self, rows: fold }
+  }
 }
 
 pub fn Creases.width(self) -> Length { @columns.length }

@@ -70,7 +70,15 @@
   transition: background 0.15s, scale 0.15s;
 }
 
+.crossed::before {
+  background: var(--alarm);
+  clip-path: polygon(
+    14% 0, 50% 36%, 86% 0, 100% 14%, 64% 50%, 100% 86%,
+    86% 100%, 50% 64%, 14% 100%, 0 86%, 36% 50%, 0 14%
+  );
+}
+
 .of-rows .handle::before { rotate: -90deg }
-.handle:hover::before { background: var(--cream) }
+.handle:where(:not(.crossed)):hover::before { background: var(--cream) }
 .handle[aria-pressed="true"]::before { background: var(--gold); scale: 1.3 }
 .handle.hinted { border-radius: 2rem; box-shadow: inset 0 0 0 2px var(--cream) }

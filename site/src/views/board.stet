@@ -44,14 +44,31 @@ view Handles(axis: Axis) {
   if game.clues.crease_count(axis) == 0 { return }
   <div class="handles of-{axis.name}">
     for after in 1..game.sheet.creases.of(axis).length {
-      crease = Crease { axis, after: Place(after) }
-      <button
-        class="plain handle"
-        class.hinted={hints.shown is some(:fold(hinted) | :smooth_out(hinted)) and hinted == crease}
-        aria-label="Crease {words.crease(crease)}"
-        aria-pressed={game.sheet.creases.list().has(crease)}
-        on.click={game.toggle_crease(crease)}
-      ></button>
+      <Handle arrow={Crease { axis, after: Place(after) }}/>
     }
   </div>
+}
+
+// A Mac's right-click may be a click with Ctrl.
+fn is_right_click(event: PointerEvent) -> Bool {
+  not event.touch and (event.button == 2 or (event.button == 0 and event.ctrl))
+}
+
+view Handle(arrow: Crease) {
+  live is_crossed = game.attempt.crosses.has(arrow) and not game.is_solved
+
+  // The context menu isn't taken for a right-click, since a pinch or a drag can bring it on too.
+  <button
+    class="plain handle"
+    class.crossed={@is_crossed}
+    class.hinted={hints.shown is some(:fold(hinted) | :smooth_out(hinted)) and hinted == arrow}
+    aria-label="Crease {words.crease(arrow)}"
+    aria-description={if @is_crossed { "crossed out" } else { none }}
+    aria-pressed={game.sheet.creases.list().has(arrow)}
+    on.pointerdown={if is_right_click(event) { game.press_arrow(arrow, :pencil) }}
+    on.click={
+      if event.click_count == 0 or not is_right_click(event) { game.press_arrow(arrow, game.tool) }
+    }
+    on.contextmenu={event.prevent_default()}
+  ></button>
 }

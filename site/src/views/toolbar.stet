@@ -19,7 +19,11 @@ view Tools() {
     <ToolButton tool={:scissors} tip="Cut a hole" keys="C">
       <Icon name={icons.scissors}/>"Cut"
     </ToolButton>
-    <ToolButton tool={:pencil} tip="Dot a cell that must stay whole" keys="K">
+    <ToolButton
+      tool={:pencil}
+      tip="Dot a cell that must stay whole, or cross out an arrow"
+      keys="K"
+    >
       <Icon name={icons.circle_dot}/>"Keep"
     </ToolButton>
   </div>
