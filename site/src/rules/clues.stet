@@ -1,7 +1,7 @@
 // What the player is told, and what it takes to explain it.
 import json { Json }
 import ./fold { Crease, Creases, Fold }
-import ./grid { Axis, Length, Line, Place }
+import ./grid { Axis, Length, Line }
 import ./pieces { holds_together, is_one_piece }
 import ./sheet { Sheet }
 
@@ -45,6 +45,15 @@ pub fn Clues.length(self, axis: Axis) -> Length {
 pub fn Clues.has_arrow(self, crease: Crease) -> Bool {
   length = @length(crease.axis)
   @crease_count(crease.axis) > 0 and 0 < crease.after < length and 2 * crease.after != length
+}
+
+// Those under the sheet come first, and then the lowest numbers.
+pub fn Clues.arrows(self) -> List<Crease> {
+  claim every crease: Crease { result.has(crease) == @has_arrow(crease) }
+
+  across = List.filled_by(@width, after => Crease { axis: :columns, after })
+  down = List.filled_by(@height, after => Crease { axis: :rows, after })
+  (across + down).filter(crease => @has_arrow(crease))
 }
 
 // Whether a sheet is of the right size, and has the right number of creases each way.
