@@ -8,12 +8,14 @@ import ./rules/level { PuzzleId }
 var asked_about: (PuzzleId, Attempt)? = none
 
 pub live shown = if @asked_about == (game.id, game.attempt) {
-  hint(game.sheet, game.puzzle)
+  hint(game.sheet, game.attempt.crosses, game.puzzle)
 } else {
   none
 }
 
 pub live cells = @shown?.cells() else []
+pub live lines = @shown?.lines() else []
+pub live partners = @shown?.partners() else []
 
 // The first press explains a step, and the second takes it.
 pub fn press() {

@@ -77,3 +77,32 @@ pub fn foldings(crosses: [Crease], clues: Clues) -> List<List<Crease>> {
     .flat_map(columns => down.map(rows => columns + rows))
     .filter(folding => not folding.any(arrow => crosses.has(arrow)))
 }
+
+// What a hint does next, and to which arrow.
+pub fn advice(made: [Crease], crosses: [Crease], right: [Crease], clues: Clues) -> (Text, Crease?) {
+  arrows = all_arrows(clues)
+  if arrows.all(arrow => made.has(arrow) == right.has(arrow)) { return ("cells", none) }
+  for arrow in arrows {
+    if right.has(arrow) and crosses.has(arrow) { return ("uncross", arrow) }
+  }
+
+  for arrow in arrows {
+    if made.has(arrow) and not right.has(arrow) {
+      return ("cross out for reason {reason_number(arrow, crosses, clues)}", arrow)
+    }
+  }
+
+  left = foldings(crosses, clues)
+  for arrow in arrows {
+    if not made.has(arrow) and left.all(folding => folding.has(arrow)) { return ("fold", arrow) }
+  }
+
+  for number in 1..=3 {
+    for arrow in arrows {
+      if right.has(arrow) or crosses.has(arrow) { continue }
+      if reason_number(arrow, crosses, clues) == number { return ("cross out for reason {number}", arrow) }
+    }
+  }
+
+  panic("once every wrong arrow is crossed out, only one folding is left")
+}

@@ -19,6 +19,15 @@ pub fn Fault.count(self) -> Count? {
   }
 }
 
+// The rows or columns that the fault is in.
+pub fn Fault.lines(self) -> List<Line> {
+  match self {
+    :unequal(one, other) => [one.line, other.line]
+    :too_many(count) | :too_few(count) | :odd(count) => [count.line]
+    :torn => []
+  }
+}
+
 // `answer` is one of the ways to finish what's marked on `sheet`.
 pub spec fn finishes(answer: Sheet, sheet: Sheet) -> Bool {
   answer.creases == sheet.creases and every cell: Cell {

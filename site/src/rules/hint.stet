@@ -2,20 +2,26 @@
 import ./attempt { Attempt, mark_at }
 import ./clues { Clues, explains }
 import ./faults { finishes, has_parted_cells, is_torn }
-import ./fold { Crease, Creases, same_creases_fold_alike }
+import ./fold { Crease, Creases }
 import ./grid { Cell, Line, longest_side }
 import ./pieces { are_joined, piece_with }
 import ./puzzle { Puzzle, same_holes_explain }
+import ./reasons { Reason, foldings_left, is_left_open, is_reason, rank, reason_against }
 import ./sheet { Sheet }
 import ./solver {
   Deduction, by_counting, cells_to_try, is_dead_end, is_forced, is_well_argued, next_deduction,
 }
 
 // A `deduce` has one or more cells that all take the same mark for the same reason.
-pub type Hint = smooth_out(Crease) | fold(Crease) | rub_out(Cell) | deduce(List<Deduction>)
+pub type Hint =
+  | uncross(Crease)
+  | cross_out(Crease, Reason)
+  | fold(Crease)
+  | rub_out(Cell)
+  | deduce(List<Deduction>)
 
 // Mistakes come first, since nothing that's deduced from one could be trusted.
-pub fn hint(sheet: Sheet, puzzle: Puzzle) -> Hint? {
+pub fn hint(sheet: Sheet, crosses: [Crease], puzzle: Puzzle) -> Hint? {
   // There's always a hint until the banner is finished.
   claim if result is none
       and sheet.creases.width() == puzzle.clues.width
@@ -32,24 +38,13 @@ pub fn hint(sheet: Sheet, puzzle: Puzzle) -> Hint? {
     sheet.at(cell) is not :blank and puzzle.answer.is_cut(cell) != sheet.is_cut(cell)
   }
 
-  // Nor does it have them make a wrong crease, or smooth out a right one.
-  claim if result is some(:fold(crease)) {
-    puzzle.answer.creases.has_crease(crease) and not sheet.creases.has_crease(crease)
+  // The creases are put right before any cell is.
+  claim if sheet.creases != puzzle.answer.creases {
+    result == crease_hint(sheet.creases, crosses, puzzle)
   }
 
-  claim if result is some(:smooth_out(crease)) {
-    sheet.creases.has_crease(crease) and not puzzle.answer.creases.has_crease(crease)
-  }
-
-  // The creases are put right before any cell is, and a wrong one goes before another is made.
   claim if result is some(step) {
-    (step is :fold(_) | :smooth_out(_)) == (sheet.creases != puzzle.answer.creases)
-  }
-
-  claim if result is some(:fold(_)) {
-    every crease: Crease {
-      if sheet.creases.has_crease(crease) { puzzle.answer.creases.has_crease(crease) }
-    }
+    (step is :uncross(_) | :cross_out(_, _) | :fold(_)) == (sheet.creases != puzzle.answer.creases)
   }
 
   // The page words a hint from its first cell, so there is one, and its reason is true of them all.
@@ -69,20 +64,7 @@ pub fn hint(sheet: Sheet, puzzle: Puzzle) -> Hint? {
   }
 
   answer = puzzle.answer
-  if sheet.creases != answer.creases {
-    (made, right) = (sheet.creases.list(), answer.creases.list())
-    if made.first_where(crease => not right.has(crease)) is some(wrong) {
-      return :smooth_out(wrong)
-    }
-
-    missing = right.first_where(crease => not made.has(crease)) else {
-      proof same_creases_fold_alike(sheet.creases, answer.creases)
-      return none
-    }
-
-    return :fold(missing)
-  }
-
+  if sheet.creases != answer.creases { return crease_hint(sheet.creases, crosses, puzzle) }
   if first_mistake(sheet, answer) is some(cell) { return :rub_out(cell) }
   first = plain_deduction(sheet, puzzle.clues) else next_deduction(sheet, puzzle.clues) else {
     // With no mistake and nothing to deduce, the Puzzle's last claim says that every hole is cut.
@@ -98,6 +80,53 @@ pub fn hint(sheet: Sheet, puzzle: Puzzle) -> Hint? {
   }
 
   :deduce(with_its_like(first, sheet, puzzle.clues))
+}
+
+fn crease_hint(creases: Creases, crosses: [Crease], puzzle: Puzzle) -> Hint? {
+  // A hint never has the player make a wrong crease, cross out a right one, or take back a cross
+  // that was right. What it says of the arrow is true.
+  claim if result is some(:uncross(arrow)) {
+    crosses.has(arrow) and puzzle.answer.creases.has_crease(arrow)
+  }
+
+  claim if result is some(:cross_out(arrow, reason)) {
+    not puzzle.answer.creases.has_crease(arrow) and is_reason(reason, arrow, crosses, puzzle.clues)
+  }
+
+  claim if result is some(:fold(arrow)) {
+    puzzle.answer.creases.has_crease(arrow)
+      and not creases.has_crease(arrow)
+      and is_unavoidable(arrow, crosses, puzzle.clues)
+  }
+
+  // No reason rests on a cross that's wrong.
+  claim if result is some(:cross_out(_, _) | :fold(_)) {
+    is_left_open(puzzle.answer.creases, crosses, puzzle.clues)
+  }
+
+  (made, right, clues) = (creases.list(), puzzle.answer.creases.list(), puzzle.clues)
+  if right.first_where(arrow => crosses.has(arrow)) is some(arrow) { return :uncross(arrow) }
+  if made.first_where(arrow => not right.has(arrow)) is some(arrow) {
+    return :cross_out(arrow, reason_against(arrow, crosses, clues))
+  }
+
+  left = foldings_left(crosses, clues)
+  for arrow in right {
+    if not made.has(arrow) and left.all(folding => folding.list().has(arrow)) {
+      return :fold(arrow)
+    }
+  }
+
+  wrong = clues.arrows().filter(arrow => not right.has(arrow) and not crosses.has(arrow))
+  plainest = try wrong.min_by(arrow => rank(reason_against(arrow, crosses, clues)))
+  :cross_out(plainest, reason_against(plainest, crosses, clues))
+}
+
+// The arrows that aren't crossed out allow no folding without this one.
+spec fn is_unavoidable(arrow: Crease, crosses: [Crease], clues: Clues) -> Bool {
+  every folding: Creases {
+    if is_left_open(folding, crosses, clues) { folding.has_crease(arrow) }
+  }
 }
 
 // No paper leads from this cell to any that's kept.
@@ -178,14 +207,29 @@ pub fn Hint.cells(self) -> List<Cell> {
   match self {
     :rub_out(cell) => [cell]
     :deduce(deductions) => deductions.map(each => each.cell)
-    :smooth_out(_) | :fold(_) => []
+    :uncross(_) | :cross_out(_, _) | :fold(_) => []
   }
 }
 
-// The row or column whose count the hint relies on.
-pub fn Hint.line(self) -> Line? {
-  :deduce([first, ..]) = self else return none
-  first.otherwise.count()?.line
+pub fn Hint.arrow(self) -> Crease? {
+  match self {
+    :uncross(arrow) | :cross_out(arrow, _) | :fold(arrow) => arrow
+    :rub_out(_) | :deduce(_) => none
+  }
+}
+
+// The arrows that would fit opposite the hint's own, if its reason is that none of them will do.
+pub fn Hint.partners(self) -> List<Crease> {
+  if self is :cross_out(_, :no_partner(opposite)) { opposite } else { [] }
+}
+
+// The rows or columns whose counts the hint relies on.
+pub fn Hint.lines(self) -> List<Line> {
+  match self {
+    :cross_out(_, :clash(one, other)) => [one.line, other.line]
+    :deduce([first, ..]) => first.otherwise.lines()
+    else => []
+  }
 }
 
 // Does what the hint says.
@@ -198,11 +242,9 @@ pub fn follow_hint(edit attempt: Attempt, puzzle: Puzzle) {
 
   spec before = attempt
   sheet = attempt.sheet()
-  match hint(sheet, puzzle) else return {
-    :smooth_out(crease) | :fold(crease) => {
-      attempt.toggle_crease(crease, puzzle.clues)
-      prove if before.fits(puzzle.clues) { has_right(attempt.creases, crease, puzzle.answer) }
-    }
+  match hint(sheet, attempt.crosses, puzzle) else return {
+    :uncross(arrow) | :cross_out(arrow, _) => attempt.toggle_cross(arrow)
+    :fold(arrow) => attempt.toggle_crease(arrow, puzzle.clues)
     :rub_out(cell) => {
       attempt.mark(cell, :blank)
       prove score(attempt, cell, puzzle.answer) > score(before, cell, puzzle.answer)
@@ -220,15 +262,15 @@ pub fn follow_hint(edit attempt: Attempt, puzzle: Puzzle) {
   }
 }
 
-// Something has been put right and nothing spoiled: first among the creases, and then among the
+// Something has been put right and nothing spoiled: first among the arrows, and then among the
 // cells. There are only so many of each, so that can't go on for ever.
 spec fn is_nearer(now: Attempt, before: Attempt, answer: Sheet) -> Bool {
   if before.creases != answer.creases {
-    return (any crease: Crease {
-      has_right(now.creases, crease, answer) and not has_right(before.creases, crease, answer)
+    return (any arrow: Crease {
+      arrow_score(now, arrow, answer) > arrow_score(before, arrow, answer)
     })
-      and every crease: Crease {
-        has_right(now.creases, crease, answer) or not has_right(before.creases, crease, answer)
+      and every arrow: Crease {
+        arrow_score(now, arrow, answer) >= arrow_score(before, arrow, answer)
       }
   }
 
@@ -237,8 +279,11 @@ spec fn is_nearer(now: Attempt, before: Attempt, answer: Sheet) -> Bool {
     and every cell: Cell { score(now, cell, answer) >= score(before, cell, answer) }
 }
 
-spec fn has_right(creases: Creases, crease: Crease, answer: Sheet) -> Bool {
-  creases.has_crease(crease) == answer.creases.has_crease(crease)
+// A wrong crease or cross scores 0, a bare arrow 1, and a right crease or cross 2.
+spec fn arrow_score(attempt: Attempt, arrow: Crease, answer: Sheet) -> Int {
+  is_folded = attempt.creases.has_crease(arrow)
+  if not is_folded and not attempt.crosses.has(arrow) { return 1 }
+  if is_folded == answer.creases.has_crease(arrow) { 2 } else { 0 }
 }
 
 // A wrong mark scores 0, a blank 1 and a right mark 2.

@@ -1,3 +1,5 @@
+import random
+import ./crease_model
 import ./grid { Axis, Place }
 import ./helpers { cell, sheet_of }
 import ./level { Level }
@@ -6,7 +8,7 @@ import ./sheet { Mark }
 
 const puzzles: List<Puzzle> = Level.all.map(level => set_puzzle(level, 2))
 
-type Move = mark(Cell, Mark) | crease(Axis, Place)
+type Move = mark(Cell, Mark) | crease(Axis, Place) | cross(Axis, Place)
 
 test "whatever a player has done, following the hints solves the puzzle" (
   level: Level,
@@ -19,18 +21,56 @@ test "whatever a player has done, following the hints solves the puzzle" (
     match move {
       :mark(at, mark) => attempt.mark(cell(at.column % level.width, at.row % level.height), mark)
       :crease(axis, after) => attempt.toggle_crease(Crease { axis, after }, puzzle.clues)
+      :cross(axis, after) => if puzzle.clues.has_arrow(Crease { axis, after }) {
+        attempt.toggle_cross(Crease { axis, after })
+      }
     }
   }
 
-  // No stack needs more than two hints, which are to rub it out and to mark it.
-  for _ in 0..2 * level.width * level.height {
+  // No stack or arrow needs more than two hints, which are to clear it and to mark it.
+  for _ in 0..2 * (level.width * level.height + puzzle.clues.arrows().size) {
     if puzzle.clues.are_met_by(attempt.sheet()) { break }
-    expect hint(attempt.sheet(), puzzle) is not none
+    expect hint(attempt.sheet(), attempt.crosses, puzzle) is not none
     follow_hint(edit attempt, puzzle)
   }
 
   expect attempt.creases == puzzle.answer.creases
   expect attempt.sheet().holes() == puzzle.answer.holes()
+}
+
+fn in_brief(step: Hint) -> (Text, Crease?) {
+  match step {
+    :uncross(arrow) => ("uncross", arrow)
+    :cross_out(arrow, reason) => ("cross out for reason {rank(reason)}", arrow)
+    :fold(arrow) => ("fold", arrow)
+    else => ("cells", none)
+  }
+}
+
+test "from any creases and crosses, each hint is about the arrow that the model picks" {
+  set_time_limit(120s)
+  number = each(1..=10)
+  puzzle = set_puzzle(each(Level.all), number)
+  (clues, right) = (puzzle.clues, puzzle.answer.creases.list())
+  var rng = random.new(number)
+  for presses in 0..20 {
+    var attempt = Attempt(clues)
+    for _ in 0..presses {
+      arrow = rng.choice(clues.arrows()) else panic("every size has arrows")
+      if rng.below(3) == 0 {
+        attempt.toggle_crease(arrow, clues)
+      } else {
+        attempt.toggle_cross(arrow)
+      }
+    }
+
+    loop {
+      expected = crease_model.advice(attempt.creases.list(), attempt.crosses, right, clues)
+      expect hint(attempt.sheet(), attempt.crosses, puzzle).map(in_brief) == expected
+      if attempt.creases.list() == right { break }
+      follow_hint(edit attempt, puzzle)
+    }
+  }
 }
 
 test "the cell that a hint calls walled off is the layer that really is" {
@@ -50,6 +90,6 @@ test "the cell that a hint calls walled off is the layer that really is" {
     down: (rows.near, rows.far),
   )
 
-  expect hint(sheet, puzzle)
+  expect hint(sheet, [], puzzle)
     == :deduce([Deduction { cell: cell(4, 6), mark: :cut, otherwise: :torn }])
 }

@@ -82,3 +82,4 @@
 .handle:where(:not(.crossed)):hover::before { background: var(--cream) }
 .handle[aria-pressed="true"]::before { background: var(--gold); scale: 1.3 }
 .handle.hinted { border-radius: 2rem; box-shadow: inset 0 0 0 2px var(--cream) }
+.handle.partner { border-radius: 2rem; background: #ffcf6b2e; box-shadow: inset 0 0 0 1.5px var(--gold) }

@@ -28,7 +28,7 @@ view LineCount(line: Line) {
 
   <span
     class="count"
-    class.hinted={hints.shown?.line() == line}
+    class.hinted={hints.lines.has(line)}
     role="img"
     aria-label={words.tally(line, @shown)}
   >
@@ -61,7 +61,8 @@ view Handle(arrow: Crease) {
   <button
     class="plain handle"
     class.crossed={@is_crossed}
-    class.hinted={hints.shown is some(:fold(hinted) | :smooth_out(hinted)) and hinted == arrow}
+    class.hinted={hints.shown?.arrow() == arrow}
+    class.partner={hints.partners.has(arrow)}
     aria-label="Crease {words.crease(arrow)}"
     aria-description={if @is_crossed { "crossed out" } else { none }}
     aria-pressed={game.sheet.creases.list().has(arrow)}

@@ -33,6 +33,6 @@
 .hinting { color: var(--gold) }
 .solved { color: var(--gold); font-weight: 600 }
 
-@media (width < 32rem) {
+@container (width < 35rem) {
   .message { min-height: 4.05em }
 }

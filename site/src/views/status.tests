@@ -1,5 +1,5 @@
 import test_tabs { css, open_tab }
-import ../playing { all_but_finish, cell, message }
+import ../playing { after_column, all_but_finish, cell, message }
 
 with test_tabs
 
@@ -48,4 +48,13 @@ test "the last snip finishes the banner, with no need to dot the rest" {
   expect message(tab).starts_with("Snip until")
   tab.click(cell(1, 7))
   expect message(tab).ends_with("It's finished!")
+}
+
+test "the longest hint doesn't move the tools, on a phone or in a narrow window" {
+  tab = open_tab("/?banner=plaza-2")
+  tab.resize(each(360, 530, 580, 900, 1000), 800)
+  tab.click(after_column(9))
+  before = tab.bounding_box(css(".toolbar"))
+  tab.press("h")
+  expect message(tab).contains("no partner") and tab.bounding_box(css(".toolbar")) == before
 }

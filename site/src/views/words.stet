@@ -3,6 +3,7 @@ import ../rules/faults { Fault }
 import ../rules/fold { Crease }
 import ../rules/grid { Axis, Cell, Line }
 import ../rules/hint { Hint }
+import ../rules/reasons { Reason }
 import ../rules/sheet { Mark, Sheet }
 import ../rules/solver { Deduction }
 import ../rules/tally { Standing, Tally }
@@ -95,10 +96,22 @@ fn ringed(deductions: [Deduction]) -> Text {
   }
 }
 
+// The arrows that fit opposite a flap are always side by side.
+fn objection(why: Reason) -> Text {
+  match why {
+    :clash(one, other) => "It would lay together {one.line.axis.name} {one.line.place + 1} and {other.line.place + 1}, whose counts are {one.holes} and {other.holes}."
+    :no_partner([]) => "A second crease is needed, and no flap would fit opposite."
+    :no_partner([only]) => "It has no partner: the one arrow that fits opposite (after {noun(only.axis)} {only.after}) clashes or is crossed out."
+    :no_partner([first, .., last]) => "It has no partner: each arrow that fits opposite (after {first.axis.name} {first.after}–{last.after}) clashes or is crossed out."
+    :trial => "Only cutting shows why."
+  }
+}
+
 pub fn hint(hint: Hint) -> Text {
   match hint {
-    :smooth_out(wrong) => "There's no crease {crease(wrong)}. Folded there, no sheet can fit the clues and stay in one piece."
-    :fold(right) => "There's a crease {crease(right)}. Without it, no sheet can fit the clues and stay in one piece."
+    :uncross(right) => "The arrow {crease(right)} is crossed out wrongly, so take that cross away."
+    :cross_out(wrong, why) => "There's no crease {crease(wrong)}. {objection(why)}"
+    :fold(right) => "There's a crease {crease(right)}. The arrows that aren't crossed out allow no folding without it."
     :rub_out(wrong) =>
       "The ringed cell ({cell(wrong).lower_ascii()}) is marked wrongly, so take that back."
     :deduce(deductions) => {

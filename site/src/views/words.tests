@@ -1,7 +1,10 @@
-import ../rules/brute_force { every_answer }
+import ../rules/attempt { Attempt }
+import ../rules/brute_force { Answer, every_answer }
 import ../rules/clues { Count }
 import ../rules/helpers { sheet_of }
+import ../rules/hint as hints
 import ../rules/level { Level }
+import ../rules/reasons { reason_against }
 import ../rules/setter { set_puzzle }
 
 const five_in_row_2 = Count { line: Line { axis: :rows, place: 1 }, holes: 5 }
@@ -43,24 +46,58 @@ test "a crease's hint doesn't blame the counts, when a sheet that falls apart ca
   clues = set_puzzle(:plaza, 1).clues
   expect clues.allow(in_pieces.creases)
   expect clues.counts.all(count => in_pieces.count(count.line, :cut) == count.holes)
-  expect hint(:fold(Crease { axis: :columns, after: 2 })).contains("one piece")
-  expect hint(:smooth_out(Crease { axis: :columns, after: 1 })).contains("one piece")
+  wrong = Crease { axis: :columns, after: 1 }
+  expect hint(:cross_out(wrong, reason_against(wrong, [], clues)))
+    .ends_with("Only cutting shows why.")
 }
 
-// The model is only held to the rules that the hint's words give as its reason.
-test "the reason that's given for making or smoothing out any crease is true" {
+fn has(answer: Answer, arrow: Crease) -> Bool {
+  (if arrow.axis is :columns { answer.across } else { answer.down }).has(arrow.after)
+}
+
+// The model is only held to the rules that the hint's words give as its reason. A sheet that falls
+// apart is ruled out by cutting, or by a cross that cutting has earned.
+test "the reason that's given for making or crossing out any crease is true" {
   set_time_limit(120s)
   puzzle = set_puzzle(each(Level.all), each(1..=10))
   whole = every_answer(puzzle.clues)
   in_any_state = every_answer(puzzle.clues, must_hold: false)
-  for axis in Axis.all {
-    for after in 1..puzzle.answer.creases.of(axis).length {
-      named = Crease { axis, after }
-      is_right = puzzle.answer.creases.list().has(named)
-      said = hint(if is_right { :fold(named) } else { :smooth_out(named) })
-      for answer in if said.contains("one piece") { whole } else { in_any_state } {
-        expect (if axis is :columns { answer.across } else { answer.down }).has(after) == is_right
+  for named in puzzle.clues.arrows() {
+    // With this crease made, the first hint is about it, if it's wrong.
+    var attempt = Attempt(puzzle.clues)
+    attempt.toggle_crease(named, puzzle.clues)
+    while attempt.creases != puzzle.answer.creases {
+      step = hints.hint(attempt.sheet(), attempt.crosses, puzzle) else panic("it isn't finished")
+      arrow = step.arrow() else panic("the creases come first")
+      said = hint(step)
+      uncrossed =
+        in_any_state.filter(answer => not attempt.crosses.any(cross => has(answer, cross)))
+      for answer in if said.contains("cutting") {
+        whole
+      } else if said.contains("crossed out") {
+        uncrossed
+      } else {
+        in_any_state
+      } {
+        expect has(answer, arrow) == said.starts_with("There's a crease {crease(arrow)}.")
       }
+
+      hints.follow_hint(edit attempt, puzzle)
     }
   }
+}
+
+test "a crease's hint names its counts, or the one arrow that would fit opposite" {
+  (row_8, top) =
+    (Count { line: Line { axis: :rows, place: 7 }, holes: 0 }, Crease { axis: :rows, after: 1 })
+  expect hint(
+    :cross_out(
+      Crease { axis: :rows, after: 6 },
+      :clash(Count { line: Line { axis: :rows, place: 4 }, holes: 10 }, row_8),
+    )
+  )
+    == "There's no crease between rows 6 and 7. It would lay together rows 5 and 8, whose counts are 10 and 0."
+  expect hint(:cross_out(Crease { axis: :rows, after: 6 }, :no_partner([top]))).ends_with(
+    "It has no partner: the one arrow that fits opposite (after row 1) clashes or is crossed out."
+  )
 }
