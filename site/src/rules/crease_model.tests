@@ -106,3 +106,9 @@ pub fn advice(made: [Crease], crosses: [Crease], right: [Crease], clues: Clues) 
 
   panic("once every wrong arrow is crossed out, only one folding is left")
 }
+
+pub fn trial(arrow: Crease, crosses: [Crease], clues: Clues) -> List<List<Crease>> {
+  foldings(crosses, clues).filter(folding => {
+    folding.has(arrow) and folding.all(crease => clashes(crease, clues).is_empty())
+  })
+}

@@ -9,7 +9,8 @@ import ./puzzle { Puzzle, same_holes_explain }
 import ./reasons { Reason, foldings_left, is_left_open, is_reason, rank, reason_against }
 import ./sheet { Sheet }
 import ./solver {
-  Deduction, by_counting, cells_to_try, is_dead_end, is_forced, is_well_argued, next_deduction,
+  Deduction, by_counting, cells_to_try, is_dead_end, is_forced, is_stuck, is_well_argued,
+  next_deduction,
 }
 
 // A `deduce` has one or more cells that all take the same mark for the same reason.
@@ -47,39 +48,51 @@ pub fn hint(sheet: Sheet, crosses: [Crease], puzzle: Puzzle) -> Hint? {
     (step is :uncross(_) | :cross_out(_, _) | :fold(_)) == (sheet.creases != puzzle.answer.creases)
   }
 
-  // The page words a hint from its first cell, so there is one, and its reason is true of them all.
-  claim if result is some(:deduce(deductions)) {
-    not deductions.is_empty() and every each in deductions {
-      sheet.creases.has(each.cell)
-        and is_well_argued(each, sheet, puzzle.clues)
-        and (each.mark, each.otherwise) == (deductions[0].mark, deductions[0].otherwise)
-    }
-  }
-
-  // A cell that's to be cut because it's walled off really is, and isn't just stacked with one.
-  claim if result is some(:deduce(deductions)) {
-    every each in deductions {
-      if each.otherwise is :torn and each.mark is :cut { is_walled_off(sheet, each.cell) }
-    }
-  }
+  claim if result is some(:deduce(deductions)) { is_true_step(deductions, sheet, puzzle.clues) }
 
   answer = puzzle.answer
   if sheet.creases != answer.creases { return crease_hint(sheet.creases, crosses, puzzle) }
   if first_mistake(sheet, answer) is some(cell) { return :rub_out(cell) }
-  first = plain_deduction(sheet, puzzle.clues) else next_deduction(sheet, puzzle.clues) else {
+
+  // No mark is wrong, so the paper that's kept so far is all joined.
+  prove not is_torn(sheet)
+  deductions = next_step(sheet, puzzle.clues) else {
     // With no mistake and nothing to deduce, the Puzzle's last claim says that every hole is cut.
     prove is_dead_end(sheet, puzzle.clues)
     proof same_holes_explain(puzzle, sheet)
     return none
   }
 
-  if first.otherwise is :torn and first.mark is :cut {
-    // No mark is wrong, so the paper that's kept so far is all joined.
-    prove not is_torn(sheet)
-    return :deduce([Deduction { ..first, cell: walled_off_layer(sheet, first.cell) }])
+  :deduce(deductions)
+}
+
+// The page words a step from its first cell, so there is one, and its reason is true of them all. A
+// cell that's to be cut because it's walled off really is, and isn't just stacked with one.
+pub spec fn is_true_step(deductions: [Deduction], sheet: Sheet, clues: Clues) -> Bool {
+  not deductions.is_empty() and every each in deductions {
+    sheet.creases.has(each.cell)
+      and is_well_argued(each, sheet, clues)
+      and (each.mark, each.otherwise) == (deductions[0].mark, deductions[0].otherwise)
+      and if each.otherwise is :torn and each.mark is :cut { is_walled_off(sheet, each.cell) }
+  }
+}
+
+// Some cells that are forced, supposing that the sheet is right so far.
+pub fn next_step(sheet: Sheet, clues: Clues) -> List<Deduction>? {
+  proved require not has_parted_cells(sheet)
+  proved require every count in clues.counts { sheet.creases.has(count.line.cell(0)) }
+  claim if result is none { is_stuck(sheet, clues) }
+  claim if result is some(deductions) { is_true_step(deductions, sheet, clues) }
+  claim if result is some(deductions) {
+    every each in deductions { is_forced(each, sheet, clues) }
   }
 
-  :deduce(with_its_like(first, sheet, puzzle.clues))
+  first = plain_deduction(sheet, clues) else try next_deduction(sheet, clues)
+  if first.otherwise is :torn and first.mark is :cut {
+    return [Deduction { ..first, cell: walled_off_layer(sheet, first.cell) }]
+  }
+
+  with_its_like(first, sheet, clues)
 }
 
 fn crease_hint(creases: Creases, crosses: [Crease], puzzle: Puzzle) -> Hint? {
