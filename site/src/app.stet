@@ -11,6 +11,7 @@ import ./views/picker { LevelPicker, NumberPicker }
 import ./views/showcase { Showcase }
 import ./views/status { CreaseCounts, Status }
 import ./views/toolbar { Toolbar }
+import ./views/trial { TrialDialog }
 import ./views/warning { WarningOver }
 
 // The setter solves hundreds of drafts for each puzzle, which is much quicker in Wasm.
@@ -36,6 +37,7 @@ view Page() {
       <Aside/>
     </main>
     <Showcase/>
+    <TrialDialog/>
     <toasts.ToastList/>
     <tooltips.Tooltips/>
   </div>

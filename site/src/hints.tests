@@ -131,13 +131,14 @@ test "a crease with no partner lights the arrows that would fit opposite, or say
   expect message(tab)
     == "There's no crease between columns 6 and 7. "
       + "A second crease is needed, and no flap would fit opposite."
-  expect arrows(tab, ".partner") == []
+  expect arrows(tab, ".partner") == [] and not tab.is_visible("Show me")
   for target in ["Do it", after_column(9), "Hint"] { tab.click(target) }
   expect message(tab)
     == "There's no crease between columns 9 and 10. "
       + "It has no partner: each arrow that fits opposite (after columns 1–2) clashes or is crossed out."
   expect arrows(tab, ".hinted") == [after_column(9)]
   expect arrows(tab, ".partner") == [after_column(1), after_column(2)]
+  expect not tab.is_visible("Show me")
 }
 
 test "hints leave a trial until no arrow has a plainer reason" {
@@ -148,6 +149,11 @@ test "hints leave a trial until no arrow has a plainer reason" {
   expect follow(tab, 4) == [3, 4, 5, 6].map(after_row)
   tab.press("h")
   expect message(tab) == "There's no crease between rows 1 and 2. Only cutting shows why."
-  tab.click("Do it")
+  tab.click("Show me")
+  expect tab.texts(css("dialog .folding"))
+    == ["Folding 1 of 1: creases after columns 2 and 8, and after row 1"]
+  tab.click("Skip to the fault")
+  expect tab.has_text(css(".telling"), "The fault.")
+  for target in ["Close", "Do it"] { tab.click(target) }
   expect follow(tab, 1) == [fold(after_row(2))]
 }

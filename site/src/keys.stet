@@ -2,6 +2,7 @@
 import widgets/shortcuts
 import ./game
 import ./hints
+import ./trials
 
 pub type Command = cut | keep | hint | undo | redo
 
@@ -16,6 +17,8 @@ pub const commands: List<shortcuts.Command<Command>> = [
 var listener = shortcuts.Listener()
 
 pub fn press(event: KeyEvent) {
+  // A trial's dialog keeps its keys to itself, but only while it has the focus.
+  if trials.shown is not none { return }
   command = @listener.press(event, commands) else return
   match command {
     :cut => game.pick_up(:scissors)

@@ -34,7 +34,8 @@ fn given(axis: Axis, place: Int, clues: Clues) -> Int? {
 
 pub fn clashes(arrow: Crease, clues: Clues) -> List<(Int, Int)> {
   laid_together(arrow, clues).filter(((one, other)) => {
-    (given(arrow.axis, one, clues), given(arrow.axis, other, clues)) is (some(a), some(b)) and a != b
+    (given(arrow.axis, one, clues), given(arrow.axis, other, clues)) is (some(a), some(b))
+      and a != b
   })
 }
 
@@ -50,9 +51,8 @@ pub fn partners(arrow: Crease, clues: Clues) -> List<Crease> {
 // 1 is a clash, 2 is no partner and 3 is a trial.
 pub fn reason_number(arrow: Crease, crosses: [Crease], clues: Clues) -> Int {
   if not clashes(arrow, clues).is_empty() { return 1 }
-  usable = partners(arrow, clues).filter(other => {
-    not crosses.has(other) and clashes(other, clues).is_empty()
-  })
+  usable = partners(arrow, clues)
+    .filter(other => { not crosses.has(other) and clashes(other, clues).is_empty() })
 
   if needed(arrow.axis, clues) == 2 and usable.is_empty() { 2 } else { 3 }
 }
@@ -100,7 +100,9 @@ pub fn advice(made: [Crease], crosses: [Crease], right: [Crease], clues: Clues) 
   for number in 1..=3 {
     for arrow in arrows {
       if right.has(arrow) or crosses.has(arrow) { continue }
-      if reason_number(arrow, crosses, clues) == number { return ("cross out for reason {number}", arrow) }
+      if reason_number(arrow, crosses, clues) == number {
+        return ("cross out for reason {number}", arrow)
+      }
     }
   }
 

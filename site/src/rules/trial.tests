@@ -1,8 +1,5 @@
 import random
-import ./clues { Count }
 import ./crease_model
-import ./grid { Line }
-import ./helpers { picture_of }
 import ./level { Level }
 import ./setter { set_puzzle }
 

@@ -18,6 +18,17 @@
   -webkit-user-select: none;
 }
 
+/* A spare sheet has no handles, and its dialog says how much room there is. */
+.spare {
+  --cell: min((100cqw - var(--gutter) - 0.5rem) / var(--across), var(--room) / var(--down), 3rem);
+
+  grid-template:
+    ". column-counts ." var(--gutter)
+    "row-counts paper ." calc(var(--down) * var(--cell))
+    ". . ." 0.5rem
+    / var(--gutter) calc(var(--across) * var(--cell)) 0.5rem;
+}
+
 .counts, .handles { z-index: 1; display: flex }
 .of-rows { flex-direction: column }
 .counts.of-columns { grid-area: column-counts }

@@ -1,37 +1,46 @@
 // The open sheet, with its counts on two sides and the handles for its creases on the others.
 import ../game
 import ../hints
+import ../rules/faults { Fault }
 import ../rules/fold { Crease }
 import ../rules/grid { Axis, Line, Place }
+import ../rules/sheet { Sheet }
+import ../rules/solver { Deduction }
 import ../rules/tally { tally }
-import ./paper { Paper }
+import ./paper { Paper, SparePaper }
 import ./words
 
 pub view Board() {
   <div class="board" style.--across={game.clues.width} style.--down={game.clues.height}>
-    <Counts axis={:columns}/>
-    <Counts axis={:rows}/>
+    <Counts sheet={game.sheet} lit={hints.lines}/>
     <Paper/>
     <Handles axis={:columns}/>
     <Handles axis={:rows}/>
   </div>
 }
 
-view Counts(axis: Axis) {
-  <div class="counts of-{axis.name}">
-    for line in game.sheet.creases.lines(axis) key line.place { <LineCount line={line}/> }
+// A trial's sheet, which is only to look at. It rings a step's cells, or else shows a fault.
+pub view SpareBoard(sheet: Sheet, deductions: [Deduction], fault: Fault?) {
+  <div class="board spare" style.--across={game.clues.width} style.--down={game.clues.height}>
+    <Counts sheet={sheet} lit={deductions.first()?.otherwise.lines() else []}/>
+    <SparePaper sheet={sheet} ringed={deductions.map(each => each.cell)} fault={fault}/>
   </div>
 }
 
-view LineCount(line: Line) {
-  live shown = tally(game.sheet, game.clues, line)
+view Counts(sheet: Sheet, lit: [Line]) {
+  for axis in Axis.all {
+    <div class="counts of-{axis.name}">
+      for line in sheet.creases.lines(axis) key line.place {
+        <LineCount sheet={sheet} line={line} is_lit={lit.has(line)}/>
+      }
+    </div>
+  }
+}
 
-  <span
-    class="count"
-    class.hinted={hints.lines.has(line)}
-    role="img"
-    aria-label={words.tally(line, @shown)}
-  >
+view LineCount(sheet: Sheet, line: Line, is_lit: Bool) {
+  live shown = tally(sheet, game.clues, line)
+
+  <span class="count" class.hinted={is_lit} role="img" aria-label={words.tally(line, @shown)}>
     match @shown {
       :hidden => <span class="unknown">"·"</span>
       :echo(holes) => <span class="echo">"{holes}"</span>

@@ -65,3 +65,23 @@
 
 .crease.of-columns { inset: 0 auto -0.5rem var(--at); border-left-width: 3px }
 .crease.of-rows { inset: var(--at) -0.5rem auto 0; border-top-width: 3px }
+
+.spare { box-shadow: none; touch-action: auto }
+.spare .cell { cursor: default }
+
+/* The ring goes round a mark that's already made, and mustn't hide it. */
+.spare .hinted::after { inset: 0; border-width: 2px; box-shadow: 0 0 0 1px var(--night) }
+
+.spare .loose { --shade: var(--alarm); box-shadow: inset 0 0 0 2px var(--cream) }
+
+/* A frame round the row or the column that can't get its count. */
+.fault {
+  --at: calc(var(--place) * var(--cell) - 3px);
+  position: absolute;
+  border: 3px solid var(--alarm);
+  border-radius: 4px;
+  box-shadow: 0 0 0 2px var(--night), inset 0 0 0 1.5px var(--night);
+}
+
+.fault.of-columns { inset: -3px auto -3px var(--at); width: calc(var(--cell) + 6px) }
+.fault.of-rows { inset: var(--at) -3px auto -3px; height: calc(var(--cell) + 6px) }

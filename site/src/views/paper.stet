@@ -3,8 +3,11 @@ import ../art/motif { Motif }
 import ../fingers
 import ../game
 import ../hints
+import ../rules/faults { Fault }
+import ../rules/fold { Creases }
 import ../rules/grid { Cell, Place, Spot }
 import ../rules/pieces { scraps }
+import ../rules/sheet { Mark, Sheet }
 import ./words
 
 // The cell under the mouse or the keyboard's focus, whose whole stack is lit.
@@ -73,10 +76,38 @@ pub view Paper() {
     for cell in game.sheet.creases.cells() key (cell.row, cell.column) {
       <PaperCell cell={cell} is_loose={@loose.has(cell)}/>
     }
-    for crease in game.sheet.creases.list() key (crease.axis, crease.after) {
-      <div class="crease of-{crease.axis.name}" style.--after={crease.after}></div>
+    <CreaseLines creases={game.sheet.creases}/>
+  </div>
+}
+
+pub view SparePaper(sheet: Sheet, ringed: [Cell], fault: Fault?) {
+  live loose = if fault is some(:torn) { scraps(sheet) } else { List<Cell>() }
+
+  <div class="paper spare" role="group" aria-label="The spare sheet">
+    for cell in sheet.creases.cells() key (cell.row, cell.column) {
+      mark = sheet.at(cell)
+      <div
+        class="cell {mark.name} layers-{sheet.creases.layers(cell)}"
+        class.loose={@loose.has(cell)}
+        class.hinted={ringed.has(cell)}
+        role="img"
+        aria-label="{words.cell(cell)}: {words.mark(mark)}"
+        aria-description={if @loose.has(cell) { "loose" } else { none }}
+      >
+        <Marking cell={cell} mark={mark} creases={sheet.creases}/>
+      </div>
+    }
+    <CreaseLines creases={sheet.creases}/>
+    for line in fault?.lines() else [] key (line.axis, line.place) {
+      <div class="fault of-{line.axis.name}" style.--place={line.place}></div>
     }
   </div>
+}
+
+view CreaseLines(creases: Creases) {
+  for crease in creases.list() key (crease.axis, crease.after) {
+    <div class="crease of-{crease.axis.name}" style.--after={crease.after}></div>
+  }
 }
 
 view PaperCell(cell: Cell, is_loose: Bool) {
@@ -99,13 +130,17 @@ view PaperCell(cell: Cell, is_loose: Bool) {
     on.focus={@cursor = cell}
     on.blur={if @pointed == cell { @pointed = none }}
   >
-    if @mark is :blank { return }
-    <svg viewBox="-10 -10 20 20" aria-hidden="true" key={@mark}>
-      if @mark is :cut {
-        <path d={Motif.at(game.sheet.creases, cell).outline}/>
-      } else {
-        <circle class="dot" r="2.3"/>
-      }
-    </svg>
+    <Marking cell={cell} mark={@mark} creases={game.sheet.creases}/>
   </button>
+}
+
+view Marking(cell: Cell, mark: Mark, creases: Creases) {
+  if mark is :blank { return }
+  <svg viewBox="-10 -10 20 20" aria-hidden="true" key={mark}>
+    if mark is :cut {
+      <path d={Motif.at(creases, cell).outline}/>
+    } else {
+      <circle class="dot" r="2.3"/>
+    }
+  </svg>
 }

@@ -16,6 +16,10 @@
 .crease-counts .of-columns::before { height: 1rem; border-left-width: 2px }
 .crease-counts .of-rows::before { width: 1rem; border-top-width: 2px }
 
+/* Show me is beside the hint's words, since among the tools it would push Do it aside. */
+.saying { display: flex; justify-content: center; align-items: center }
+.saying button { flex: none; min-height: 2.7em; margin-inline-end: 0.75rem }
+
 /* There's room for the longest message, so the tools below never move. */
 .message {
   display: grid;

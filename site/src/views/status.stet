@@ -1,7 +1,9 @@
 // The words round the board that say how things stand.
+import icons { Icon }
 import ../game
 import ../hints
 import ../rules/grid { Axis }
+import ../trials
 import ./words
 
 table direction(axis: Axis) -> Str {
@@ -23,13 +25,18 @@ pub view CreaseCounts() {
 }
 
 pub view Status() {
-  <p
-    class="message"
-    class.wrong={game.standing is :faulty(_) | :loose_paper}
-    class.solved={game.standing is :solved}
-    class.hinting={hints.shown is not none}
-    role="status"
-  >
-    if hints.shown is some(hint) { {words.hint(hint)} } else { {words.verdict(game.standing)} }
-  </p>
+  <div class="saying">
+    <p
+      class="message"
+      class.wrong={game.standing is :faulty(_) | :loose_paper}
+      class.solved={game.standing is :solved}
+      class.hinting={hints.shown is not none}
+      role="status"
+    >
+      if hints.shown is some(hint) { {words.hint(hint)} } else { {words.verdict(game.standing)} }
+    </p>
+    if trials.on_offer is not none {
+      <button on.click={trials.open()}><Icon name={icons.eye}/>"Show me"</button>
+    }
+  </div>
 }

@@ -1,6 +1,6 @@
 // How the page names things. People count rows and columns from 1.
 import ../rules/faults { Fault }
-import ../rules/fold { Crease }
+import ../rules/fold { Crease, Creases }
 import ../rules/grid { Axis, Cell, Line }
 import ../rules/hint { Hint }
 import ../rules/reasons { Reason }
@@ -20,6 +20,16 @@ pub fn cell(cell: Cell) -> Text { "Row {cell.row + 1}, column {cell.column + 1}"
 
 pub fn crease(crease: Crease) -> Text {
   "between {crease.axis.name} {crease.after} and {crease.after + 1}"
+}
+
+pub fn folding(creases: Creases) -> Text {
+  sides = Axis.all.filter_map(axis => match creases.of(axis).creases() {
+    [only] => "{noun(axis)} {only}"
+    [near, far] => "{axis.name} {near} and {far}"
+    else => none
+  })
+
+  "creases after {sides.join(", and after ")}"
 }
 
 pub fn holes(count: Int) -> Text { count.with_noun("hole", "holes") }
@@ -53,6 +63,12 @@ fn fault(fault: Fault) -> Text {
     :odd(count) => "The rest of {line(count.line)} can only be cut in pairs, which can't bring it to {count.holes}."
     :torn => "The holes have parted cells that you're keeping, but the paper must be one piece."
   }
+}
+
+// On a spare sheet, the paper that a tear has cut off is striped.
+pub fn trial_fault(found: Fault) -> Text {
+  if found is not :torn { return fault(found) }
+  "The holes have parted kept cells, and the striped paper has come loose."
 }
 
 pub fn verdict(verdict: Verdict) -> Text {
