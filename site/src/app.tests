@@ -222,6 +222,14 @@ test "the help opens and closes, and its keys don't reach the sheet" {
   expect tab.count(css("dialog")) == 0
 }
 
+test "the help explains crosses and trials" {
+  tab = open_tab("/")
+  tab.click("How to play")
+  for words in ["To cross out an arrow", "clash", "no partner", "Show me", "spare sheet"] {
+    expect tab.has_text(css("dialog"), words)
+  }
+}
+
 test "the largest sheet fits a phone, and a laptop without scrolling" {
   tab = open_tab("/?banner=plaza-1")
   tab.resize(360, 740)

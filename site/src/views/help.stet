@@ -30,6 +30,12 @@ pub view Help(on.close) {
       <b>"3 2 ┊ 2 3"</b>
       ". Press an arrow to fold there. Opposite flaps never overlap."
     </p>
+    <h3>"Cross out the rest"</h3>
+    <p>
+      "To cross out an arrow, right-click it or press it with Keep, and do so again to take the cross "
+      "away. A crease is wrong if it has a clash, which is two different counts laid on one another. "
+      "Where two creases are needed, it's also wrong if it has no partner left to fit opposite."
+    </p>
     <h3>"Make the cuts"</h3>
     <p>
       "Click or drag to cut. To dot a cell that must stay whole, right-click it or choose Keep. "
@@ -39,11 +45,20 @@ pub view Help(on.close) {
     <h3>"Keep it in one piece"</h3>
     <p>
       "The whole cells must all join up by their sides. Every puzzle has one answer, which you can "
-      "reason out. On the larger sheets, a crease may look right until you start cutting."
+      "reason out."
+    </p>
+    <h3>"Watch a trial"</h3>
+    <p>
+      "On the larger sheets, a crease may look right until you start cutting. Hint then offers "
+      <b>"Show me"</b>
+      ", which tries each folding with that crease on a spare sheet, one forced step at a time, as "
+      "far as its first fault. Your own sheet stays as it is."
     </p>
     <details>
       <summary>"Keys"</summary>
-      <p>"The arrow keys move round the sheet, and Space uses your tool."</p>
+      <p>
+        "The arrow keys move round the sheet, and Tab goes on to its arrows. Space uses your tool on either."
+      </p>
       <shortcuts.Sheet commands={keys.commands}/>
     </details>
     <footer><button class="primary" on.click={on.close()}>"Got it"</button></footer>
