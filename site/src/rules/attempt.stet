@@ -14,7 +14,7 @@ pub data Attempt is Json {
   crosses: List<Crease> = [],
 }
   // No arrow is ever both folded and crossed out.
-  where crosses.all(cross => not creases.list().has(cross))
+  where crosses.all(cross => not creases.has_crease(cross))
 
 pub fn Attempt.new(clues: Clues) -> Attempt {
   claim result.is_untouched()
@@ -94,6 +94,7 @@ pub fn Attempt.mark(edit self, cell: Cell, mark: Mark) {
 }
 
 pub fn Attempt.toggle_crease(edit self, crease: Crease, clues: Clues) {
+  claim never panics
   claim @cuts == old @cuts and @keeps == old @keeps
   claim @creases.of(crease.axis)
     == (old @creases).of(crease.axis).toggled(crease.after, clues.crease_count(crease.axis))
@@ -115,6 +116,8 @@ pub fn Attempt.toggle_crease(edit self, crease: Crease, clues: Clues) {
 }
 
 pub fn Attempt.toggle_cross(edit self, arrow: Crease) {
+  // It never leaves an arrow folded and crossed out, which the type's own check would stop.
+  claim never panics
   claim @cuts == old @cuts and @keeps == old @keeps
   claim every other: Crease {
     @crosses.has(other) == ((old @crosses).has(other) != (other == arrow))

@@ -65,16 +65,14 @@ pub fn Clues.allow(self, creases: Creases) -> Bool {
 }
 
 pub fn Clues.possible_creases(self) -> List<Creases> {
-  claim every creases: Creases {
-    if @allow(creases) { result.has(creases) }
-  }
+  claim every creases: Creases { result.has(creases) == @allow(creases) }
 
   var found = List<Creases>()
   across = Fold.every_way(@width, @column_creases)
   down = Fold.every_way(@height, @row_creases)
   for done, columns in across {
     invariant every creases: Creases {
-      if across[..done].has(creases.columns) and down.has(creases.rows) { found.has(creases) }
+      found.has(creases) == (across[..done].has(creases.columns) and down.has(creases.rows))
     }
 
     found.append(down.map(rows => Creases { columns, rows }))

@@ -18,7 +18,7 @@ pub fn Fold.creases(self) -> List<Int> {
   [@near, @length - @far].filter(crease => 0 < crease < @length)
 }
 
-pub spec fn Fold.has_crease(self, after: Int) -> Bool {
+pub fn Fold.has_crease(self, after: Int) -> Bool {
   (@near > 0 and after == @near) or (@far > 0 and after == @length - @far)
 }
 
@@ -115,7 +115,7 @@ pub fn Creases.of(self, axis: Axis) -> Fold {
   if axis is :columns { @columns } else { @rows }
 }
 
-pub spec fn Creases.has_crease(self, crease: Crease) -> Bool {
+pub fn Creases.has_crease(self, crease: Crease) -> Bool {
   @of(crease.axis).has_crease(crease.after)
 }
 

@@ -2,11 +2,13 @@
 import ./attempt { Attempt, mark_at }
 import ./clues { Clues, explains }
 import ./faults { finishes, has_parted_cells, is_torn }
-import ./fold { Crease, Creases }
+import ./fold { Crease, Creases, creases_settle_the_folding, same_creases_fold_alike }
 import ./grid { Cell, Line, longest_side }
 import ./pieces { are_joined, piece_with }
 import ./puzzle { Puzzle, same_holes_explain }
-import ./reasons { Reason, foldings_left, is_left_open, is_reason, rank, reason_against }
+import ./reasons {
+  Reason, is_left_open, is_reason, is_unavoidable, rank, reason_against, unavoidable_arrows,
+}
 import ./sheet { Sheet }
 import ./solver {
   Deduction, by_counting, cells_to_try, is_dead_end, is_forced, is_stuck, is_well_argued,
@@ -112,6 +114,23 @@ fn crease_hint(creases: Creases, crosses: [Crease], puzzle: Puzzle) -> Hint? {
       and is_unavoidable(arrow, crosses, puzzle.clues)
   }
 
+  claim if result is none
+      and (creases.width(), creases.height()) == (puzzle.clues.width, puzzle.clues.height) {
+    creases == puzzle.answer.creases
+  }
+
+  claim result is none | some(:uncross(_) | :cross_out(_, _) | :fold(_))
+  claim if result is some(:cross_out(arrow, _)) {
+    creases.has_crease(arrow) or (puzzle.clues.has_arrow(arrow) and not crosses.has(arrow))
+  }
+
+  // A wrong crease goes before another is made, or a bare arrow is crossed out.
+  claim if result is some(:fold(arrow) | :cross_out(arrow, _)) and not creases.has_crease(arrow) {
+    every made: Crease {
+      if creases.has_crease(made) { puzzle.answer.creases.has_crease(made) }
+    }
+  }
+
   // No reason rests on a cross that's wrong.
   claim if result is some(:cross_out(_, _) | :fold(_)) {
     is_left_open(puzzle.answer.creases, crosses, puzzle.clues)
@@ -123,23 +142,26 @@ fn crease_hint(creases: Creases, crosses: [Crease], puzzle: Puzzle) -> Hint? {
     return :cross_out(arrow, reason_against(arrow, crosses, clues))
   }
 
-  left = foldings_left(crosses, clues)
-  for arrow in right {
-    if not made.has(arrow) and left.all(folding => folding.list().has(arrow)) {
-      return :fold(arrow)
-    }
+  unavoidable = unavoidable_arrows(crosses, clues)
+  if right.first_where(arrow => unavoidable.has(arrow) and not made.has(arrow)) is some(arrow) {
+    return :fold(arrow)
   }
 
   wrong = clues.arrows().filter(arrow => not right.has(arrow) and not crosses.has(arrow))
-  plainest = try wrong.min_by(arrow => rank(reason_against(arrow, crosses, clues)))
-  :cross_out(plainest, reason_against(plainest, crosses, clues))
-}
+  plainest = wrong.min_by(arrow => rank(reason_against(arrow, crosses, clues))) else {
+    // With every wrong arrow crossed out, only the answer is left, so none of its creases is
+    // missing.
+    prove every folding: Creases {
+      if is_left_open(folding, crosses, clues) { folding == puzzle.answer.creases }
+    } by {
+      creases_settle_the_folding(puzzle.answer.creases, folding)
+    }
 
-// The arrows that aren't crossed out allow no folding without this one.
-spec fn is_unavoidable(arrow: Crease, crosses: [Crease], clues: Clues) -> Bool {
-  every folding: Creases {
-    if is_left_open(folding, crosses, clues) { folding.has_crease(arrow) }
+    proof same_creases_fold_alike(creases, puzzle.answer.creases)
+    return none
   }
+
+  :cross_out(plainest, reason_against(plainest, crosses, clues))
 }
 
 // No paper leads from this cell to any that's kept.

@@ -92,3 +92,30 @@ pub fn foldings_left(crosses: [Crease], clues: Clues) -> List<Creases> {
 
   clues.possible_creases().filter(creases => not creases.list().any(crease => crosses.has(crease)))
 }
+
+// The arrows that aren't crossed out allow no folding without this one.
+pub spec fn is_unavoidable(arrow: Crease, crosses: [Crease], clues: Clues) -> Bool {
+  every folding: Creases {
+    if is_left_open(folding, crosses, clues) { folding.has_crease(arrow) }
+  }
+}
+
+pub fn unavoidable_arrows(crosses: [Crease], clues: Clues) -> List<Crease> {
+  claim every arrow: Crease {
+    result.has(arrow) == (clues.has_arrow(arrow) and is_unavoidable(arrow, crosses, clues))
+  }
+
+  var arrows = clues.arrows()
+  left = foldings_left(crosses, clues)
+  for done, folding in left {
+    invariant every arrow: Crease {
+      arrows.has(arrow)
+        == (clues.has_arrow(arrow) and every seen in left[..done] { seen.has_crease(arrow) })
+    }
+
+    creases = folding.list()
+    arrows.retain(arrow => creases.has(arrow))
+  }
+
+  arrows
+}

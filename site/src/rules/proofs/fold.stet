@@ -40,8 +40,19 @@ proof fn flaps_follow_creases(made: Creases, wanted: Creases, axis: Axis) {
   claim if fold.near > 0 { made.of(axis).near == fold.near }
   claim if fold.far > 0 { made.of(axis).far == fold.far }
 
-  if fold.near > 0 { prove made.has_crease(Crease { axis, after: fold.near }) }
-  if fold.far > 0 {
-    prove made.has_crease(Crease { axis, after: fold.length - fold.far })
+  if fold.near > 0 {
+    crease_is_made(made, wanted, Crease { axis, after: fold.near })
   }
+
+  if fold.far > 0 {
+    crease_is_made(made, wanted, Crease { axis, after: fold.length - fold.far })
+  }
+}
+
+proof fn crease_is_made(made: Creases, wanted: Creases, one: Crease) {
+  require every crease: Crease {
+    if wanted.has_crease(crease) { made.has_crease(crease) }
+  }
+
+  claim if wanted.has_crease(one) { made.has_crease(one) }
 }
