@@ -1,6 +1,6 @@
 // The ways in which a sheet that's partly marked can be seen to be beyond saving.
 import ./clues { Clues, Count, explains }
-import ./fold { twin }
+import ./fold { Creases, twin }
 import ./grid { Cell, Grid, Line, Place }
 import ./pieces { are_joined, holds_together, lifts_away, piece_with }
 import ./sheet { Mark, Sheet }
@@ -79,10 +79,26 @@ spec fn is_kept(sheet: Sheet, cell: Cell) -> Bool {
   sheet.creases.has(cell) and sheet.at(cell) is :kept
 }
 
+// There's no fault to see yet, though the sheet may be hopeless all the same.
+pub spec fn shows_no_fault(sheet: Sheet, clues: Clues) -> Bool {
+  mirrors_its_counts(sheet.creases, clues)
+    and (every count in clues.counts { is_within_reach(sheet, count.line, count.holes) })
+    and not has_parted_cells(sheet)
+}
+
+spec fn mirrors_its_counts(creases: Creases, clues: Clues) -> Bool {
+  every one in clues.counts {
+    every other in clues.counts {
+      one.holes == other.holes or not creases.are_lines_stacked(one.line, other.line)
+    }
+  }
+}
+
 // Whether two counts that lie on top of one another differ.
 pub fn crease_fault(sheet: Sheet, clues: Clues) -> Fault? {
   claim if result is some(fault) { is_shown_by(fault, sheet) and is_about(fault, clues) }
   claim if result is not none { is_hopeless(sheet, clues) }
+  claim (result is none) == mirrors_its_counts(sheet.creases, clues)
 
   for one in clues.counts {
     for other in clues.counts {
@@ -175,6 +191,22 @@ pub fn is_torn(sheet: Sheet) -> Bool {
 pub fn first_fault(sheet: Sheet, clues: Clues) -> Fault? {
   claim if result is some(fault) { is_shown_by(fault, sheet) and is_about(fault, clues) }
   claim if result is not none { is_hopeless(sheet, clues) }
+  claim if result is none { shows_no_fault(sheet, clues) }
+  claim if result is not none {
+    every later: Sheet {
+      if adds_to(later, sheet) { not shows_no_fault(later, clues) }
+    }
+  }
+
+  prove every fault: Fault {
+    every later: Sheet {
+      if adds_to(later, sheet) and is_shown_by(fault, sheet) and is_about(fault, clues) {
+        not shows_no_fault(later, clues)
+      }
+    }
+  } by {
+    a_fault_still_shows(later, sheet, fault, clues)
+  }
 
   if crease_fault(sheet, clues) is some(fault) { return fault }
   for count in clues.counts {

@@ -1,7 +1,7 @@
 // The next thing to do, for a player who's stuck.
 import ./attempt { Attempt, mark_at }
 import ./clues { Clues, explains }
-import ./faults { finishes, has_parted_cells, is_torn }
+import ./faults { finishes, has_parted_cells, right_marks_show_no_fault }
 import ./fold { Crease, Creases, creases_settle_the_folding, same_creases_fold_alike }
 import ./grid { Cell, Line, longest_side }
 import ./pieces { are_joined, piece_with }
@@ -56,10 +56,9 @@ pub fn hint(sheet: Sheet, crosses: [Crease], puzzle: Puzzle) -> Hint? {
   if sheet.creases != answer.creases { return crease_hint(sheet.creases, crosses, puzzle) }
   if first_mistake(sheet, answer) is some(cell) { return :rub_out(cell) }
 
-  // No mark is wrong, so the paper that's kept so far is all joined.
-  prove not is_torn(sheet)
+  proof right_marks_show_no_fault(answer, sheet, puzzle.clues)
   deductions = next_step(sheet, puzzle.clues) else {
-    // With no mistake and nothing to deduce, the Puzzle's last claim says that every hole is cut.
+    // With no mistake and nothing to deduce, the Puzzle claims that every hole is cut.
     prove is_dead_end(sheet, puzzle.clues)
     proof same_holes_explain(puzzle, sheet)
     return none

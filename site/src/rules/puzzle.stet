@@ -31,6 +31,12 @@ pub type Puzzle { pub readonly clues: Clues, pub readonly answer: Sheet }
       have_same_holes(@answer, played)
     }
   }
+  // With any other creases, reasoning alone comes to a fault, in whatever order it's done.
+  claim every played: Sheet {
+    if @clues.allow(played.creases) and is_dead_end(played, @clues) {
+      played.creases == @answer.creases
+    }
+  }
 
 // Rejects the clues unless reasoning alone fills in the sheet with these creases, and rules out
 // every other way to fold it.
@@ -50,7 +56,7 @@ pub fn Puzzle.of(clues: Clues, creases: Creases) -> Puzzle? {
 fn is_ruled_out(creases: Creases, clues: Clues) -> Bool {
   claim if result {
     every sheet: Sheet {
-      if sheet.creases == creases { not explains(sheet, clues) }
+      if sheet.creases == creases { not explains(sheet, clues) and not is_dead_end(sheet, clues) }
     }
   }
 

@@ -3,7 +3,7 @@
 import ./clues { Clues, Count, explains }
 import ./faults {
   Fault, adds_to, count_fault, equally_thick_cells_are_alike, faults_stay, finishes,
-  has_parted_cells, is_within_reach, is_hopeless, is_shown_by, is_torn,
+  has_parted_cells, is_within_reach, is_shown_by, is_torn, shows_no_fault,
 }
 import ./fold { Creases }
 import ./grid { Cell, Line, Place }
@@ -166,9 +166,9 @@ pub fn next_deduction(sheet: Sheet, clues: Clues) -> Deduction? {
   none
 }
 
-// The player has made no mistake, and has nothing left to deduce.
+// The player can see no mistake, and has nothing left to deduce.
 pub spec fn is_dead_end(sheet: Sheet, clues: Clues) -> Bool {
-  is_stuck(sheet, clues) and not is_hopeless(sheet, clues)
+  is_stuck(sheet, clues) and shows_no_fault(sheet, clues)
 }
 
 // Marks all that can be deduced, supposing that these are the creases.

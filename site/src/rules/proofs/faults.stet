@@ -84,6 +84,27 @@ proof fn finishing_stays_within_reach(answer: Sheet, sheet: Sheet, line: Line) {
   single_layer_decides_parity(sheet, line)
 }
 
+pub proof fn right_marks_show_no_fault(answer: Sheet, sheet: Sheet, clues: Clues) {
+  require finishes(answer, sheet), explains(answer, clues)
+  claim shows_no_fault(sheet, clues)
+
+  prove every one in clues.counts {
+    every other in clues.counts {
+      if sheet.creases.are_lines_stacked(one.line, other.line) { one.holes == other.holes }
+    }
+  } by {
+    stacked_lines_match(answer, one.line, other.line)
+  }
+
+  prove every count in clues.counts { is_within_reach(sheet, count.line, count.holes) } by {
+    finishing_stays_within_reach(answer, sheet, count.line)
+  }
+
+  prove every part: Grid<Bool> {
+    if lifts_away(sheet, part) { lifts_away(answer, part) }
+  }
+}
+
 // No further mark can hide a fault.
 pub proof fn faults_stay(later: Sheet, sheet: Sheet, fault: Fault) {
   require adds_to(later, sheet), is_shown_by(fault, sheet)
@@ -110,6 +131,13 @@ pub proof fn faults_stay(later: Sheet, sheet: Sheet, fault: Fault) {
   prove every part: Grid<Bool> {
     if lifts_away(sheet, part) { lifts_away(later, part) }
   }
+}
+
+proof fn a_fault_still_shows(later: Sheet, sheet: Sheet, fault: Fault, clues: Clues) {
+  require adds_to(later, sheet), is_shown_by(fault, sheet), is_about(fault, clues)
+  claim not shows_no_fault(later, clues)
+
+  faults_stay(later, sheet, fault)
 }
 
 proof fn marks_stay(later: Sheet, sheet: Sheet, cell: Cell) {

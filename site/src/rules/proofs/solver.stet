@@ -63,7 +63,7 @@ proof fn stacks_hold_alike(sheet: Sheet, cell: Cell) {
 // marks, and has nothing left to deduce, has made this deduction too.
 proof fn deductions_keep(played: Sheet, sheet: Sheet, deduction: Deduction, clues: Clues) {
   require adds_to(played, sheet), is_dead_end(played, clues)
-  require is_forced(deduction, sheet, clues), is_well_argued(deduction, sheet, clues)
+  require is_well_argued(deduction, sheet, clues)
   claim played.at(deduction.cell) == deduction.mark
 
   spec cell = deduction.cell
@@ -75,9 +75,7 @@ proof fn deductions_keep(played: Sheet, sheet: Sheet, deduction: Deduction, clue
     } else {
       prove holds_either_way(played, cell)
     }
-  }
-
-  prove every answer: Sheet {
-    if finishes(answer, played) { finishes(answer, sheet) }
+  } else if played.at(cell) == opposite {
+    faults_stay(played, sheet.marked(cell, opposite), deduction.otherwise)
   }
 }
