@@ -7,7 +7,8 @@ import ./grid { Cell, Line, longest_side }
 import ./pieces { are_joined, piece_with }
 import ./puzzle { Puzzle, same_holes_explain }
 import ./reasons {
-  Reason, is_left_open, is_reason, is_unavoidable, rank, reason_against, unavoidable_arrows,
+  Reason, has_clash, has_no_partner, is_left_open, is_reason, is_unavoidable, rank, reason_against,
+  unavoidable_arrows,
 }
 import ./sheet { Sheet }
 import ./solver {
@@ -127,6 +128,18 @@ fn crease_hint(creases: Creases, crosses: [Crease], puzzle: Puzzle) -> Hint? {
   claim if result is some(:fold(arrow) | :cross_out(arrow, _)) and not creases.has_crease(arrow) {
     every made: Crease {
       if creases.has_crease(made) { puzzle.answer.creases.has_crease(made) }
+    }
+  }
+
+  // A bare arrow is only crossed out if none can be folded, and none has an earlier reason.
+  claim if result is some(:cross_out(arrow, reason)) and not creases.has_crease(arrow) {
+    every other: Crease {
+      if puzzle.answer.creases.has_crease(other) {
+        creases.has_crease(other) or not is_unavoidable(other, crosses, puzzle.clues)
+      } else if puzzle.clues.has_arrow(other) and not crosses.has(other) {
+        (reason is :clash(_, _) or not has_clash(other, puzzle.clues))
+          and (reason is not :trial or not has_no_partner(other, crosses, puzzle.clues))
+      }
     }
   }
 

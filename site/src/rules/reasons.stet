@@ -1,7 +1,10 @@
 // Why a crease is wrong, from the counts and the arrows that the player has crossed out.
-import ./clues { Clues, Count, explains }
-import ./fold { Crease, Creases }
-import ./sheet { Sheet }
+import ./clues { Clues, Count }
+import ./faults { stacked_lines_match }
+import ./fold { Crease, Creases, Fold }
+import ./puzzle { Puzzle }
+
+part proofs/reasons
 
 // A `clash` has two counts that the flap lays on one another, and `no_partner` has every arrow
 // whose flap would fit opposite. With `trial`, only cutting can show that the crease is wrong.
@@ -118,4 +121,81 @@ pub fn unavoidable_arrows(crosses: [Crease], clues: Clues) -> List<Crease> {
   }
 
   arrows
+}
+
+// A flap really does lay the two lines of a clash on one another, however the rest is folded.
+pub proof fn a_clash_is_stacked(creases: Creases, crease: Crease, one: Count, other: Count) {
+  require creases.has_crease(crease), is_clash(crease, one, other), creases.has(other.line.cell(0))
+  claim creases.are_lines_stacked(one.line, other.line)
+}
+
+// Two arrows fit opposite just when one sheet can be folded at both.
+pub proof fn fitting_is_folding(one: Crease, other: Crease, clues: Clues) {
+  require clues.has_arrow(one), clues.has_arrow(other), one.axis == other.axis
+  claim fits_opposite(one, other, clues)
+    == (one != other and any fold: Fold {
+      fold.length == clues.length(one.axis)
+        and fold.has_crease(one.after)
+        and fold.has_crease(other.after)
+    })
+
+  if fits_opposite(one, other, clues) { prove fold_at(one, other, clues).has_crease(one.after) }
+}
+
+// While no cross is wrong, neither a clash nor the lack of a partner ever tells against a right
+// crease.
+pub proof fn plain_reasons_spare_the_answer(puzzle: Puzzle, crease: Crease, crosses: [Crease]) {
+  require puzzle.answer.creases.has_crease(crease)
+  require is_left_open(puzzle.answer.creases, crosses, puzzle.clues)
+  claim not has_clash(crease, puzzle.clues) and not has_no_partner(crease, crosses, puzzle.clues)
+
+  the_answer_has_no_clash(puzzle, crease)
+  if puzzle.clues.crease_count(crease.axis) == 2 {
+    spec fold = puzzle.answer.creases.of(crease.axis)
+    spec other = Crease {
+      ..crease,
+      after: if crease.after == fold.near { fold.length - fold.far } else { fold.near },
+    }
+
+    the_answer_has_no_clash(puzzle, other)
+    prove puzzle.clues.has_arrow(other)
+      and fits_opposite(crease, other, puzzle.clues)
+      and not crosses.has(other)
+  }
+}
+
+// What a trial goes through: a whole folding that has this crease, no clash and no cross.
+pub spec fn is_worth_trying(
+  creases: Creases,
+  crease: Crease,
+  crosses: [Crease],
+  clues: Clues,
+) -> Bool {
+  is_left_open(creases, crosses, clues)
+    and creases.has_crease(crease)
+    and every other: Crease { not (creases.has_crease(other) and has_clash(other, clues)) }
+}
+
+// A hint never offers a trial that has nothing to show.
+pub proof fn a_trial_has_a_folding(puzzle: Puzzle, crease: Crease, crosses: [Crease]) {
+  require is_left_open(puzzle.answer.creases, crosses, puzzle.clues)
+  require puzzle.clues.has_arrow(crease), not crosses.has(crease)
+  require is_reason(:trial, crease, crosses, puzzle.clues)
+  claim any creases: Creases { is_worth_trying(creases, crease, crosses, puzzle.clues) }
+
+  spec clues = puzzle.clues
+  if clues.crease_count(crease.axis) == 1 {
+    refolding_is_worth_trying(puzzle, crease, crease, crosses)
+  } else {
+    prove every other: Crease {
+      if clues.has_arrow(other)
+          and fits_opposite(crease, other, clues)
+          and not crosses.has(other)
+          and not has_clash(other, clues) {
+        any creases: Creases { is_worth_trying(creases, crease, crosses, clues) }
+      }
+    } by {
+      refolding_is_worth_trying(puzzle, crease, other, crosses)
+    }
+  }
 }

@@ -5,7 +5,7 @@ import ./fold { Crease, Creases }
 import ./grid { Cell }
 import ./hint { is_true_step, next_step }
 import ./puzzle { Puzzle }
-import ./reasons { clash_at, foldings_left, has_clash, is_left_open }
+import ./reasons { clash_at, foldings_left, is_worth_trying }
 import ./sheet { Sheet }
 import ./solver { Deduction }
 
@@ -24,10 +24,7 @@ fn sheet_after(creases: Creases, steps: [Step], done: Int) -> Sheet {
 // The foldings come in the order of their arrows.
 pub fn foldings_to_try(crease: Crease, crosses: [Crease], clues: Clues) -> List<Creases> {
   claim every creases: Creases {
-    result.has(creases)
-      == (is_left_open(creases, crosses, clues)
-        and creases.has_crease(crease)
-        and every other: Crease { not (creases.has_crease(other) and has_clash(other, clues)) })
+    result.has(creases) == is_worth_trying(creases, crease, crosses, clues)
   }
 
   clashing = clues.arrows().filter(arrow => clash_at(arrow, clues) is not none)
