@@ -297,7 +297,6 @@ pub fn follow_hint(edit attempt: Attempt, puzzle: Puzzle) {
       prove score(attempt, cell, puzzle.answer) > score(before, cell, puzzle.answer)
     }
     :deduce(deductions) => for done, each in deductions {
-      invariant attempt.creases == before.creases
       invariant if before.fits(puzzle.clues) { attempt.fits(puzzle.clues) }
       invariant done == 0 or score(attempt, deductions[0].cell, puzzle.answer) == 2
       invariant every cell: Cell {

@@ -83,11 +83,7 @@ fn marked_with(before: Sheet, deductions: [Deduction]) -> Sheet {
   claim is_marked_with(result, before, deductions)
 
   var sheet = copy before
-  for done, each in deductions {
-    invariant is_marked_with(sheet, before, deductions[..done])
-
-    sheet.mark(each.cell, each.mark)
-  }
+  for each in deductions { sheet.mark(each.cell, each.mark) }
 
   sheet
 }

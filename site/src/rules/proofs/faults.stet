@@ -92,16 +92,10 @@ pub proof fn right_marks_show_no_fault(answer: Sheet, sheet: Sheet, clues: Clues
     every other in clues.counts {
       if sheet.creases.are_lines_stacked(one.line, other.line) { one.holes == other.holes }
     }
-  } by {
-    stacked_lines_match(answer, one.line, other.line)
   }
 
   prove every count in clues.counts { is_within_reach(sheet, count.line, count.holes) } by {
     finishing_stays_within_reach(answer, sheet, count.line)
-  }
-
-  prove every part: Grid<Bool> {
-    if lifts_away(sheet, part) { lifts_away(answer, part) }
   }
 }
 

@@ -5,6 +5,7 @@ proof fn the_answer_has_no_clash(puzzle: Puzzle, crease: Crease) {
   require puzzle.answer.creases.has_crease(crease)
   claim not has_clash(crease, puzzle.clues)
 
+  // The two lines would be stacked, and so have the same number of holes.
   prove every one in puzzle.clues.counts {
     every other in puzzle.clues.counts { not is_clash(crease, one, other) }
   } by {

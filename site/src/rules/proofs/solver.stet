@@ -73,6 +73,7 @@ proof fn deductions_keep(played: Sheet, sheet: Sheet, deduction: Deduction, clue
     if deduction.otherwise.count() is some(count) {
       prove says_nothing(played, count)
     } else {
+      // A tear is ruled out in the same way as a count's fault.
       prove holds_either_way(played, cell)
     }
   } else if played.at(cell) == opposite {
