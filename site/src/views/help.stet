@@ -28,7 +28,7 @@ pub view Help(on.close) {
     <p>
       "Lines that lay on top of one another have the same count, so look for a mirror, as in "
       <b>"3 2 ┊ 2 3"</b>
-      ". Press an arrow to fold there. Opposite flaps never overlap."
+      ". Press an arrow with Cut to fold there. Opposite flaps never overlap."
     </p>
     <h3>"Cross out the rest"</h3>
     <p>

@@ -33,7 +33,13 @@ pub view Status() {
       class.hinting={hints.shown is not none}
       role="status"
     >
-      if hints.shown is some(hint) { {words.hint(hint)} } else { {words.verdict(game.standing)} }
+      if hints.shown is some(hint) {
+        {words.hint(hint)}
+      } else if game.standing is :needs_crease(_) and game.tool is :pencil {
+        "Keep crosses out an arrow that you've ruled out. To fold at one, choose Cut."
+      } else {
+        {words.verdict(game.standing)}
+      }
     </p>
     if trials.on_offer is not none {
       <button on.click={trials.open()}><Icon name={icons.eye}/>"Show me"</button>

@@ -14,6 +14,14 @@ test "the creases are counted as they're made, and the message asks for the next
   expect tab.texts(css(".counts.of-columns .echo")) == ["1", "4", "2", "1", "6"]
 }
 
+test "with Keep in hand, the message doesn't say that an arrow will fold" {
+  tab = open_tab("/")
+  tab.press("k")
+  expect message(tab).starts_with("Keep crosses out an arrow")
+  tab.press("c")
+  expect message(tab).ends_with("to fold it there.")
+}
+
 test "each kind of mistake is named, with its row or column" {
   tab = open_tab("/")
   tab.click("Crease between columns 1 and 2")
