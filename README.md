@@ -4,7 +4,8 @@ A papel picado logic puzzle, as a web page. A sheet of tissue paper was folded u
 opened again. You're told how many creases it has, and how many holes are in some of its rows and
 columns. Find the creases and the cuts, and the banner joins the string across the top of the page.
 
-- **Fold** by pressing an arrow under or beside the sheet. Counts mirror each other across a crease.
+- **Fold** by pressing an arrow under or beside the sheet, with the Cut tool. Counts mirror each other
+  across a crease.
 - **Cut** by clicking or dragging. The scissors go through every layer.
 - **Keep** a cell whole with a dot, by right-clicking or with the Keep tool. Dots are only notes.
 - **Cross out** an arrow that you've ruled out, in the same two ways. Crosses are only notes too.
@@ -94,7 +95,7 @@ And about what's saved:
 ## What's proved
 
 These hold for every input. The claims are in site/src/rules. They're about calls that return, so
-nothing here proves that the solver or the setter ends.
+nothing here proves that the solver, the setter or a trial ends.
 
 - **Stacked cells always match,** on the player's sheet as on the setter's. Two cells are stacked
   just when the creases mirror one onto the other (sheet.stet, fold.stet).
@@ -113,6 +114,9 @@ nothing here proves that the solver or the setter ends.
   stay beside a new one (attempt.stet, fold.stet).
 - **Marking a cell changes its stack and nothing else,** and moving a crease forgets no mark
   (attempt.stet).
+- **Crossing out an arrow changes only that arrow,** smooths out its crease and forgets no mark.
+  Folding takes away that arrow's cross, and no other. Neither leaves an arrow both folded and crossed
+  out (attempt.stet).
 - **A sheet that's judged to have a fault can't be finished** without moving a crease or taking back
   a mark, and the fault that's named is really there (verdict.stet). The reverse isn't so, since a
   wrong move may not show at once. No sheet can be finished while a crease is missing, so it's only
@@ -121,11 +125,22 @@ nothing here proves that the solver or the setter ends.
   to go with only pairs to cut, or lies on a different count. It's met exactly when it isn't broken
   and has its holes. An echo is right if the creases are (tally.stet).
 - **The loose paper is all but one whole piece,** and no piece is larger than that one (pieces.stet).
-- **There's always a hint until the banner is finished, and it's right.** It names a crease that's
-  wrong or missing, a wrong mark, or one or more blank cells with their right mark and a true reason.
-  A cell that it calls walled off has no way through to any kept paper. Following it puts something
-  right, and spoils no right crease, nor any mark once the creases are in place (hint.stet). Putting
-  the reasons into words is only tested.
+- **There's always a hint until the banner is finished, and it's right,** with any crosses. It names a
+  wrong cross, a wrong arrow, a missing crease, a wrong mark, or one or more blank cells with their
+  right mark and a true reason. A cell that it calls walled off has no way through to any kept paper.
+  Following it puts something right, and spoils no arrow until the creases are in place, nor any
+  crease or mark after that (hint.stet). Putting the reasons into words is only tested.
+- **The reason that's given for a crease is true, and no earlier one is.** A clash is two given counts
+  that differ, and that the flap stacks. No partner lists just the arrows that fit opposite, and each
+  is crossed out or has a clash. A crease is only folded if the crosses leave no folding without it,
+  and no reason is given while a cross is wrong. Hints about arrows come in the order above
+  (reasons.stet, hint.stet). How ties are broken, and which clashing pair is named, are only tested.
+- **A trial has just the foldings** with its crease, no clash and no cross, and there's at least one.
+  That each comes once, and their order, are only tested (trial.stet, reasons.stet).
+- **Each step of a trial is true, and it stops at its first fault.** It starts blank. A step marks only
+  blank cells and their stacks, where the other mark would show the fault that's given as the reason.
+  It's never stuck before it reaches a fault, which is really on that sheet (trial.stet, puzzle.stet).
+  Showing each step with its own sheet is only tested.
 - **Every banner is a finished sheet of its size,** by the clues that it keeps, even one that's read
   from storage (banner.stet). That those are its number's clues is only tested. Setting every puzzle
   on the string at each visit would be too slow, so a saved banner is trusted about its clues, and
@@ -144,14 +159,17 @@ nothing here proves that the solver or the setter ends.
 ## What's only tested
 
 - That the setter finds a puzzle at all, and which puzzle a number stands for. The gate pins 52 of
-  each size. `slow/every_puzzle.sh` sets and pins all 39,996 in about four minutes, and should be run
-  after any change to the rules or the toolchain.
+  each size. `slow/every_puzzle.sh` sets and pins all 39,996 in about four minutes, and runs all
+  their trials. It should be run after any change to the rules or the toolchain.
 - That the claims mean what the brief does. A brute-force search that shares none of the rules' code
   finds the same answer to 25 puzzles of each size, and judges every cut of some small sheets. It
-  also checks what a hint would say of each crease, in 10 of each size.
-- Reading and writing what's saved: damaged entries, banners from the first version, a full browser,
-  one with room for a sheet but not its banner, and two tabs, even if one misses the other's saves.
-  A plain model says what two tabs show and save, and when they warn. The tabs take turns in the tests.
+  also checks what hints say of each crease, in 10 of each size. There a plain model of the arrows
+  picks the same hints, reasons and foldings, from random creases and crosses.
+- Reading and writing what's saved: damaged entries, banners from the first version, work from before
+  there were crosses, a full browser, one with room for a sheet but not its banner, and two tabs,
+  even if one misses the other's saves. A plain model says what two tabs show and save, and when they
+  warn. The tabs take turns in the tests.
+- That watching a trial changes no work, and that another tab's move closes it.
 - That a touch of several fingers changes nothing. The fingers are Chromium's, and no real phone's.
 - Everything on the page: what it draws and says, that it has an arrow for every crease, which fault
   it names first, the colors, stripes and shapes that it gives to the rules' answers, dragging, the
@@ -160,7 +178,8 @@ nothing here proves that the solver or the setter ends.
 
 ## What's checked as it runs
 
-- That a saved fold's flaps don't meet, and that saved work fits its puzzle. Other work is ignored.
+- That a saved fold's flaps don't meet, that no saved arrow is both folded and crossed out, and that
+  saved work fits its puzzle. Other work is ignored.
 - That the setter's last draft is a sound puzzle, and that a solved sheet makes a banner. The page
   reports an error if either isn't so.
 
@@ -168,11 +187,12 @@ nothing here proves that the solver or the setter ends.
 
 | In site/src | |
 |-|-|
-| rules/ | The puzzle, with no vars or views: folds, sheets, clues, the solver, the setter, hints, banners, and how unsaved work joins what's saved. Its longer lemmas are in rules/proofs/ |
-| game.stet, hints.stet, saved.stet, keys.stet, fingers.stet | The page's state, and what changes it |
+| rules/ | The puzzle, with no vars or views: folds, sheets, clues, the solver, the setter, reasons, hints, trials, banners, and how unsaved work joins what's saved. Its longer lemmas are in rules/proofs/ |
+| game.stet, hints.stet, trials.stet, saved.stet, keys.stet, fingers.stet | The page's state, and what changes it |
 | art/ | The colors, and the SVG outlines of the holes and the banners |
 | views/ | The board, the string and the dialogs, each with its styles |
 
 It uses Stet's look, icons, dialog, toasts, tooltips, shortcuts and undo. It leaves out widgets/tabs
 for the four sizes, since a tab is selected as the arrow keys pass over it, and each would set and
 open a puzzle. The warning isn't a toast, since one can be dismissed, and would lie over the tools.
+A trial doesn't use extra/zoomable, since the whole spare sheet fits a phone, and a pinch zooms the page.
