@@ -7,8 +7,9 @@ columns. Find the creases and the cuts, and the banner joins the string across t
 - **Fold** by pressing an arrow under or beside the sheet, with the Cut tool. Counts mirror each other
   across a crease.
 - **Cut** by clicking or dragging. The scissors go through every layer.
-- **Keep** a cell whole with a dot, by right-clicking or with the Keep tool. Dots are only notes.
-- **Cross out** an arrow that you've ruled out, in the same two ways. Crosses are only notes too.
+- **Keep** a cell whole with a dot, by right-clicking, by holding a finger on it, or with the Keep
+  tool. Dots are only notes.
+- **Cross out** an arrow that you've ruled out, in the same three ways. Crosses are only notes too.
 - **Hint** explains one step, and takes it if you press again. Where only cutting shows that a crease
   is wrong, **Show me** tries it on a spare sheet.
 - The arrow keys, Space, C, K, H and Ctrl+Z do the same from a keyboard.
@@ -56,6 +57,19 @@ The brief left these open, so they were decided here:
 - **A touch with two or more fingers marks nothing,** and only zooms. The second finger takes back
   what the first has marked, unless that finished the banner. So a finger's marks are saved, and
   become a step to undo, when it lifts or is interrupted.
+
+About holding a finger down:
+
+- **A hold leaves the same sheet as a right-click there would, and one Undo takes it back,** with any
+  drag that follows it. It acts after half a second, on the sheet as it was before the touch. Holding
+  longer and lifting do nothing more.
+- **A quick tap or drag leaves the same sheet as the mouse's would.** A finger that lifts, or leaves its
+  cell or arrow, within the half second never holds. An arrow is left when the finger leaves the place
+  on the screen where it was touched, even if the page scrolls along.
+- **A hold never does what a tap would as well.** A tap's mark shows as the finger lands, and a hold
+  takes it back. A mark that would finish the banner waits until the finger lifts or drags on.
+- **A hold is a finger's mark like any other,** on an arrow too, so a second finger takes it back.
+  A key that makes a move, or another tab's save, ends the wait for one.
 
 About crosses, hints and trials:
 
