@@ -1,6 +1,6 @@
 import random
 import test_tabs { BrowserTab, css, open_blank_tab, open_tab }
-import ./playing { all_but_finish, after_column, cell, crosses, holes, picture }
+import ./playing { all_but_finish, after_column, cell, crosses, holes, is_solved, picture }
 
 with test_tabs
 
@@ -96,11 +96,30 @@ test "a banner that the first finger has finished stays finished" {
   tab = open_phone("doorway-1")
   all_but_finish(tab)
   tab.finger_down(cell(1, 7), 9.0, 9.0)
+  tab.finger_move(cell(1, 5), 9.0, 9.0)
   tab.finger_down(cell(1, 1), 9.0, 9.0, finger: 2)
   lift_both(tab)
   expect picture(tab)[0] == "......O" and tab.count(css(".hung")) == 1
   tab.reload()
   expect picture(tab)[0] == "......O" and tab.count(css(".hung")) == 1
+}
+
+test "a tap finishes the banner as it lifts or is interrupted, and not before" {
+  tab = open_phone("doorway-1")
+  all_but_finish(tab)
+  tab.finger_down(cell(1, 7), 9.0, 9.0)
+  expect not is_solved(tab) and tab.count(css(".hung")) == 0
+  if each(true, false) { tab.finger_up() } else { tab.cancel_touch() }
+  expect picture(tab)[0] == "......O" and is_solved(tab) and tab.count(css(".hung")) == 1
+}
+
+test "a pinch that begins on the last cell to cut finishes nothing" {
+  tab = open_phone("doorway-1")
+  all_but_finish(tab)
+  tab.finger_down(cell(1, 7), 9.0, 9.0)
+  tab.finger_down(cell(1, 1), 9.0, 9.0, finger: 2)
+  lift_both(tab)
+  expect picture(tab)[0] == "......." and tab.count(css(".hung")) == 0
 }
 
 test "one finger's drag is one step to undo, and reaches another tab" {

@@ -29,7 +29,14 @@ fn Tool.mark_over(self, found: Mark) -> Mark {
 //
 // A finger may turn out to be the start of a pinch. So its marks are only on the screen, and not
 // saved or in the history, until it's settled. `before_touch` is the work that it began on.
-data Stroke { pointer: Int, from: Mark, to: Mark, last: Spot, before_touch: Attempt? = none }
+data Stroke {
+  pointer: Int,
+  from: Mark,
+  to: Mark,
+  last: Spot,
+  before_touch: Attempt? = none,
+  resting_on: Cell? = none,  // Where a finger landed, for as long as it may yet be a hold.
+}
 
 pub var id = linked_puzzle() else saved.last_played
 pub live puzzle = set_puzzle(@id.level, @id.number)
@@ -150,9 +157,20 @@ pub fn begin_touch(pointer: Int, cell: Cell, tool: Tool) {
   from = @sheet.at(cell)
   to = tool.mark_over(from)
   last = Spot { column: cell.column, row: cell.row }
-  @stroke = Stroke { pointer, from, to, last, before_touch: @attempt }
+  before = @attempt
+  @stroke = Stroke { pointer, from, to, last, before_touch: before, resting_on: cell }
   @attempt.mark(cell, to)
-  if @is_solved { settle_stroke() }
+
+  // A finished banner can't be taken back, so that mark waits until the touch is no hold.
+  if @is_solved { @attempt = before }
+}
+
+// The finger is a tap or a drag after all, so its first mark stands, even one that was waiting.
+fn stop_resting() {
+  touch = @stroke else return
+  cell = touch.resting_on else return
+  @stroke = Stroke { ..touch, resting_on: none }
+  @attempt.mark(cell, touch.to)
 }
 
 // The rest of a drag is part of the step that its first cell began.
@@ -160,10 +178,11 @@ pub fn extend_stroke(pointer: Int, spot: Spot) {
   drag = @stroke else return
   if drag.pointer != pointer or drag.last == spot { return }
   @stroke = Stroke { ..drag, last: spot }
+  stop_resting()
   for passed in drag.last.way_to(spot) {
+    if @is_solved { break }
     cell = @sheet.creases.cell_at(passed) else continue
     if @sheet.at(cell) == drag.from { @attempt.mark(cell, drag.to) }
-    if @is_solved { break }
   }
 
   if drag.before_touch is none { save() } else if @is_solved { settle_stroke() }
@@ -175,6 +194,7 @@ pub fn end_stroke(pointer: Int) {
 
 // Ends the drag, and keeps what it has marked.
 pub fn settle_stroke() {
+  stop_resting()
   drag = @stroke.take() else return
   @history.record(drag.before_touch else return)
   save()
