@@ -8,22 +8,9 @@ import ./rules/grid { Cell, Spot }
 import ./rules/level { PuzzleId }
 import ./rules/setter { set_puzzle }
 import ./rules/sheet { Mark }
+import ./rules/tool { Tool }
 import ./rules/verdict { verdict }
 import ./saved
-
-pub table Tool | mark: Mark {
-  scissors     | :cut
-  pencil       | :kept
-}
-
-pub fn Tool.other(self) -> Tool {
-  if self is :scissors { :pencil } else { :scissors }
-}
-
-// A tool takes away its own mark, and replaces any other.
-fn Tool.mark_over(self, found: Mark) -> Mark {
-  if found == @mark { :blank } else { @mark }
-}
 
 // A drag does to each cell what it did to the first, but only if it finds the same mark there.
 //

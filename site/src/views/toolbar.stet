@@ -1,7 +1,8 @@
 // The tools under the board.
 import icons { Icon }
-import ../game { Tool }
+import ../game
 import ../hints
+import ../rules/tool { Tool }
 
 pub view Toolbar() {
   <div class="toolbar">
