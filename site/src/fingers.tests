@@ -1,16 +1,10 @@
 import random
-import test_tabs { BrowserTab, css, open_blank_tab, open_tab }
-import ./playing { all_but_finish, after_column, cell, crosses, holes, is_solved, picture }
+import test_tabs { BrowserTab, css, open_tab }
+import ./playing {
+  all_but_finish, after_column, cell, crosses, holes, is_solved, open_phone, picture,
+}
 
 with test_tabs
-
-fn open_phone(slug: Str) -> BrowserTab {
-  tab = open_blank_tab()
-  tab.add_touch_screen()
-  tab.resize(390, 844)
-  tab.visit("/?banner={slug}")
-  tab
-}
 
 fn below_sheet() -> Text { css(".message") }
 

@@ -8,7 +8,7 @@ import ./rules/grid { Cell, Spot }
 import ./rules/level { PuzzleId }
 import ./rules/setter { set_puzzle }
 import ./rules/sheet { Mark }
-import ./rules/tool { Tool }
+import ./rules/tool { Tool, after_hold }
 import ./rules/verdict { verdict }
 import ./saved
 
@@ -150,6 +150,16 @@ pub fn begin_touch(pointer: Int, cell: Cell, tool: Tool) {
 
   // A finished banner can't be taken back, so that mark waits until the touch is no hold.
   if @is_solved { @attempt = before }
+}
+
+// A finger has rested for long enough. A drag goes on from what this leaves, in the same step.
+pub fn hold() {
+  touch = @stroke else return
+  cell = touch.resting_on else return
+  before = touch.before_touch else return
+  @attempt = after_hold(before, :cell(cell), @tool)
+  @stroke = Stroke { ..touch, to: @sheet.at(cell), resting_on: none }
+  if @is_solved { settle_stroke() }
 }
 
 // The finger is a tap or a drag after all, so its first mark stands, even one that was waiting.

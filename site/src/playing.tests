@@ -1,5 +1,13 @@
 // Steps and questions that the page tests share.
-import test_tabs { BrowserTab, css, role }
+import test_tabs { BrowserTab, css, open_blank_tab, role }
+
+pub fn open_phone(slug: Str) -> BrowserTab {
+  tab = open_blank_tab()
+  tab.add_touch_screen()
+  tab.resize(390, 844)
+  tab.visit("/?banner={slug}")
+  tab
+}
 
 // Rows and columns are counted from 1 here, as they are on the page.
 pub fn cell(row: Int, column: Int) -> Text { "Row {row}, column {column}" }

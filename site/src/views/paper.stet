@@ -37,7 +37,9 @@ fn press(event: PointerEvent, cell: Cell) {
   is_other_tool = event.button == 2 or event.shift or event.ctrl
   tool = if is_other_tool { game.tool.other() } else { game.tool }
   if event.touch {
-    if not fingers.are_several { game.begin_touch(event.id, cell, tool) }
+    if fingers.are_several { return }
+    game.begin_touch(event.id, cell, tool)
+    fingers.wait_for_hold()
   } else if event.button is 0 | 2 {
     game.begin_stroke(event.id, cell, tool)
   }
@@ -83,7 +85,12 @@ pub view Paper() {
 pub view SparePaper(sheet: Sheet, ringed: [Cell], fault: Fault?) {
   live loose = if fault is some(:torn) { scraps(sheet) } else { List<Cell>() }
 
-  <div class="paper spare" role="group" aria-label="The spare sheet">
+  <div
+    class="paper spare"
+    role="group"
+    aria-label="The spare sheet"
+    on.contextmenu={if event.touch { event.prevent_default() }}
+  >
     for cell in sheet.creases.cells() key (cell.row, cell.column) {
       mark = sheet.at(cell)
       <div

@@ -1,0 +1,136 @@
+// Holding a finger down for the other tool.
+import test_tabs { BrowserTab, css, open_tab, wait }
+import ./playing {
+  after_column, all_but_finish, cell, folds, holes, is_hung, is_solved, open_phone, picture,
+}
+
+with test_tabs
+
+fn rest_on(tab: BrowserTab, target: Str, time: Duration = 1s) {
+  tab.finger_down(target, 9.0, 9.0)
+  wait(time)
+}
+
+fn hold(tab: BrowserTab, target: Str) {
+  rest_on(tab, target)
+  tab.finger_up()
+}
+
+fn is_in_hand(tab: BrowserTab, tool: Str) -> Bool { tab.attribute(tool, "aria-pressed") == "true" }
+
+fn is_blank(tab: BrowserTab) -> Bool { tab.count(css(".cell.cut, .cell.kept")) == 0 }
+
+test "a hold dots a stack before the finger lifts, in one step, and another takes the dots away" {
+  tab = open_phone("patio-3")
+  tab.tap(after_column(3))
+  rest_on(tab, cell(1, 1))
+  expect picture(tab)[0] == "#....#..." and holes(tab) == []
+  tab.finger_up()
+  expect picture(tab)[0] == "#....#..." and holes(tab) == [] and is_in_hand(tab, "Cut")
+  tab.tap("Undo")
+  expect folds(tab) == [after_column(3)] and is_blank(tab)
+  tab.tap("Redo")
+  tab.reload()
+  expect picture(tab)[0] == "#....#..."
+  hold(tab, cell(1, 6))
+  expect is_blank(tab)
+}
+
+test "a hold turns holes into dots, and one Undo brings them back" {
+  tab = open_phone("patio-3")
+  for target in [after_column(3), cell(1, 1)] { tab.tap(target) }
+  hold(tab, cell(1, 6))
+  expect picture(tab)[0] == "#....#..."
+  tab.tap("Undo")
+  expect picture(tab)[0] == "O....O..."
+}
+
+test "with Keep in hand, a hold that wobbles cuts a cell, and another mends it" {
+  tab = open_phone("patio-3")
+  tab.tap("Keep")
+  rest_on(tab, cell(2, 2), time: 200ms)
+  tab.finger_move(cell(2, 2), 12.0, 9.0)
+  wait(800ms)
+  tab.finger_up()
+  expect picture(tab)[1] == ".O......." and is_in_hand(tab, "Keep")
+  hold(tab, cell(2, 2))
+  expect is_blank(tab)
+}
+
+test "a hold takes half a second from its own touch, and holding longer does nothing more" {
+  tab = open_phone("doorway-1")
+  rest_on(tab, cell(1, 1), time: 400ms)
+  tab.finger_up()
+  rest_on(tab, cell(1, 2), time: 450ms)
+  expect picture(tab)[0] == "OO....."
+  wait(60ms)
+  expect picture(tab)[0] == "O#....."
+  wait(5s)
+  tab.finger_up()
+  expect picture(tab)[0] == "O#....."
+}
+
+test "a drag goes on from a hold, in the same step" {
+  tab = open_phone("patio-3")
+  tab.tap(cell(3, 3))
+  rest_on(tab, cell(3, 1))
+  tab.finger_move(cell(3, 5), 9.0, 9.0)
+  tab.finger_up()
+  expect picture(tab)[2] == "##O##...."
+  tab.tap("Undo")
+  expect picture(tab)[2] == "..O......"
+}
+
+test "a finger that has left its cell is a drag, however long it rests, even back on that cell" {
+  tab = open_phone("patio-3")
+  tab.finger_down(cell(5, 1), 9.0, 9.0)
+  tab.finger_move(cell(5, 4), 9.0, 9.0)
+  if each(false, true) { tab.finger_move(cell(5, 1), 9.0, 9.0) }
+  wait(1s)
+  tab.finger_up()
+  expect picture(tab)[4] == "OOOO....."
+}
+
+test "the mouse's button doesn't hold" {
+  tab = open_tab("/?banner=patio-3")
+  tab.hover(cell(1, 1))
+  tab.pointer_down()
+  wait(1s)
+  tab.pointer_up()
+  expect picture(tab)[0] == "O........"
+}
+
+test "a hold on the last cell to cut finishes nothing, and one on a finished banner does nothing" {
+  tab = open_phone("doorway-1")
+  tab.tap(after_column(2))
+  for (row, column) in [(2, 1), (2, 2), (3, 1), (4, 7), (5, 1), (5, 2), (5, 5), (5, 7)] {
+    tab.tap(cell(row, column))
+  }
+
+  hold(tab, cell(1, 7))
+  expect picture(tab)[0] == "......#" and tab.count(css(".hung")) == 0
+  tab.tap(cell(1, 7))
+  expect is_solved(tab) and is_hung(tab, "Doorway No. 1")
+  wait(1s)
+  tab.tap("Close")
+  finished = (picture(tab), tab.stored(:local, "banners"), tab.stored(:local, "progress"))
+  hold(tab, cell(2, 1))
+  expect (picture(tab), tab.stored(:local, "banners"), tab.stored(:local, "progress")) == finished
+  expect is_solved(tab) and tab.count(css("dialog")) == 0
+}
+
+test "a hold that cuts the last cell finishes the banner, and lifting presses nothing over it" {
+  tab = open_phone("doorway-1")
+  all_but_finish(tab)
+  for target in [cell(5, 3), cell(1, 7), "Keep"] { tab.tap(target) }
+  held = tab.bounding_box(cell(5, 3))
+  tab.finger_down(cell(5, 3), 9.0, 40.0)
+  wait(600ms)
+  expect is_solved(tab) and is_hung(tab, "Doorway No. 1")
+  wait(2s)
+  expect tab.bounding_box("Save as SVG").overlaps(held)
+  tab.finger_up()
+  expect tab.count(css("dialog")) == 1 and tab.downloads().is_empty()
+  tab.tap("Save as SVG")
+  expect tab.downloads().size == 1
+}
