@@ -8,21 +8,20 @@ import ./rules/grid { Cell, Spot }
 import ./rules/level { PuzzleId }
 import ./rules/setter { set_puzzle }
 import ./rules/sheet { Mark }
-import ./rules/tool { Tool, after_hold }
+import ./rules/tool { Target, Tool, after_hold }
 import ./rules/verdict { verdict }
 import ./saved
 
 // A drag does to each cell what it did to the first, but only if it finds the same mark there.
-//
+data Drag { from: Mark, to: Mark, last: Spot }
+
 // A finger may turn out to be the start of a pinch. So its marks are only on the screen, and not
 // saved or in the history, until it's settled. `before_touch` is the work that it began on.
 data Stroke {
   pointer: Int,
-  from: Mark,
-  to: Mark,
-  last: Spot,
+  drag: Drag?,  // A finger on an arrow has none.
   before_touch: Attempt? = none,
-  resting_on: Cell? = none,  // Where a finger landed, for as long as it may yet be a hold.
+  resting_on: Target? = none,  // Where a finger landed, for as long as it may yet be a hold.
 }
 
 pub var id = linked_puzzle() else saved.last_played
@@ -135,7 +134,7 @@ pub fn begin_stroke(pointer: Int, cell: Cell, tool: Tool) {
   // There's no step to go on with if the sheet is finished, or has given way to another tab's.
   if not @can_undo { return }
   last = Spot { column: cell.column, row: cell.row }
-  @stroke = Stroke { pointer, from, to: @sheet.at(cell), last }
+  @stroke = Stroke { pointer, drag: Drag { from, to: @sheet.at(cell), last } }
 }
 
 pub fn begin_touch(pointer: Int, cell: Cell, tool: Tool) {
@@ -145,36 +144,46 @@ pub fn begin_touch(pointer: Int, cell: Cell, tool: Tool) {
   to = tool.mark_over(from)
   last = Spot { column: cell.column, row: cell.row }
   before = @attempt
-  @stroke = Stroke { pointer, from, to, last, before_touch: before, resting_on: cell }
+  drag = Drag { from, to, last }
+  @stroke = Stroke { pointer, drag, before_touch: before, resting_on: :cell(cell) }
   @attempt.mark(cell, to)
 
   // A finished banner can't be taken back, so that mark waits until the touch is no hold.
   if @is_solved { @attempt = before }
 }
 
+// A tap on an arrow is its click, so only a hold marks anything in this stroke.
+pub fn touch_arrow(pointer: Int, arrow: Crease) {
+  settle_stroke()
+  if @is_solved { return }
+  @stroke = Stroke { pointer, drag: none, before_touch: @attempt, resting_on: :arrow(arrow) }
+}
+
 // A finger has rested for long enough. A drag goes on from what this leaves, in the same step.
 pub fn hold() {
-  touch = @stroke else return
-  cell = touch.resting_on else return
-  before = touch.before_touch else return
-  @attempt = after_hold(before, :cell(cell), @tool)
-  @stroke = Stroke { ..touch, to: @sheet.at(cell), resting_on: none }
+  var touch = @stroke else return
+  target = touch.resting_on.take() else return
+  @attempt = after_hold(touch.before_touch else return, target, @tool)
+  if target is :cell(cell) and edit touch.drag is some(drag) { drag.to = @sheet.at(cell) }
+  @stroke = touch
   if @is_solved { settle_stroke() }
 }
 
 // The finger is a tap or a drag after all, so its first mark stands, even one that was waiting.
 fn stop_resting() {
   touch = @stroke else return
-  cell = touch.resting_on else return
   @stroke = Stroke { ..touch, resting_on: none }
-  @attempt.mark(cell, touch.to)
+  if touch.resting_on is some(:cell(cell)) and touch.drag is some(drag) {
+    @attempt.mark(cell, drag.to)
+  }
 }
 
 // The rest of a drag is part of the step that its first cell began.
 pub fn extend_stroke(pointer: Int, spot: Spot) {
-  drag = @stroke else return
-  if drag.pointer != pointer or drag.last == spot { return }
-  @stroke = Stroke { ..drag, last: spot }
+  under_way = @stroke else return
+  drag = under_way.drag else return
+  if under_way.pointer != pointer or drag.last == spot { return }
+  @stroke = Stroke { ..under_way, drag: Drag { ..drag, last: spot } }
   stop_resting()
   for passed in drag.last.way_to(spot) {
     if @is_solved { break }
@@ -182,7 +191,7 @@ pub fn extend_stroke(pointer: Int, spot: Spot) {
     if @sheet.at(cell) == drag.from { @attempt.mark(cell, drag.to) }
   }
 
-  if drag.before_touch is none { save() } else if @is_solved { settle_stroke() }
+  if under_way.before_touch is none { save() } else if @is_solved { settle_stroke() }
 }
 
 pub fn end_stroke(pointer: Int) {
@@ -192,8 +201,9 @@ pub fn end_stroke(pointer: Int) {
 // Ends the drag, and keeps what it has marked.
 pub fn settle_stroke() {
   stop_resting()
-  drag = @stroke.take() else return
-  @history.record(drag.before_touch else return)
+  before = @stroke.take()?.before_touch else return
+  if before == @attempt { return }
+  @history.record(before)
   save()
 }
 

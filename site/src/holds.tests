@@ -1,7 +1,8 @@
 // Holding a finger down for the other tool.
 import test_tabs { BrowserTab, css, open_tab, wait }
 import ./playing {
-  after_column, all_but_finish, cell, folds, holes, is_hung, is_solved, open_phone, picture,
+  after_column, after_row, all_but_finish, cell, crosses, folds, holes, is_hung, is_solved,
+  open_phone, picture,
 }
 
 with test_tabs
@@ -45,14 +46,32 @@ test "a hold turns holes into dots, and one Undo brings them back" {
   expect picture(tab)[0] == "O....O..."
 }
 
-test "with Keep in hand, a hold that wobbles cuts a cell, and another mends it" {
+test "a hold crosses out a crease, and a long one takes the cross away, and neither folds" {
+  tab = open_phone("patio-3")
+  for target in [after_column(3), cell(1, 1)] { tab.tap(target) }
+  rest_on(tab, after_column(3))
+  expect crosses(tab) == [after_column(3)] and folds(tab) == [] and holes(tab) == [(1, 1)]
+  tab.finger_up()
+  expect crosses(tab) == [after_column(3)] and folds(tab) == []
+  rest_on(tab, after_column(3), time: 3s)
+  tab.finger_up()
+  expect crosses(tab) == [] and folds(tab) == []
+  for _ in 0..2 { tab.tap("Undo") }
+  expect folds(tab) == [after_column(3)] and holes(tab) == [(1, 1), (1, 6)]
+}
+
+test "with Keep in hand, a hold cuts a cell though it wobbles, crosses out, and mends a hole" {
   tab = open_phone("patio-3")
   tab.tap("Keep")
   rest_on(tab, cell(2, 2), time: 200ms)
   tab.finger_move(cell(2, 2), 12.0, 9.0)
   wait(800ms)
   tab.finger_up()
-  expect picture(tab)[1] == ".O......." and is_in_hand(tab, "Keep")
+  expect picture(tab)[1] == ".O......."
+  rest_on(tab, after_row(6))
+  expect crosses(tab) == [after_row(6)]
+  tab.finger_up()
+  expect crosses(tab) == [after_row(6)] and is_in_hand(tab, "Keep")
   hold(tab, cell(2, 2))
   expect is_blank(tab)
 }
@@ -91,13 +110,70 @@ test "a finger that has left its cell is a drag, however long it rests, even bac
   expect picture(tab)[4] == "OOOO....."
 }
 
+test "a finger that lifts from an arrow within the half second folds there, in one step" {
+  tab = open_phone("patio-3")
+  rest_on(tab, after_column(3), time: 450ms)
+  tab.finger_up()
+  wait(1s)
+  expect folds(tab) == [after_column(3)] and crosses(tab) == []
+  tab.tap("Undo")
+  expect folds(tab) == [] and tab.is_disabled("Undo")
+}
+
+test "a finger may wobble anywhere within its arrow, even far enough to start a scroll" {
+  tab = open_phone("patio-3")
+  (x, y) = each((28.0, 31.0), (4.0, 31.0), (31.0, 11.0))
+  tab.finger_down(after_column(3), 31.0, 31.0)
+  tab.finger_move(after_column(3), x, y)
+  wait(1s)
+  tab.finger_up()
+  expect crosses(tab) == [after_column(3)] and folds(tab) == []
+  tab.reload()
+  expect crosses(tab) == [after_column(3)]
+}
+
+test "a finger that just misses an arrow, and is given to it, may wobble too" {
+  tab = open_phone("patio-3")
+  (page, arrow) = (tab.bounding_box(css("main")), tab.bounding_box(after_column(1)))
+  (x, y) = (arrow.x - page.x - 3.0, arrow.y - page.y + 24.0)
+  tab.finger_down(css("main"), x, y)
+  tab.finger_move(css("main"), x - 2.0, y)
+  wait(1s)
+  tab.finger_up()
+  expect crosses(tab) == [after_column(1)] and folds(tab) == []
+}
+
+test "a finger that has left its arrow crosses out nothing, however long it rests" {
+  tab = open_phone("patio-3")
+  tab.finger_down(after_column(3), 2.0, 9.0)
+  tab.finger_move(after_column(3), each(-4.0, -60.0), 9.0)
+  if each(false, true) { tab.finger_move(after_column(3), 2.0, 9.0) }
+  wait(1s)
+  expect crosses(tab) == [] and tab.is_disabled("Start over")
+}
+
+test "a scroll that begins on an arrow scrolls, and crosses out nothing" {
+  tab = open_phone("patio-3")
+  tab.resize(390, 700)
+  top = tab.bounding_box(css(".paper")).y
+  tab.finger_down(after_column(3), 9.0, 9.0)
+  tab.finger_move(after_column(3), 9.0, -70.0)
+  wait(1s)
+  tab.finger_up()
+  expect tab.bounding_box(css(".paper")).y < top - 40.0
+  expect crosses(tab) == [] and folds(tab) == [] and tab.is_disabled("Undo")
+}
+
 test "the mouse's button doesn't hold" {
   tab = open_tab("/?banner=patio-3")
-  tab.hover(cell(1, 1))
-  tab.pointer_down()
-  wait(1s)
-  tab.pointer_up()
-  expect picture(tab)[0] == "O........"
+  for target in [cell(1, 1), after_row(6)] {
+    tab.hover(target)
+    tab.pointer_down()
+    wait(1s)
+    tab.pointer_up()
+  }
+
+  expect picture(tab)[0] == "O........" and folds(tab) == [after_row(6)] and crosses(tab) == []
 }
 
 test "a hold on the last cell to cut finishes nothing, and one on a finished banner does nothing" {
@@ -114,7 +190,7 @@ test "a hold on the last cell to cut finishes nothing, and one on a finished ban
   wait(1s)
   tab.tap("Close")
   finished = (picture(tab), tab.stored(:local, "banners"), tab.stored(:local, "progress"))
-  hold(tab, cell(2, 1))
+  for target in [cell(2, 1), after_column(2)] { hold(tab, target) }
   expect (picture(tab), tab.stored(:local, "banners"), tab.stored(:local, "progress")) == finished
   expect is_solved(tab) and tab.count(css("dialog")) == 0
 }

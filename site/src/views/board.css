@@ -79,6 +79,9 @@
   background: #7566a3;
   clip-path: polygon(50% 0, 100% 100%, 50% 76%, 0 100%);
   transition: background 0.15s, scale 0.15s;
+
+  /* Otherwise Chromium gives a finger that's just beside the arrowhead to the next arrow. */
+  pointer-events: none;
 }
 
 .crossed::before {

@@ -1,4 +1,5 @@
 // The open sheet, with its counts on two sides and the handles for its creases on the others.
+import ../fingers
 import ../game
 import ../hints
 import ../rules/faults { Fault }
@@ -63,6 +64,15 @@ fn is_right_click(event: PointerEvent) -> Bool {
   not event.touch and (event.button == 2 or (event.button == 0 and event.ctrl))
 }
 
+fn press(event: PointerEvent, arrow: Crease) {
+  if is_right_click(event) {
+    game.press_arrow(arrow, :pencil)
+  } else if event.touch and not fingers.are_several {
+    game.touch_arrow(event.id, arrow)
+    fingers.rest(event)
+  }
+}
+
 view Handle(arrow: Crease) {
   live is_crossed = game.attempt.crosses.has(arrow) and not game.is_solved
 
@@ -75,7 +85,7 @@ view Handle(arrow: Crease) {
     aria-label="Crease {words.crease(arrow)}"
     aria-description={if @is_crossed { "crossed out" } else { none }}
     aria-pressed={game.sheet.creases.list().has(arrow)}
-    on.pointerdown={if is_right_click(event) { game.press_arrow(arrow, :pencil) }}
+    on.pointerdown={press(event, arrow)}
     on.click={
       if event.click_count == 0 or not is_right_click(event) { game.press_arrow(arrow, game.tool) }
     }

@@ -39,7 +39,7 @@ fn press(event: PointerEvent, cell: Cell) {
   if event.touch {
     if fingers.are_several { return }
     game.begin_touch(event.id, cell, tool)
-    fingers.wait_for_hold()
+    fingers.rest(event)
   } else if event.button is 0 | 2 {
     game.begin_stroke(event.id, cell, tool)
   }
