@@ -59,6 +59,12 @@ fn add_finger() {
   game.take_back_touch()
 }
 
+fn swallow(event: browser.PointerEvent) {
+  if not @has_held or event.pointer_type != "touch" { return }
+  event.prevent_default()
+  event.stop_propagation()
+}
+
 // This captures each press, so it has heard of a finger before the cell under it does. The browser
 // calls a finger primary only if no other was down, so there's no count here to go wrong.
 task watch {
@@ -78,7 +84,9 @@ task watch {
   window.on_touchcancel(_ => lift())
 
   // A hold ends in no click and no menu, whatever has come under the finger since it landed.
-  window.on_contextmenu(event => if @has_held { event.prevent_default() })
+  // The lift itself goes unheard if the board that it landed on is gone.
+  window.on_contextmenu(event => swallow(event), capture: true)
+  window.on_click(event => swallow(event), capture: true)
   window.on_touchend(event => {
     if @has_held and event.cancelable { event.prevent_default() }
     lift()

@@ -1,4 +1,5 @@
 // Holding a finger down for the other tool.
+import random
 import test_tabs { BrowserTab, css, open_tab, wait }
 import ./playing {
   after_column, after_row, all_but_finish, cell, crosses, folds, holes, is_hung, is_solved,
@@ -209,4 +210,98 @@ test "a hold that cuts the last cell finishes the banner, and lifting presses no
   expect tab.count(css("dialog")) == 1 and tab.downloads().is_empty()
   tab.tap("Save as SVG")
   expect tab.downloads().size == 1
+}
+
+test "a second finger takes back a hold, or keeps it from happening" {
+  set_time_limit(120s)
+  tab = open_phone("patio-3")
+  (target, wobble) = each((cell(2, 2), 0.0), (after_column(3), 0.0), (after_column(3), 20.0))
+  tab.finger_down(target, 9.0, 20.0)
+  tab.finger_move(target, 9.0 + wobble, 20.0)
+  wait(each(100ms, 1s))
+  tab.finger_down(after_row(6), 9.0, 9.0, finger: 2)
+  wait(1s)
+  expect tab.is_disabled("Start over")
+  for finger in [2, 1] { tab.finger_up(finger: finger) }
+  expect tab.is_disabled("Start over") and tab.is_disabled("Undo") and tab.stored_keys(:local) == []
+}
+
+test "a hold outlasts whatever interrupts it" {
+  set_time_limit(120s)
+  tab = open_phone("doorway-1")
+  rest_on(tab, after_column(3))
+  match each("call", "reload", "next") {
+    "call" => tab.cancel_touch()
+    "next" => tab.press_in("Next puzzle", "space")
+    else => tab.reload()
+  }
+
+  expect crosses(open_tab("/?banner=doorway-1")) == [after_column(3)]
+}
+
+test "a finger holds nothing on a sheet that has changed under it" {
+  set_time_limit(120s)
+  tab = open_phone("doorway-1")
+  other = open_tab("/?banner=doorway-1")
+  rest_on(tab, each(cell(1, 1), after_column(3)), time: 100ms)
+  is_next = each(true, false)
+  if is_next { tab.press_in("Next puzzle", "space") } else { other.click(cell(5, 5)) }
+  wait(1s)
+  tab.finger_up()
+  expect holes(tab) == if is_next { [] } else { [(5, 5)] }
+  expect tab.count(css(".cell.kept, .crossed, .crease")) == 0
+}
+
+fn work(tab: BrowserTab) -> (Text?, Text?, List<Text>) {
+  (tab.stored(:local, "progress"), tab.stored(:local, "banners"), tab.texts(css(".table")))
+}
+
+// Makes one move with a finger and with the mouse, and returns whether it was a hold.
+fn move_on_both(phone: BrowserTab, laptop: BrowserTab, edit rng: random.Rng) -> Bool {
+  is_arrow = rng.below(3) == 0
+  row = 1 + rng.below(2)
+  target = if is_arrow { after_column(1 + rng.below(3)) } else { cell(row, 1 + rng.below(7)) }
+  if rng.below(2) == 0 {
+    hold(phone, target)
+    laptop.right_click(target)
+    return true
+  }
+
+  phone.finger_down(target, 20.0, 20.0)
+  laptop.point_at(target, 20.0, 20.0)
+  laptop.pointer_down()
+
+  // The two move in steps of different lengths, so only along a row do they pass the same cells.
+  if not is_arrow and rng.below(2) == 0 {
+    end = cell(row, 1 + rng.below(7))
+    phone.finger_move(end, 20.0, 20.0)
+    laptop.point_at(end, 20.0, 20.0)
+  }
+
+  phone.finger_up()
+  laptop.pointer_up()
+  false
+}
+
+test "a hold saves just what a right-click does, and a quick tap or drag what the left button does" {
+  set_time_limit(3m)
+  var rng = random.new(each(1, 2))
+  phone = open_phone("doorway-1")
+  laptop = open_tab("/?banner=doorway-1", browser: "laptop")
+  laptop.resize(390, 844)
+  for tab in [phone, laptop] { all_but_finish(tab) }
+  for _ in 0..30 {
+    key = if rng.below(2) == 0 { "c" } else { "k" }
+    for tab in [phone, laptop] { tab.press(key) }
+    before = work(phone)
+    is_hold = move_on_both(phone, laptop, edit rng)
+    expect work(phone) == work(laptop)
+    if is_solved(phone) {
+      for tab in [phone, laptop] { tab.press_in("Cut it again", "space") }
+    } else if is_hold {
+      phone.press("control+z")
+      expect work(phone) == before
+      phone.press("control+shift+z")
+    }
+  }
 }

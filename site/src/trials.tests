@@ -1,6 +1,6 @@
 import random
 import test_tabs { BrowserTab, css, open_blank_tab, open_tab, wait }
-import ./playing { after_column, after_row, cell, crosses, folds, holes, message, snip }
+import ./playing { after_column, after_row, cell, crosses, folds, holes, message, open_phone, snip }
 
 with test_tabs
 
@@ -163,6 +163,17 @@ test "a tap outside a trial closes it, and doesn't reach the button that's under
   tab.finger_down(css("dialog"), under.x - page.x + 9.0, under.y - page.y + 9.0)
   tab.finger_up()
   expect not is_open(tab) and holes(tab) == [(5, 7)] and message(tab) == hint_words
+}
+
+test "a hold on a trial's spare sheet does nothing" {
+  tab = open_phone("plaza-1")
+  ask_for_trial(tab)
+  before = (tab.screen(), tab.stored(:local, "progress"))
+  tab.finger_down(css("dialog .cell:first-child"), 9.0, 9.0)
+  wait(1s)
+  tab.finger_up()
+  expect (tab.screen(), tab.stored(:local, "progress")) == before and is_open(tab)
+  expect tab.count(css("dialog .cell.cut, dialog .cell.kept")) == 0
 }
 
 test "a trial fits a phone either way up, and its buttons stay where they are" {
