@@ -222,10 +222,17 @@ test "the help opens and closes, and its keys don't reach the sheet" {
   expect tab.count(css("dialog")) == 0
 }
 
-test "the help explains crosses and trials" {
+test "the help explains crosses, trials and holding" {
   tab = open_tab("/")
   tab.click("How to play")
-  for words in ["To cross out an arrow", "clash", "no partner", "Show me", "spare sheet"] {
+  for words in [
+    "To cross out an arrow",
+    "clash",
+    "no partner",
+    "Show me",
+    "spare sheet",
+    "Hold a finger",
+  ] {
     expect tab.has_text(css("dialog"), words)
   }
 }

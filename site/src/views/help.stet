@@ -54,6 +54,11 @@ pub view Help(on.close) {
       ", which tries each folding with that crease on a spare sheet, one forced step at a time, as "
       "far as its first fault. Your own sheet stays as it is."
     </p>
+    <h3>"On a touch screen"</h3>
+    <p>
+      "Hold a finger down for half a second, in place of a right-click. On a cell that uses the other "
+      "tool, and you can drag on. On an arrow it makes or takes away a cross."
+    </p>
     <details>
       <summary>"Keys"</summary>
       <p>
