@@ -131,6 +131,10 @@ nothing here proves that the solver, the setter or a trial ends.
 - **Crossing out an arrow changes only that arrow,** smooths out its crease and forgets no mark.
   Folding takes away that arrow's cross, and no other. Neither leaves an arrow both folded and crossed
   out (attempt.stet).
+- **A hold on a cell gives its stack the other tool's mark, or takes that mark away,** and one on an
+  arrow makes or takes away its cross and smooths out its crease. It changes nothing else, never
+  folds, and never leaves its cell as a tap would (tool.stet). Telling a hold from a tap, and giving
+  this rule the sheet from before the touch, are only tested.
 - **A sheet that's judged to have a fault can't be finished** without moving a crease or taking back
   a mark, and the fault that's named is really there (verdict.stet). The reverse isn't so, since a
   wrong move may not show at once. No sheet can be finished while a crease is missing, so it's only
@@ -185,6 +189,9 @@ nothing here proves that the solver, the setter or a trial ends.
   warn. The tabs take turns in the tests.
 - That watching a trial changes no work, and that another tab's move closes it.
 - That a touch of several fingers changes nothing. The fingers are Chromium's, and no real phone's.
+- That a hold saves just what a right-click does, that one Undo takes it back, and that a quick tap or
+  drag saves what the left button does. A phone and a laptop make the same random moves. Chromium's
+  fingers bring up no menu and select no text, so that a hold keeps those away is untested.
 - Everything on the page: what it draws and says, that it has an arrow for every crease, which fault
   it names first, the colors, stripes and shapes that it gives to the rules' answers, dragging, the
   keyboard, undo, links, downloads and where the warning lies. The animations, and that a pinch
@@ -201,7 +208,7 @@ nothing here proves that the solver, the setter or a trial ends.
 
 | In site/src | |
 |-|-|
-| rules/ | The puzzle, with no vars or views: folds, sheets, clues, the solver, the setter, reasons, hints, trials, banners, and how unsaved work joins what's saved. Its longer lemmas are in rules/proofs/ |
+| rules/ | The puzzle, with no vars or views: folds, sheets, clues, the solver, the setter, reasons, hints, trials, tools, banners, and how unsaved work joins what's saved. Its longer lemmas are in rules/proofs/ |
 | game.stet, hints.stet, trials.stet, saved.stet, keys.stet, fingers.stet | The page's state, and what changes it |
 | art/ | The colors, and the SVG outlines of the holes and the banners |
 | views/ | The board, the string and the dialogs, each with its styles |
@@ -210,3 +217,4 @@ It uses Stet's look, icons, dialog, toasts, tooltips, shortcuts and undo. It lea
 for the four sizes, since a tab is selected as the arrow keys pass over it, and each would set and
 open a puzzle. The warning isn't a toast, since one can be dismissed, and would lie over the tools.
 A trial doesn't use extra/zoomable, since the whole spare sheet fits a phone, and a pinch zooms the page.
+Holding doesn't use extra/gestures, which has no long press.
