@@ -177,6 +177,9 @@ test "whatever several fingers do, the sheet, what's saved, Undo and Redo stay a
   var rng = random.new(each(1, 2))
   other = open_tab("/")
   tab = open_phone("doorway-1")
+
+  // The fingers can scroll this to its end, and still reach the first row.
+  tab.resize(390, 900)
   for target in [cell(2, 2), cell(3, 4), cell(4, 6), "Undo"] { tab.tap(target) }
   before = (picture(tab), tab.stored(:local, "progress"))
   for _ in 0..12 {
