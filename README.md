@@ -108,71 +108,85 @@ And about what's saved:
 
 ## What's proved
 
-These hold for every input. The claims are in site/src/rules. They're about calls that return, so
-nothing here proves that the solver, the setter or a trial ends.
+These rules hold for every input, and their claims are in site/src/rules. They all share two gaps:
 
-- **Stacked cells always match,** on the player's sheet as on the setter's. Two cells are stacked
-  just when the creases mirror one onto the other (sheet.stet, fold.stet).
-- **A snip makes one, two or four new holes,** as many as there are cells in its stack. That's the
-  number by which a hole's shape is chosen (sheet.stet, fold.stet).
+- The page's part is only tested: passing each click or touch to the right rule, drawing and wording
+  the answer, and reading and writing storage.
+- Nothing proves that setting a puzzle, solving one or running a trial ever ends.
+
+About the puzzle:
+
+- **Cells that lie on one another always match.** They make a *stack*, and two cells are in one just
+  when the creases mirror one onto the other (sheet.stet, fold.stet).
+- **A snip makes one, two or four new holes,** one for each cell in its stack (sheet.stet, fold.stet).
+- **Every puzzle has an answer, and only one.** No other cuts fit its clues, and nor does any other way
+  to fold in its flaps. The setter's drafts are each checked, and what's proved is that the check lets
+  no bad one through (puzzle.stet). A puzzle has the width, height and number of creases that its
+  size calls for (setter.stet).
+- **Once the creases are right, no cell has to be guessed,** in whatever order you make right marks
+  (puzzle.stet, solver.stet).
+
+About your moves (attempt.stet, fold.stet, tool.stet):
+
+- **You can always reach any folding that the clues allow,** by pressing the arrows of its missing
+  creases. An arrow makes or smooths out its own crease, and only removes another that can't stay
+  beside the new one.
+- **Marking a cell changes its stack and nothing else.**
+- **Moving a crease forgets no mark that you made.** Each stays on the cell where you made it, and goes
+  through whatever lies on that cell now. Where a hole and a dot meet, the hole shows.
+- **Crossing out an arrow smooths out its crease, and changes no other arrow.** It forgets no mark.
+  Folding takes away that arrow's cross, and no other. Neither leaves an arrow folded and crossed out.
+- **A hold on a cell gives its stack the other tool's mark, or takes that mark away.** A hold on an
+  arrow makes or takes away its cross, and smooths out its crease. A hold changes nothing else, never
+  folds, and never leaves its cell as a tap would. Telling a hold from a tap or a drag is only tested,
+  as is taking back the mark that showed when the finger landed.
+
+About what the page tells you:
+
 - **A sheet is called finished exactly when** it has the right number of creases, meets every count,
-  and has paper left, no part of which can be lifted away from the rest (verdict.stet, pieces.stet).
-- **Every puzzle has an answer, and only one.** Any sheet that explains its clues, folded in any way
-  that the flaps allow, has the same creases and the same holes. The setter's drafts are each
-  checked, and what's proved is that this check lets no other kind of puzzle through (puzzle.stet).
-  A puzzle also has its size's width, height and number of creases (setter.stet).
-- **Once the creases are right, no cell has to be guessed,** in whatever order a player makes right
-  marks (puzzle.stet, solver.stet).
-- **Every folding that the clues allow can be made,** from any other, by pressing the arrows of the
-  missing creases. An arrow makes or smooths out its own crease, and only removes another that can't
-  stay beside a new one (attempt.stet, fold.stet).
-- **Marking a cell changes its stack and nothing else,** and moving a crease forgets no mark
-  (attempt.stet).
-- **Crossing out an arrow changes only that arrow,** smooths out its crease and forgets no mark.
-  Folding takes away that arrow's cross, and no other. Neither leaves an arrow both folded and crossed
-  out (attempt.stet).
-- **A hold on a cell gives its stack the other tool's mark, or takes that mark away,** and one on an
-  arrow makes or takes away its cross and smooths out its crease. It changes nothing else, never
-  folds, and never leaves its cell as a tap would (tool.stet). Telling a hold from a tap, and giving
-  this rule the sheet from before the touch, are only tested.
-- **A sheet that's judged to have a fault can't be finished** without moving a crease or taking back
-  a mark, and the fault that's named is really there (verdict.stet). The reverse isn't so, since a
-  wrong move may not show at once. No sheet can be finished while a crease is missing, so it's only
-  tested that right marks are never faulted then.
-- **A count is broken exactly when** its line has too many holes, too little room, or an odd number
-  to go with only pairs to cut, or lies on a different count. It's met exactly when it isn't broken
-  and has its holes. An echo is right if the creases are (tally.stet).
-- **The loose paper is all but one whole piece,** and no piece is larger than that one (pieces.stet).
-- **There's always a hint until the banner is finished, and it's right,** with any crosses. It names a
-  wrong cross, a wrong arrow, a missing crease, a wrong mark, or one or more blank cells with their
-  right mark and a true reason. A cell that it calls walled off has no way through to any kept paper.
-  Following it puts something right, and spoils no arrow until the creases are in place, nor any
-  crease or mark after that (hint.stet). Putting the reasons into words is only tested.
-- **The reason that's given for a crease is true, and no earlier one is.** A clash is two given counts
-  that differ, and that the flap stacks. No partner lists just the arrows that fit opposite, and each
-  is crossed out or has a clash. A crease is only folded if the crosses leave no folding without it,
-  and no reason is given while a cross is wrong. Hints about arrows come in the order above
-  (reasons.stet, hint.stet). How ties are broken, and which clashing pair is named, are only tested.
-- **A trial has just the foldings** with its crease, no clash and no cross, and there's at least one.
-  That each comes once, and their order, are only tested (trial.stet, reasons.stet).
+  and has paper left that's all in one piece (verdict.stet, pieces.stet).
+- **A fault that's named is really there,** and the sheet can't be finished until you move a crease or
+  take back a mark (verdict.stet). A wrong move may not show a fault at once. While a crease is still
+  missing, it's only tested that right marks show none.
+- **A count is shown as broken exactly when** its row or column has too many holes, has too little
+  room, needs an odd number with only pairs left to cut, or is folded onto a different count. It's
+  shown as met exactly when it has its holes and isn't broken. A small count that's copied across a
+  crease is right if your creases are (tally.stet).
+- **The paper that's shown as loose is all but the largest piece** (pieces.stet).
+
+About hints and trials (hint.stet, reasons.stet, trial.stet, puzzle.stet):
+
+- **There's always a hint until the banner is finished, and it's right,** whatever you've crossed out.
+  It names a wrong cross, a wrong arrow, a missing crease or a wrong mark. Or it names some blank
+  cells, with their right mark and a true reason. A cell that it calls walled off has no way through
+  to any paper that you're keeping.
+- **Following a hint puts something right.** Until the creases are in place it spoils no arrow, and
+  after that it spoils no crease or mark.
+- **A hint's reason against a crease is true, and is the first of these that applies.** A *clash* is
+  two different counts that the flap would lay together. *No partner* means that each arrow that fits
+  opposite is crossed out or has a clash. Otherwise it takes a *trial*, on a spare sheet.
+- **Hints about arrows come in the order that the rules above give.** So none relies on a wrong cross,
+  and one only says to fold if your crosses leave no folding without that crease. How ties are broken,
+  and which clashing pair is named, are only tested.
+- **A trial has just the foldings** that have its crease, no clash and no cross, and there's at least
+  one. Their order, and that each comes once, are only tested.
 - **Each step of a trial is true, and it stops at its first fault.** It starts blank. A step marks only
-  blank cells and their stacks, where the other mark would show the fault that's given as the reason.
-  It's never stuck before it reaches a fault, which is really on that sheet (trial.stet, puzzle.stet).
-  Showing each step with its own sheet is only tested.
-- **Every banner is a finished sheet of its size,** by the clues that it keeps, even one that's read
-  from storage (banner.stet). That those are its number's clues is only tested. Setting every puzzle
-  on the string at each visit would be too slow, so a saved banner is trusted about its clues, and
-  one whose number or clues were edited by hand can still hang.
-- **Hanging a banner takes down no other puzzle's,** and a puzzle that's solved twice hangs once
-  (banner.stet).
-- **Putting a sheet among the saved ones changes no other puzzle's,** and changes nothing if that
-  puzzle's saved sheet is finished and has no saved banner (progress.stet, unsaved.stet). That the
-  sheet is put there otherwise is only tested.
-- **Catching up with what's saved never drops a tab's unsaved banner,** until the saved string has
-  one for its puzzle (unsaved.stet). Giving these rules what's really stored, and writing their
-  answers, is only tested.
-- **The search for the next puzzle** passes over none that's still to do, and only ends on a
-  finished one if all of that size are (level.stet).
+  blank cells and their stacks, where the other mark would cause the fault that it gives as its
+  reason. It never gets stuck, and the fault that it ends on is really there.
+
+About your string and your saved work:
+
+- **Every banner is a finished sheet of its size,** by the clues that are saved with it (banner.stet).
+  That those are the clues of its number is only tested, and isn't checked when it's read, which
+  would be too slow. So a banner that was edited by hand can still hang.
+- **Hanging a banner leaves every other puzzle on the string** (banner.stet). That a puzzle which is
+  solved twice hangs only once is only tested.
+- **Saving a sheet changes no other puzzle's,** and never replaces a finished sheet whose banner isn't
+  saved yet (progress.stet, unsaved.stet). That it does get saved otherwise is only tested.
+- **Catching up with other tabs never drops an unsaved banner,** until the saved string has one for
+  that puzzle (unsaved.stet).
+- **Next banner skips no puzzle that's still to do,** and only leads to a finished one if you've
+  finished all of that size (level.stet).
 
 ## What's only tested
 
