@@ -1,0 +1,136 @@
+"""Opens the built site in Chromium, with the settings that test_tabs doesn't have."""
+import collections
+import contextlib
+import functools
+import http.server
+import json
+import os
+import subprocess
+import tempfile
+import threading
+import time
+
+
+class Box(collections.namedtuple("Box", "left top right bottom")):
+    @property
+    def middle(self):
+        return (self.left + self.right) / 2, (self.top + self.bottom) / 2
+
+    def overlaps(self, other):
+        across = min(self.right, other.right) - max(self.left, other.left)
+        down = min(self.bottom, other.bottom) - max(self.top, other.top)
+        return across > 0.1 and down > 0.1  # Boxes that only touch may differ by rounding.
+
+
+def labeled(label):
+    return f"[aria-label='{label}']"
+
+
+def cell(row, column):
+    return labeled(f"Row {row}, column {column}")
+
+
+def after_column(column):
+    return labeled(f"Crease between columns {column} and {column + 1}")
+
+
+class Tab:
+    def __init__(self, process, address):
+        self.process, self.address = process, address
+        self.session, self.sent, self.unread = {}, 0, b""
+        target = self.send("Target.createTarget", url="about:blank")
+        self.session = self.send("Target.attachToTarget", flatten=True, **target)
+
+    def send(self, method, **params):
+        self.sent += 1
+        request = {"id": self.sent, "method": method, "params": params, **self.session}
+        self.process.stdin.write(json.dumps(request).encode() + b"\0")
+        self.process.stdin.flush()
+        while True:
+            while b"\0" not in self.unread:
+                more = self.process.stdout.read1()
+                assert more, "Chromium has gone"
+                self.unread += more
+            message, self.unread = self.unread.split(b"\0", 1)
+            reply = json.loads(message)
+            if reply.get("id") == self.sent:
+                assert "error" not in reply, reply
+                return reply["result"]
+
+    def run(self, script):
+        reply = self.send("Runtime.evaluate", expression=script, awaitPromise=True, returnByValue=True)
+        assert "exceptionDetails" not in reply, reply
+        return reply["result"].get("value")
+
+    def each(self, selector, script):
+        """What `script` makes of each match, which it knows as `it`."""
+        return self.run(f"[...document.querySelectorAll({json.dumps(selector)})].map(it => {script})")
+
+    def boxes(self, selector):
+        found = self.each(selector, "it.getBoundingClientRect().toJSON()")
+        return [Box(*(box[side] for side in Box._fields)) for box in found]
+
+    def settle(self):
+        """Lets the page draw, and skips to the end of each animation that has one."""
+        self.run("""new Promise(requestAnimationFrame).then(() => {
+          for (const it of document.getAnimations())
+            if (it.effect.getComputedTiming().endTime < Infinity) it.finish()
+        })""")
+
+    def set_screen(self, width, height, font=16, is_touch=False):
+        self.is_touch = is_touch
+        self.send("Emulation.setDeviceMetricsOverride",
+                  width=width, height=height, deviceScaleFactor=1, mobile=is_touch)
+        self.send("Emulation.setTouchEmulationEnabled", enabled=is_touch)
+        self.send("Page.setFontSizes", fontSizes={"standard": font})
+
+    def open(self, slug):
+        """Opens a puzzle, with nothing saved."""
+        self.send("Page.navigate", url="about:blank")
+        self.send("Storage.clearDataForOrigin", origin=self.address, storageTypes="local_storage")
+        self.send("Page.navigate", url=f"{self.address}/?banner={slug}")
+        deadline = time.monotonic() + 60
+        while not self.boxes(".cell"):
+            assert time.monotonic() < deadline, "the page stayed empty"
+            time.sleep(0.02)
+        self.settle()
+
+    def press(self, selector):
+        """Taps or clicks the middle of the one match."""
+        self.each(selector, "it.scrollIntoView({block: 'center', behavior: 'instant'})")
+        self.settle()
+        [box] = self.boxes(selector)
+        x, y = box.middle
+        if self.is_touch:
+            self.send("Input.dispatchTouchEvent", type="touchStart", touchPoints=[{"x": x, "y": y}])
+            self.send("Input.dispatchTouchEvent", type="touchEnd", touchPoints=[])
+        else:
+            for kind in ["mousePressed", "mouseReleased"]:
+                self.send("Input.dispatchMouseEvent", type=kind, x=x, y=y, button="left", clickCount=1)
+        self.settle()
+
+
+class QuietHandler(http.server.SimpleHTTPRequestHandler):
+    def log_message(self, *_):
+        pass
+
+
+@contextlib.contextmanager
+def open_tab():
+    handler = functools.partial(QuietHandler, directory=os.environ["SITE"])
+    server = http.server.ThreadingHTTPServer(("127.0.0.1", 0), handler)
+    threading.Thread(target=server.serve_forever, daemon=True).start()
+    with tempfile.TemporaryDirectory(ignore_cleanup_errors=True) as profile:
+        flags = ["--headless", "--remote-debugging-pipe", f"--user-data-dir={profile}",
+                 "--disable-background-networking"]
+        if os.getuid() == 0:
+            flags.append("--no-sandbox")  # Root can't have one.
+
+        # Chromium takes its commands on descriptor 3, and answers on 4.
+        process = subprocess.Popen(["sh", "-c", 'exec chromium "$@" 3<&0 4>&1 >/dev/null', "sh", *flags],
+                                   stdin=subprocess.PIPE, stdout=subprocess.PIPE, stderr=subprocess.DEVNULL)
+        try:
+            yield Tab(process, f"http://127.0.0.1:{server.server_port}")
+        finally:
+            process.terminate()
+            process.wait()
