@@ -5,6 +5,7 @@ import functools
 import http.server
 import json
 import os
+import select
 import subprocess
 import tempfile
 import threading
@@ -37,9 +38,7 @@ def after_column(column):
 class Tab:
     def __init__(self, process, address):
         self.process, self.address = process, address
-        self.session, self.sent, self.unread = {}, 0, b""
-        target = self.send("Target.createTarget", url="about:blank")
-        self.session = self.send("Target.attachToTarget", flatten=True, **target)
+        self.context, self.session, self.sent, self.unread = None, {}, 0, b""
 
     def send(self, method, **params):
         self.sent += 1
@@ -48,7 +47,8 @@ class Tab:
         self.process.stdin.flush()
         while True:
             while b"\0" not in self.unread:
-                more = self.process.stdout.read1()
+                assert select.select([self.process.stdout], [], [], 60)[0], f"no answer to {method}"
+                more = os.read(self.process.stdout.fileno(), 1 << 16)
                 assert more, "Chromium has gone"
                 self.unread += more
             message, self.unread = self.unread.split(b"\0", 1)
@@ -84,10 +84,15 @@ class Tab:
         self.send("Emulation.setTouchEmulationEnabled", enabled=is_touch)
         self.send("Page.setFontSizes", fontSizes={"standard": font})
 
-    def open(self, slug):
-        """Opens a puzzle, with nothing saved."""
-        self.send("Page.navigate", url="about:blank")
-        self.send("Storage.clearDataForOrigin", origin=self.address, storageTypes="local_storage")
+    def open(self, slug, width=1280, height=800, font=16, is_touch=False):
+        """Opens a puzzle in a new window, with nothing saved."""
+        self.session = {}
+        if self.context:
+            self.send("Target.disposeBrowserContext", **self.context)
+        self.context = self.send("Target.createBrowserContext")
+        target = self.send("Target.createTarget", url="about:blank", **self.context)
+        self.session = self.send("Target.attachToTarget", flatten=True, **target)
+        self.set_screen(width, height, font, is_touch)
         self.send("Page.navigate", url=f"{self.address}/?banner={slug}")
         deadline = time.monotonic() + 60
         while not self.boxes(".cell"):
