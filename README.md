@@ -58,6 +58,11 @@ The brief left these open, so they were decided here:
   what the first has marked, unless that finished the banner. So a finger's marks are saved, and
   become a step to undo, when it lifts or is interrupted.
 
+About what the sheet shows:
+
+- **Every count stands by the row or column that it counts,** whatever the screen, zoom or text size,
+  on a trial's sheet too. Counts and arrows grow with the text only as far as their cells have room.
+
 About holding a finger down:
 
 - **A hold leaves the same sheet as a right-click there would, and one Undo takes it back,** with any

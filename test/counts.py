@@ -2,6 +2,7 @@
 """Every count stands by the row or the column that it counts."""
 import itertools
 import random
+import time
 
 from chromium import Box, after_column, open_tab
 
@@ -26,6 +27,7 @@ def show_trial(tab):
     tab.press(after_column(1))
     assert tab.each(after_column(1), "it.ariaPressed") == ["true"]
     tab.press(".hint")
+    time.sleep(0.6)  # A quicker tap in the same place would be half of a double tap, and ignored.
     tab.press(".saying button")
 
 

@@ -21,6 +21,7 @@ h1 em { display: block; color: var(--tissue); font-size: 2.6rem; font-weight: 70
   grid-area: table;
   container-type: inline-size;
   display: grid;
+  grid-template-columns: minmax(0, 1fr);
   align-content: start;
   gap: 0.4rem;
 }

@@ -13,12 +13,12 @@ figure {
 figcaption { color: var(--haze); font-size: 0.8rem }
 
 /* The dashes show where the sheet lay before its flaps were turned in. */
-.packet { width: 13rem; outline: 1px dashed var(--rim) }
+.packet { width: min(13rem, 100%); outline: 1px dashed var(--rim) }
 
 ul { margin: 0; padding: 0; color: var(--haze); font-size: 0.875rem }
 li { margin: 0 }
 
-.legend { display: flex; justify-content: space-evenly; list-style: none }
+.legend { display: flex; flex-wrap: wrap; justify-content: space-evenly; list-style: none }
 .legend li { display: flex; align-items: center; gap: 0.35rem }
 .legend svg { width: 1.15rem; fill: var(--tissue) }
 

@@ -1,6 +1,7 @@
-/* A cell is as large as the width and the height of the window both allow. */
+/* A cell is as large as the width and the height of the window both allow. Large text widens the
+   gutters only to a cell and a quarter, which is enough for two digits. */
 .board {
-  --gutter: clamp(1.5rem, 6cqw, 2.4rem);
+  --gutter: min(clamp(1.5rem, 6cqw, 2.4rem), 125cqw / (var(--across) + 2.5));
   --cell: min(
     (100cqw - 2 * var(--gutter)) / var(--across),
     max(100dvh - 25rem, 19rem) / var(--down),
@@ -36,45 +37,38 @@
 .handles.of-columns { grid-area: column-handles; padding-inline: calc(var(--cell) / 2) }
 .handles.of-rows { grid-area: row-handles; padding-block: calc(var(--cell) / 2) }
 
+/* Each count and arrow is one cell long and centered on it, whatever the size of what's in it. */
+.count, .handle { flex: 1 1 0; display: grid; place-items: center; min-width: 0; min-height: 0 }
+.of-columns > * { justify-content: center }
+.of-rows > * { align-content: center }
+
 .count {
-  flex: 1 1 0;
-  display: grid;
-  place-items: center;
-  font: 700 clamp(0.9rem, var(--cell) * 0.42, 1.5rem) / 1 var(--font-sans);
+  font: 700 min(clamp(0.9rem, var(--cell) * 0.42, 1.5rem), var(--cell) * 0.8) / 1 var(--font-sans);
   font-variant-numeric: tabular-nums;
 }
 
 .count span {
   display: grid;
   place-items: center;
-  min-width: 1.4em;
-  height: 1.4em;
+  min-width: min(1.4em, var(--cell));
+  height: min(1.4em, var(--cell));
   border-radius: 1em;
   transition: color 0.2s, background 0.2s;
 }
 
 .unknown { color: var(--rim) }
-.echo { color: var(--haze); font-size: 0.8em; font-weight: 400; font-style: italic }
+.echo { color: var(--haze); font-size: max(0.8em, min(1em, 11px)); font-weight: 400; font-style: italic }
 .met { color: #8ee6a8; box-shadow: inset 0 0 0 1.5px #8ee6a866 }
 .broken { color: var(--night); background: var(--alarm) }
 
 .count.hinted span { color: var(--night); background: var(--gold) }
 
 /* A handle is an arrowhead that points along the crease that it would make. */
-.handle {
-  flex: 1 1 0;
-  display: grid;
-  place-items: center;
-  min-width: 0;
-  min-height: 0;
-  padding: 0;
-  background: none;
-  cursor: pointer;
-}
+.handle { padding: 0; background: none; cursor: pointer }
 
 .handle::before {
   content: "";
-  width: clamp(0.8rem, var(--cell) * 0.36, 1.25rem);
+  width: min(clamp(0.8rem, var(--cell) * 0.36, 1.25rem), var(--cell) * 0.75);
   aspect-ratio: 1;
   background: #7566a3;
   clip-path: polygon(50% 0, 100% 100%, 50% 76%, 0 100%);

@@ -23,3 +23,7 @@
 .numbers { display: flex; align-items: center; gap: 0.25rem }
 .numbers h2 { display: flex; align-items: center; gap: 0.4rem; margin: 0; font-size: 1.35rem }
 .tick { display: flex; color: var(--gold) }
+
+@media (width < 16rem) {
+  .levels { grid-template-columns: repeat(auto-fit, minmax(4.5rem, 1fr)) }
+}

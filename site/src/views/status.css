@@ -40,3 +40,7 @@
 @container (width < 35rem) {
   .message { min-height: 4.05em }
 }
+
+@media (width < 16rem) {
+  .crease-counts, .saying { flex-wrap: wrap; justify-content: center }
+}
