@@ -1,5 +1,5 @@
 // Presses at the edge of a cell.
-import test_tabs { BrowserTab, css, wait }
+import test_tabs { BrowserTab, css, open_tab, wait }
 import ./playing { all_but_finish, cell, holes, is_solved, open_phone, picture }
 
 with test_tabs
@@ -37,4 +37,22 @@ test "a hold that wobbles just outside the last cell to cut finishes nothing" {
   side = tab.bounding_box(cell(1, 7)).width
   hold_with_wobble(tab, in_main(tab, cell(1, 7), side + 3.0, side / 2.0), 1.0, 0.0)
   expect picture(tab)[0] == "......#" and not is_solved(tab) and tab.count(css(".hung")) == 0
+}
+
+test "a click on the line between two columns cuts one cell, though it slides along the line" {
+  tab = open_tab("/?banner=patio-3")
+  paper = tab.bounding_box(css(".paper"))
+  (x, y) = ((paper.x + paper.width / 3.0).floor(), (paper.y + paper.height * 2.5 / 7.0).floor())
+  tab.point_at(css(".paper"), x - paper.x, y - paper.y)
+  tab.pointer_down()
+  tab.point_at(css(".paper"), x - paper.x, y - paper.y + 1.0)
+  tab.pointer_up()
+  expect holes(tab) == [(3, 3)] or holes(tab) == [(3, 4)]
+}
+
+test "a hold half a pixel inside a cell dots it alone, though it wobbles toward the middle" {
+  tab = open_phone("patio-3")
+  side = tab.bounding_box(cell(3, 3)).width
+  hold_with_wobble(tab, in_main(tab, cell(3, 3), side - 0.5, side / 2.0), -3.0, 0.0)
+  expect picture(tab)[2] == "..#......" and tab.count(css(".cell.kept, .cell.cut")) == 1
 }
