@@ -57,6 +57,8 @@ The brief left these open, so they were decided here:
 - **A touch with two or more fingers marks nothing,** and only zooms. The second finger takes back
   what the first has marked, unless that finished the banner. So a finger's marks are saved, and
   become a step to undo, when it lifts or is interrupted.
+- **A press that stays with one cell marks only that cell and those folded onto it.** It belongs to
+  the cell that it lands in, and marks another only once it crosses into it.
 
 About what the sheet shows:
 
@@ -71,6 +73,8 @@ About holding a finger down:
 - **A quick tap or drag leaves the same sheet as the mouse's would.** A finger that lifts, or leaves its
   cell or arrow, within the half second never holds. An arrow is left when the finger leaves the place
   on the screen where it was touched, even if the page scrolls along.
+- **A near miss that counts as touching a cell or an arrow has room to wobble.** It may go onto that
+  cell or arrow, or half its size from where it landed. Crossing into another cell is still a drag.
 - **A hold never does what a tap would as well.** A tap's mark shows as the finger lands, and a hold
   takes it back. A mark that would finish the banner waits until the finger lifts or drags on.
 - **A hold is a finger's mark like any other,** on an arrow too, so a second finger takes it back.

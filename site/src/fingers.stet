@@ -7,8 +7,11 @@ const hold_time = 500ms
 // Whether the latest finger to land joined others, on the sheet or off it.
 pub var are_several = false
 
-// A finger on a cell or an arrow, and where that was on the screen as the finger landed.
-data Rest { pointer: Int, left: F64, top: F64, width: F64, height: F64, has_held: Bool = false }
+// The part of the screen that a finger may wobble in, across it or down it.
+data Room { low: F64, high: F64 }
+
+// A finger on an arrow has its room here. On the paper, the game's Press says when it has left.
+data Rest { pointer: Int, room: (Room, Room)? = none, has_held: Bool = false }
 
 var resting: Rest? = none
 
@@ -20,17 +23,24 @@ fn on_screen(page_x: F64, page_y: F64) -> (F64, F64) {
   (page_x - shown.page_left, page_y - shown.page_top)
 }
 
-// The browser gives a near miss to the nearest button. That finger gets room to wobble too.
-fn inside(offset: F64, length: F64) -> F64 {
-  if 0.0 <= offset <= length { offset } else { length / 2.0 }
+// The room of a finger that landed `offset` into an arrow. The browser gives a near miss to the
+// nearest button, and that finger also gets half an arrow from where it landed.
+fn room(landed: F64, offset: F64, length: F64) -> Room {
+  slack = if 0.0 <= offset <= length { 0.0 } else { length / 2.0 }
+  Room { low: landed - max(offset, slack), high: landed + max(length - offset, slack) }
 }
 
-// `event` is the finger's landing, as the cell or the arrow heard it.
-pub fn rest(event: PointerEvent) {
+pub fn rest_on_paper(event: PointerEvent) {
+  @resting = Rest { pointer: event.id }
+  wait_for_hold()
+}
+
+// `event` is the finger's landing, as the arrow heard it.
+pub fn rest_on_arrow(event: PointerEvent) {
   landing = browser.event_of(event.handle)?.as<browser.PointerEvent>() else return
   (x, y) = on_screen(landing.page_x, landing.page_y)
-  (left, top) = (x - inside(event.x, event.width), y - inside(event.y, event.height))
-  @resting = Rest { pointer: event.id, left, top, width: event.width, height: event.height }
+  (across, down) = (room(x, event.x, event.width), room(y, event.y, event.height))
+  @resting = Rest { pointer: event.id, room: (across, down) }
   wait_for_hold()
 }
 
@@ -43,9 +53,9 @@ action wait_for_hold() {
 }
 
 fn move_to(page_x: F64, page_y: F64) {
-  finger = @resting else return
+  (across, down) = @resting?.room else return
   (x, y) = on_screen(page_x, page_y)
-  is_within = 0.0 <= x - finger.left <= finger.width and 0.0 <= y - finger.top <= finger.height
+  is_within = across.low <= x <= across.high and down.low <= y <= down.high
   if not is_within { wait_for_hold.stop() }
 }
 

@@ -4,8 +4,9 @@ import extra/undo
 import ./rules/attempt { Attempt }
 import ./rules/banner { Banner }
 import ./rules/fold { Crease }
-import ./rules/grid { Cell, Spot }
+import ./rules/grid { Cell }
 import ./rules/level { PuzzleId }
+import ./rules/press { Point, Press }
 import ./rules/setter { set_puzzle }
 import ./rules/sheet { Mark }
 import ./rules/tool { Target, Tool, after_hold }
@@ -13,7 +14,7 @@ import ./rules/verdict { verdict }
 import ./saved
 
 // A drag does to each cell what it did to the first, but only if it finds the same mark there.
-data Drag { from: Mark, to: Mark, last: Spot }
+data Drag { from: Mark, to: Mark, press: Press }
 
 // A finger may turn out to be the start of a pinch. So its marks are only on the screen, and not
 // saved or in the history, until it's settled. `before_touch` is the work that it began on.
@@ -127,24 +128,26 @@ pub fn use_tool(cell: Cell, tool: Tool) {
   take_step(it => it.mark(cell, mark))
 }
 
-pub fn begin_stroke(pointer: Int, cell: Cell, tool: Tool) {
+pub fn begin_stroke(pointer: Int, landing: Point, tool: Tool) {
+  press = Press(landing, @sheet.creases)
+  cell = press.cell
   from = @sheet.at(cell)
   use_tool(cell, tool)
 
   // There's no step to go on with if the sheet is finished, or has given way to another tab's.
   if not @can_undo { return }
-  last = Spot { column: cell.column, row: cell.row }
-  @stroke = Stroke { pointer, drag: Drag { from, to: @sheet.at(cell), last } }
+  @stroke = Stroke { pointer, drag: Drag { from, to: @sheet.at(cell), press } }
 }
 
-pub fn begin_touch(pointer: Int, cell: Cell, tool: Tool) {
+pub fn begin_touch(pointer: Int, landing: Point, tool: Tool) {
   settle_stroke()
   if @is_solved { return }
+  press = Press(landing, @sheet.creases)
+  cell = press.cell
   from = @sheet.at(cell)
   to = tool.mark_over(from)
-  last = Spot { column: cell.column, row: cell.row }
   before = @attempt
-  drag = Drag { from, to, last }
+  drag = Drag { from, to, press }
   @stroke = Stroke { pointer, drag, before_touch: before, resting_on: :cell(cell) }
   @attempt.mark(cell, to)
 
@@ -179,19 +182,25 @@ fn stop_resting() {
 }
 
 // The rest of a drag is part of the step that its first cell began.
-pub fn extend_stroke(pointer: Int, spot: Spot) {
+pub fn extend_stroke(pointer: Int, point: Point) {
   under_way = @stroke else return
-  drag = under_way.drag else return
-  if under_way.pointer != pointer or drag.last == spot { return }
-  @stroke = Stroke { ..under_way, drag: Drag { ..drag, last: spot } }
+  var drag = under_way.drag else return
+  if under_way.pointer != pointer { return }
+  passed = drag.press.move_to(point, @sheet.creases)
+  @stroke = Stroke { ..under_way, drag }
+  if not drag.press.has_left { return }
   stop_resting()
-  for passed in drag.last.way_to(spot) {
+  for spot in passed {
     if @is_solved { break }
-    cell = @sheet.creases.cell_at(passed) else continue
+    cell = @sheet.creases.cell_at(spot) else continue
     if @sheet.at(cell) == drag.from { @attempt.mark(cell, drag.to) }
   }
 
-  if under_way.before_touch is none { save() } else if @is_solved { settle_stroke() }
+  if under_way.before_touch is none {
+    if not passed.is_empty() { save() }
+  } else if @is_solved {
+    settle_stroke()
+  }
 }
 
 pub fn end_stroke(pointer: Int) {

@@ -69,7 +69,7 @@ fn press(event: PointerEvent, arrow: Crease) {
     game.press_arrow(arrow, :pencil)
   } else if event.touch and not fingers.are_several {
     game.touch_arrow(event.id, arrow)
-    fingers.rest(event)
+    fingers.rest_on_arrow(event)
   }
 }
 

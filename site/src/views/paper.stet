@@ -5,8 +5,9 @@ import ../game
 import ../hints
 import ../rules/faults { Fault }
 import ../rules/fold { Creases }
-import ../rules/grid { Cell, Place, Spot }
+import ../rules/grid { Cell, Place }
 import ../rules/pieces { scraps }
+import ../rules/press { Point, grain }
 import ../rules/sheet { Mark, Sheet }
 import ./words
 
@@ -25,23 +26,30 @@ fn nearest_cell(column: Int, row: Int) -> Cell {
 
 fn cell_id(cell: Cell) -> HtmlName { "cell-{cell.row}-{cell.column}" }
 
-fn drag_over(event: PointerEvent) {
-  column = (event.x / event.width * F64(game.clues.width)).floor().to_int() else return
-  row = (event.y / event.height * F64(game.clues.height)).floor().to_int() else return
-  spot = Spot { column, row }
-  if not event.touch { @pointed = game.sheet.creases.cell_at(spot) }
-  game.extend_stroke(event.id, spot)
+// A press and its moves are both measured here. By a line, the browser may name the other cell.
+fn point_of(event: PointerEvent) -> Point? {
+  Point {
+    x: try (event.x / event.width * F64(game.clues.width * grain)).floor().to_int(),
+    y: try (event.y / event.height * F64(game.clues.height * grain)).floor().to_int(),
+  }
 }
 
-fn press(event: PointerEvent, cell: Cell) {
+fn drag_over(event: PointerEvent) {
+  point = point_of(event) else return
+  if not event.touch { @pointed = game.sheet.creases.cell_at(point.spot()) }
+  game.extend_stroke(event.id, point)
+}
+
+fn press(event: PointerEvent) {
+  landing = point_of(event) else return
   is_other_tool = event.button == 2 or event.shift or event.ctrl
   tool = if is_other_tool { game.tool.other() } else { game.tool }
   if event.touch {
     if fingers.are_several { return }
-    game.begin_touch(event.id, cell, tool)
-    fingers.rest(event)
+    game.begin_touch(event.id, landing, tool)
+    fingers.rest_on_paper(event)
   } else if event.button is 0 | 2 {
-    game.begin_stroke(event.id, cell, tool)
+    game.begin_stroke(event.id, landing, tool)
   }
 }
 
@@ -63,12 +71,11 @@ fn move_focus(event: KeyEvent, from: Cell) {
 pub view Paper() {
   live loose = scraps(game.sheet)
 
-  // The empty `on.pointerdown` makes the paper follow a drag that leaves it.
   <div
     class="paper"
     role="group"
     aria-label="The open sheet"
-    on.pointerdown={}
+    on.pointerdown={press(event)}
     on.pointermove={drag_over(event)}
     on.pointerup={game.end_stroke(event.id)}
     on.pointercancel={game.end_stroke(event.id)}
@@ -131,7 +138,6 @@ view PaperCell(cell: Cell, is_loose: Bool) {
     tabindex={if cell == nearest_cell(@cursor.column, @cursor.row) { 0 } else { -1 }}
     aria-label={words.cell(cell)}
     aria-description={words.mark(@mark)}
-    on.pointerdown={press(event, cell)}
     on.click={if event.click_count == 0 { game.use_tool(cell, game.tool) }}
     on.keydown={move_focus(event, cell)}
     on.focus={@cursor = cell}
