@@ -1,6 +1,7 @@
 // A second press where a dialog has just closed.
+import random
 import test_tabs { BrowserTab, css, open_blank_tab, open_tab, wait }
-import ./playing { after_column, cell, finish, folds, holes }
+import ./playing { after_column, after_row, cell, finish, folds, holes }
 
 with test_tabs
 
@@ -85,4 +86,135 @@ test "a double click outside How to play cuts nothing, but a later click or a fa
   click_at(tab, beneath)
   tab.click(cell(1, 5))
   expect holes(tab) == [(1, 5), (5, 13)]
+}
+
+type Dialog = help | trial | banner
+
+type Way = click | right_click | mouse_drag | tap | hold | finger_drag
+
+fn Way.is_finger(self) -> Bool { self is :tap | :hold | :finger_drag }
+
+// A wide window, where the sheet's right side and Do it lie beside any dialog.
+fn open_wide() -> BrowserTab {
+  tab = open_blank_tab()
+  tab.resize(1600, 900)
+  tab.visit("/?banner=doorway-1")
+  finish(tab)
+  tab.visit("/?banner=plaza-1")
+  for target in [after_column(1), cell(5, 7), "Undo", "Hint"] { tab.click(target) }
+  tab
+}
+
+fn show(tab: BrowserTab, dialog: Dialog) {
+  tab.press_in(
+    match dialog {
+      :help => "How to play"
+      :trial => "Show me"
+      :banner => "See Doorway No. 1"
+    },
+    "space",
+  )
+  wait(1s)
+}
+
+fn press_at(tab: BrowserTab, at: Pixel, way: Way) {
+  (target, x, y) = on_top(tab, at)
+  if way.is_finger() { tab.finger_down(target, x, y) } else { tab.point_at(target, x, y) }
+  match way {
+    :click | :mouse_drag => tab.pointer_down()
+    :right_click => return tab.right_click(target)
+    else => {}
+  }
+
+  if way is :hold | :mouse_drag | :finger_drag { wait(600ms) }
+  if way is :mouse_drag { tab.point_at(target, x - 100.0, y) }
+  if way is :finger_drag { tab.finger_move(target, x - 100.0, y) }
+  if way.is_finger() { tab.finger_up() } else { tab.pointer_up() }
+}
+
+// Closes a dialog by a press that's so far from `second`, in any direction.
+fn close_near(tab: BrowserTab, second: Pixel, distance: F64, way: Way, edit rng: random.Rng) {
+  angle = rng.float() * 6.28
+  first = Pixel { x: second.x + distance * angle.cos(), y: second.y + distance * angle.sin() }
+  if way.is_finger() { tap_at(tab, first) } else { click_at(tab, first) }
+  expect not has_dialog(tab)
+}
+
+fn work(tab: BrowserTab) -> (Text?, Bool, Bool) {
+  (tab.stored(:local, "progress"), tab.is_enabled("Undo"), tab.is_enabled("Redo"))
+}
+
+test "no press within half a second and 30 pixels of one that closed a dialog changes any work" {
+  set_time_limit(3m)
+  dialog = each(Dialog.help, Dialog.trial, Dialog.banner)
+  var rng = random.new(1 + Int(dialog))
+  tab = open_wide()
+  before = work(tab)
+  for target in [cell(5, 13), after_row(4), "Do it"] {
+    second = middle(tab, target)
+    for way in Way.all {
+      show(tab, dialog)
+      close_near(
+        tab,
+        second,
+        if rng.below(2) == 0 { 29.0 } else { 29.0 * rng.float() },
+        way,
+        edit rng,
+      )
+      wait(if rng.below(2) == 0 { 480ms } else { Duration.from_ms(rng.below(480)) })
+      press_at(tab, second, way)
+      expect work(tab) == before
+    }
+  }
+}
+
+test "a press that's any later, or any further off, marks its cell" {
+  set_time_limit(3m)
+  (distance, delay) = each((0.0, 520ms), (31.5, 0ms))
+  var rng = random.new(1)
+  tab = open_wide()
+  second = middle(tab, cell(5, 13))
+  for way in Way.all {
+    show(tab, :help)
+    close_near(tab, second, distance, way, edit rng)
+    wait(delay)
+    press_at(tab, second, way)
+    expect tab.attribute(cell(5, 13), "aria-description") != "whole"
+    tab.press("control+z")
+  }
+}
+
+test "the half second runs from when the closing press lifts, and covers a third press too" {
+  tab = open_wide()
+  beneath = middle(tab, cell(5, 13))
+  show(tab, :help)
+  point_to(tab, beneath)
+  tab.pointer_down()
+  wait(1s)
+  tab.pointer_up()
+  for _ in 0..2 {
+    wait(200ms)
+    click_at(tab, beneath)
+    expect not has_dialog(tab) and holes(tab) == []
+  }
+
+  wait(200ms)
+  click_at(tab, beneath)
+  expect holes(tab) == [(5, 13)]
+}
+
+test "a key works just after a press has closed a dialog, and a press just after a key has" {
+  tab = open_wide()
+  show(tab, :help)
+  beneath = middle(tab, cell(5, 13))
+  for _ in 0..2 { click_at(tab, beneath) }
+  tab.press_in(cell(1, 7), "space")
+  expect holes(tab) == [(1, 7)]
+
+  beneath_help = middle(tab, cell(5, 5))
+  show(tab, :help)
+  click_at(tab, beneath_help)
+  if each(true, false) { tab.press("escape") } else { tab.press_in("Got it", "enter") }
+  click_at(tab, beneath_help)
+  expect holes(tab) == [(1, 7), (5, 5)]
 }
