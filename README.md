@@ -30,6 +30,9 @@ It's written in Stet, whose pages are experimental. It has only been tried in Ch
 - The same holes may come up under two numbers, as in Doorways No. 104 and 169.
 - A browser that's killed may lose its last minute, and two tabs that save within milliseconds may
   lose one change.
+- When a press closes a dialog, another that lands within half a second and 30 pixels of it changes no
+  work, even if it's held or dragged, and even if you meant it. Both count from where and when the
+  dialog was closed.
 - A saved banner that was edited by hand may hang.
 - Unfinished work that can't be read is dropped.
 - The warning that work isn't saved may scroll out of sight.
@@ -59,6 +62,8 @@ The brief left these open, so they were decided here:
   become a step to undo, when it lifts or is interrupted.
 - **A press that stays with one cell marks only that cell and those folded onto it.** It belongs to
   the cell that it lands in, and marks another only once it crosses into it.
+- **Closing a dialog, by one press or two, marks nothing on the sheet beneath.** A second press that's
+  within the limit above presses no button either. Keys always work.
 
 About what the sheet shows:
 
@@ -232,7 +237,7 @@ About your string and your saved work:
 | In site/src | |
 |-|-|
 | rules/ | The puzzle, with no vars or views: folds, sheets, clues, the solver, the setter, reasons, hints, trials, tools, banners, and how unsaved work joins what's saved. Its longer lemmas are in rules/proofs/ |
-| game.stet, hints.stet, trials.stet, saved.stet, keys.stet, fingers.stet | The page's state, and what changes it |
+| game.stet, hints.stet, trials.stet, saved.stet, keys.stet, fingers.stet, dialogs.stet | The page's state, and what changes it |
 | art/ | The colors, and the SVG outlines of the holes and the banners |
 | views/ | The board, the string and the dialogs, each with its styles |
 

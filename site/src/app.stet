@@ -2,6 +2,7 @@ import site
 import widgets/toasts
 import widgets/tooltips
 import ./art/dye { Dye }
+import ./dialogs
 import ./game
 import ./keys
 import ./views/aside { Aside }

@@ -94,7 +94,7 @@ type Way = click | right_click | mouse_drag | tap | hold | finger_drag
 
 fn Way.is_finger(self) -> Bool { self is :tap | :hold | :finger_drag }
 
-// A wide window, where the sheet's right side and Do it lie beside any dialog.
+// A wide window, where the sheet's right side and the end of Do it lie beside any dialog.
 fn open_wide() -> BrowserTab {
   tab = open_blank_tab()
   tab.resize(1600, 900)
@@ -150,8 +150,9 @@ test "no press within half a second and 30 pixels of one that closed a dialog ch
   var rng = random.new(1 + Int(dialog))
   tab = open_wide()
   before = work(tab)
-  for target in [cell(5, 13), after_row(4), "Do it"] {
-    second = middle(tab, target)
+  do_it = middle(tab, "Do it")
+  its_right_end = Pixel { ..do_it, x: do_it.x + 30.0 }
+  for second in [middle(tab, cell(5, 13)), middle(tab, after_row(4)), its_right_end] {
     for way in Way.all {
       show(tab, dialog)
       close_near(
