@@ -69,6 +69,8 @@ About what the sheet shows:
 
 - **Every count stands by the row or column that it counts,** whatever the screen, zoom or text size,
   on a trial's sheet too. Counts and arrows grow with the text only as far as their cells have room.
+- **A high-contrast theme hides nothing on the sheet.** The sheet, its counts and its arrows keep their
+  own colors on a dark ground, in a light theme too, while the rest of the page follows the theme.
 
 About holding a finger down:
 

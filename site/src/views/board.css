@@ -64,13 +64,13 @@
 .count.hinted span { color: var(--night); background: var(--gold) }
 
 /* A handle is an arrowhead that points along the crease that it would make. */
-.handle { padding: 0; background: none; cursor: pointer }
+.handle { --bare: #7566a3; padding: 0; background: none; cursor: pointer }
 
 .handle::before {
   content: "";
   width: min(clamp(0.8rem, var(--cell) * 0.36, 1.25rem), var(--cell) * 0.75);
   aspect-ratio: 1;
-  background: #7566a3;
+  background: var(--bare);
   clip-path: polygon(50% 0, 100% 100%, 50% 76%, 0 100%);
   transition: background 0.15s, scale 0.15s;
 
@@ -91,3 +91,20 @@
 .handle[aria-pressed="true"]::before { background: var(--gold); scale: 1.3 }
 .handle.hinted { border-radius: 2rem; box-shadow: inset 0 0 0 2px var(--cream) }
 .handle.partner { border-radius: 2rem; background: #ffcf6b2e; box-shadow: inset 0 0 0 1.5px var(--gold) }
+
+/* The board is a picture, which a theme's few colors would blank out. So it keeps its own, on its
+   own patch of night, and the faintest of them are made stronger. */
+@media (forced-colors: active) {
+  .board {
+    forced-color-adjust: none;
+    justify-self: center;
+    border-radius: var(--radius);
+    color: var(--cream);
+    background: var(--night);
+    box-shadow: 0 0 0 0.2rem var(--night);
+  }
+
+  .unknown { color: var(--haze) }
+  .count:not(.hinted) .met { box-shadow: inset 0 0 0 1.5px }
+  .handle { --bare: #9486c2; border: 0 }
+}

@@ -85,3 +85,10 @@
 
 .fault.of-columns { inset: -3px auto -3px var(--at); width: calc(var(--cell) + 6px) }
 .fault.of-rows { inset: var(--at) -3px auto -3px; height: calc(var(--cell) + 6px) }
+
+/* The paper keeps its colors with the rest of the board. */
+@media (forced-colors: active) {
+  .paper { box-shadow: none }
+  .cell { border: 0 }
+  .dot { stroke: var(--night); stroke-width: 1 }
+}
