@@ -27,16 +27,40 @@ It's written in Stet, whose pages are experimental. It has only been tried in Ch
 
 ## Limits
 
-- The same holes may come up under two numbers, as in Doorways No. 104 and 169.
-- A browser that's killed may lose its last minute, and two tabs that save within milliseconds may
-  lose one change.
+In the browser:
+
+- The page needs JavaScript and WebAssembly. Without either it's empty, and doesn't say why.
+- A screen reader isn't told which cells a hint means by "the ringed cells", nor which paper is
+  "striped" on your own sheet.
+- Counts are no larger than their cells have room for, however large the text is set. A pinch zooms in.
+
+In play:
+
 - When a press closes a dialog, another that lands within half a second and 30 pixels of it changes no
   work, even if it's held or dragged, and even if you meant it. Both count from where and when the
   dialog was closed.
+- The move that finishes a banner can't be undone, even if it's a hold. So a slow pinch can finish one.
+- A second finger, even a stray one, takes back a hold and all of its drag. Redo doesn't bring them back.
+- Only a finger holds. A pen that's held down acts as a mouse does.
+- Ctrl and a click cross out an arrow, but fold it if Ctrl is let go before the button is.
+- Start over doesn't ask first, and can't be undone once you've left the puzzle or reloaded.
+
+Among the puzzles:
+
+- A link to no puzzle, such as `?banner=patio-0`, opens another without saying so. That's the last one
+  that you played, or else Doorway No. 1.
+- A size's button opens its first puzzle that isn't on the string. Your work on others is saved, but
+  nothing lists them, and the browser's Back doesn't return to them.
+- The same holes may come up under two numbers, as in Doorways No. 104 and 169.
+
+In what's saved:
+
+- A browser that's killed may lose its last minute, and two tabs that save within milliseconds may
+  lose one change. Either can be a whole banner, and there's no warning.
 - A saved banner that was edited by hand may hang.
-- Unfinished work that can't be read is dropped.
-- The warning that work isn't saved may scroll out of sight.
-- Another tab's save of the same puzzle wins over a drag that's under way.
+- Unfinished work that can't be read is dropped, without saying so.
+- The warning that work isn't saved may scroll out of sight, as on a phone that's held sideways.
+- Another tab's save of the same puzzle wins over a hold or a drag that's under way, without saying so.
 
 ## The rules
 
@@ -142,7 +166,7 @@ About the puzzle:
 - **Once the creases are right, no cell has to be guessed,** in whatever order you make right marks
   (puzzle.stet, solver.stet).
 
-About your moves (attempt.stet, fold.stet, tool.stet):
+About your moves (attempt.stet, fold.stet, tool.stet, press.stet):
 
 - **You can always reach any folding that the clues allow,** by pressing the arrows of its missing
   creases. An arrow makes or smooths out its own crease, and only removes another that can't stay
@@ -156,6 +180,11 @@ About your moves (attempt.stet, fold.stet, tool.stet):
   arrow makes or takes away its cross, and smooths out its crease. A hold changes nothing else, never
   folds, and never leaves its cell as a tap would. Telling a hold from a tap or a drag is only tested,
   as is taking back the mark that showed when the finger landed.
+- **A press belongs to the cell that it lands in, or to the nearest if it misses the sheet.** It passes
+  over no other cell until it has left that one. A press on the sheet leaves just when it goes outside
+  its cell. A near miss doesn't leave by going into its cell, or by wobbling off the sheet within half
+  a cell of where it landed, but does by entering another. Measuring where the pointer is, which cells
+  a drag passes over once it has left, and the room beside an arrow are only tested.
 
 About what the page tells you:
 
@@ -222,6 +251,12 @@ About your string and your saved work:
 - That a hold saves just what a right-click does, that one Undo takes it back, and that a quick tap or
   drag saves what the left button does. A phone and a laptop make the same random moves. Chromium's
   fingers bring up no menu and select no text, so that a hold keeps those away is untested.
+- That a press by a line marks one cell, and that a second press after a dialog closes changes no work.
+  Both are tried with a mouse and a finger, at drawn places.
+- That counts are in line, readable and clear of each other, on screens from 260 to 1920 pixels wide
+  with fonts of 14 to 32, and that forced colors hide nothing. Stet's tests can't set a font or force
+  colors, so the scripts in test/ do, by `stet test --scripts`. They need `python3` and `chromium`.
+  Phones and themes are emulated, and a zoomed page is tried as a narrower one.
 - Everything on the page: what it draws and says, that it has an arrow for every crease, which fault
   it names first, the colors, stripes and shapes that it gives to the rules' answers, dragging, the
   keyboard, undo, links, downloads and where the warning lies. The animations, and that a pinch
@@ -238,7 +273,7 @@ About your string and your saved work:
 
 | In site/src | |
 |-|-|
-| rules/ | The puzzle, with no vars or views: folds, sheets, clues, the solver, the setter, reasons, hints, trials, tools, banners, and how unsaved work joins what's saved. Its longer lemmas are in rules/proofs/ |
+| rules/ | The puzzle, with no vars or views: folds, sheets, clues, the solver, the setter, reasons, hints, trials, tools, presses, banners, and how unsaved work joins what's saved. Its longer lemmas are in rules/proofs/ |
 | game.stet, hints.stet, trials.stet, saved.stet, keys.stet, fingers.stet, dialogs.stet | The page's state, and what changes it |
 | art/ | The colors, and the SVG outlines of the holes and the banners |
 | views/ | The board, the string and the dialogs, each with its styles |

@@ -1,5 +1,8 @@
 # Reviews
 
+Bugs 1 to 6 below have since been fixed. The owner let the other points stand, and they're among
+README.md's limits.
+
 ## 2027-01-09, after "Hold a finger down for the other tool"
 
 The built page was played in Chromium, in real time. No real phone was tried. "A phone" below is a
