@@ -1,6 +1,6 @@
 import random
-import test_tabs { css, open_blank_tab, open_tab, role, wait }
-import ./playing { all_but_finish, cell, picture }
+import test_tabs { css, open_tab, role, wait }
+import ./playing { after_column, all_but_finish, cell, has_dialog, open_touch_screen, picture }
 
 with test_tabs
 
@@ -21,7 +21,7 @@ test "the first sheet is blank, with its counts beside it" {
 
 test "a snip through a flap makes two holes, and a second click mends both" {
   tab = open_tab("/")
-  tab.click("Crease between columns 2 and 3")
+  tab.click(after_column(2))
   tab.click(cell(3, 1))
   tab.click(cell(1, 7))
   expect picture(tab) == ["......O", ".......", "O..O...", ".......", "......."]
@@ -33,9 +33,9 @@ test "a snip through a flap makes two holes, and a second click mends both" {
 
 test "a crease that lays one count on another shows both as broken" {
   tab = open_tab("/")
-  tab.click("Crease between columns 6 and 7")
+  tab.click(after_column(6))
   expect tab.texts(css(".broken")) == ["0", "3"]
-  tab.click("Crease between columns 2 and 3")
+  tab.click(after_column(2))
   expect tab.count(css(".broken")) == 0 and tab.count(css(".crease")) == 1
 }
 
@@ -75,7 +75,7 @@ test "a fast drag cuts every blank cell on its way, spares a kept one, and is on
 
 test "a drag across a crease doesn't mend the holes that it has just made" {
   tab = open_tab("/")
-  tab.click("Crease between columns 2 and 3")
+  tab.click(after_column(2))
   tab.drag(cell(2, 1), cell(2, 4))
   expect picture(tab)[1] == "OOOO..."
 }
@@ -142,9 +142,7 @@ test "an undo in the middle of a drag ends the drag" {
 }
 
 test "a tap cuts once, and a canceled touch stops cutting" {
-  tab = open_blank_tab()
-  tab.add_touch_screen()
-  tab.visit("/")
+  tab = open_touch_screen("doorway-1", 1280, 800)
   tab.tap(cell(1, 7))
   tab.finger_down(cell(1, 1), 9.0, 9.0)
   tab.finger_move(cell(1, 2), 9.0, 9.0)
@@ -165,9 +163,7 @@ test "a drag stops at the snip that finishes the banner" {
 }
 
 test "two fingers on the sheet cut nothing, under them or between them" {
-  tab = open_blank_tab()
-  tab.add_touch_screen()
-  tab.visit("/")
+  tab = open_touch_screen("doorway-1", 1280, 800)
   tab.finger_down(cell(1, 1), 9.0, 9.0)
   tab.finger_down(cell(1, 7), 9.0, 9.0, finger: 2)
   tab.finger_move(cell(1, 1), 12.0, 9.0)
@@ -194,7 +190,7 @@ test "the keyboard also goes left, takes the scissors back, undoes and redoes" {
 test "starting over clears the creases and the cuts, and can be undone" {
   tab = open_tab("/")
   expect tab.is_disabled("Start over") and tab.is_disabled("Undo")
-  tab.click("Crease between columns 2 and 3")
+  tab.click(after_column(2))
   tab.click(cell(3, 1))
   tab.click("Start over")
   expect picture(tab)[2] == "......." and tab.count(css(".crease")) == 0
@@ -219,7 +215,7 @@ test "the help opens and closes, and its keys don't reach the sheet" {
   tab.press("h")
   expect tab.count(css("dialog .leaf")) == 4 and tab.count(css(".hinted")) == 0
   tab.click("Got it")
-  expect tab.count(css("dialog")) == 0
+  expect not has_dialog(tab)
 }
 
 test "the help explains crosses, trials and holding" {

@@ -1,7 +1,8 @@
 // Crossing out arrows.
 import test_tabs { css, open_blank_tab, open_tab }
 import ./playing {
-  after_column, after_row, cell, crosses, finish, folds, holes, is_hung, is_solved, picture, warns,
+  after_column, after_row, cell, crosses, finish, folds, holes, is_hung, is_solved,
+  open_touch_screen, picture, warns,
 }
 
 with test_tabs
@@ -22,9 +23,7 @@ test "a cross smooths out its crease, and the scissors fold there again, each in
 
 test "crosses from a tap and a key are work, to share, save, start over and warn of" {
   set_time_limit(120s)
-  tab = open_blank_tab()
-  tab.add_touch_screen()
-  tab.visit("/?banner=patio-3")
+  tab = open_touch_screen("patio-3", 1280, 800)
   other = open_tab("/?banner=patio-3")
   for target in ["Keep", after_column(1)] { tab.tap(target) }
   tab.press_in(after_row(6), "space")

@@ -1,7 +1,9 @@
 // A second press where a dialog has just closed.
 import random
 import test_tabs { BrowserTab, css, open_blank_tab, open_tab, wait }
-import ./playing { after_column, after_row, cell, finish, folds, holes }
+import ./playing {
+  after_column, after_row, cell, finish, folds, has_dialog, holes, open_touch_screen, saved_texts,
+}
 
 with test_tabs
 
@@ -12,8 +14,6 @@ fn middle(tab: BrowserTab, target: Str) -> Pixel {
   box = tab.bounding_box(target)
   Pixel { x: box.x + box.width / 2.0, y: box.y + box.height / 2.0 }
 }
-
-fn has_dialog(tab: BrowserTab) -> Bool { tab.count(css("dialog")) > 0 }
 
 // A step has to name what it lands on. A dialog has its backdrop, which covers all else.
 fn on_top(tab: BrowserTab, at: Pixel) -> (Text, F64, F64) {
@@ -41,11 +41,8 @@ fn click_at(tab: BrowserTab, at: Pixel) {
 
 test "a double tap on Cut another leaves the next puzzle blank" {
   set_time_limit(120s)
-  tab = open_blank_tab()
-  tab.add_touch_screen()
   (width, height) = each((375, 667), (360, 640), (844, 390))
-  tab.resize(width, height)
-  tab.visit("/?banner=doorway-1")
+  tab = open_touch_screen("doorway-1", width, height)
   finish(tab)
   wait(1s)
   tab.hover("Cut another")
@@ -140,8 +137,8 @@ fn close_near(tab: BrowserTab, second: Pixel, distance: F64, way: Way, edit rng:
   expect not has_dialog(tab)
 }
 
-fn work(tab: BrowserTab) -> (Text?, Bool, Bool) {
-  (tab.stored(:local, "progress"), tab.is_enabled("Undo"), tab.is_enabled("Redo"))
+fn saved_and_history(tab: BrowserTab) -> ((Text?, Text?), Bool, Bool) {
+  (saved_texts(tab), tab.is_enabled("Undo"), tab.is_enabled("Redo"))
 }
 
 test "no press within half a second and 30 pixels of one that closed a dialog changes any work" {
@@ -149,7 +146,7 @@ test "no press within half a second and 30 pixels of one that closed a dialog ch
   dialog = each(Dialog.help, Dialog.trial, Dialog.banner)
   var rng = random.new(1 + Int(dialog))
   tab = open_wide()
-  before = work(tab)
+  before = saved_and_history(tab)
   do_it = middle(tab, "Do it")
   its_right_end = Pixel { ..do_it, x: do_it.x + 30.0 }
   for second in [middle(tab, cell(5, 13)), middle(tab, after_row(4)), its_right_end] {
@@ -164,7 +161,7 @@ test "no press within half a second and 30 pixels of one that closed a dialog ch
       )
       wait(if rng.below(2) == 0 { 480ms } else { Duration.from_ms(rng.below(480)) })
       press_at(tab, second, way)
-      expect work(tab) == before
+      expect saved_and_history(tab) == before
     }
   }
 }

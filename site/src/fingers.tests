@@ -1,7 +1,7 @@
 import random
 import test_tabs { BrowserTab, css, open_tab }
 import ./playing {
-  all_but_finish, after_column, cell, crosses, holes, is_solved, open_phone, picture,
+  after_column, all_but_finish, cell, crosses, holes, is_solved, open_phone, picture,
 }
 
 with test_tabs
@@ -146,7 +146,7 @@ test "a finger's marks outlast whatever interrupts its drag" {
 fn somewhere(edit rng: random.Rng) -> Text {
   match rng.below(9) {
     0 => below_sheet()
-    1 => "Crease between columns 2 and 3"
+    1 => after_column(2)
     2 => "Start over"
     else => cell(1 + rng.below(5), 1 + rng.below(7))
   }

@@ -1,7 +1,5 @@
 import test_tabs { BrowserTab, css, open_tab }
-import ./playing {
-  after_column, after_row, arrows, cell, crosses, folds, is_solved, message, picture, play,
-}
+import ./playing { after_column, after_row, arrows, cell, crosses, folds, message, picture, play }
 
 with test_tabs
 
@@ -12,7 +10,7 @@ test "a hint explains a step first, and only takes it when it's asked again" {
   expect message(tab)
     == "There's a crease between columns 2 and 3. "
       + "The arrows that aren't crossed out allow no folding without it."
-  expect tab.attribute(css(".handle.hinted"), "aria-label") == "Crease between columns 2 and 3"
+  expect tab.attribute(css(".handle.hinted"), "aria-label") == after_column(2)
   expect tab.count(css(".crease")) == 0
   tab.click("Do it")
   tab.press("h")
@@ -27,11 +25,11 @@ test "a hint explains a step first, and only takes it when it's asked again" {
 
 test "a hint points out a wrong crease, and then a wrong snip" {
   tab = open_tab("/")
-  tab.click("Crease between columns 5 and 6")
+  tab.click(after_column(5))
   tab.click(cell(1, 1))
   tab.click("Hint")
   expect message(tab).starts_with("There's no crease between columns 5 and 6.")
-  tab.click("Crease between columns 2 and 3")
+  tab.click(after_column(2))
   tab.click("Hint")
   expect message(tab) == "The ringed cell (row 1, column 1) is marked wrongly, so take that back."
   tab.click("Do it")
@@ -40,8 +38,8 @@ test "a hint points out a wrong crease, and then a wrong snip" {
 
 test "a hint only argues from odds and evens when nothing plainer will do" {
   tab = open_tab("/?banner=patio-1")
-  tab.click("Crease between columns 4 and 5")
-  tab.click("Crease between rows 3 and 4")
+  tab.click(after_column(4))
+  tab.click(after_row(3))
 
   // Column 1 is even, so its last cell is whole. But row 2 has room for no pair at all.
   tab.click("Hint")

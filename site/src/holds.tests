@@ -2,8 +2,8 @@
 import random
 import test_tabs { BrowserTab, css, open_tab, wait }
 import ./playing {
-  after_column, after_row, all_but_finish, cell, crosses, folds, holes, is_hung, is_solved,
-  open_phone, picture,
+  after_column, after_row, all_but_finish, cell, crosses, folds, has_dialog, holes, is_hung,
+  is_solved, open_phone, picture, saved_texts,
 }
 
 with test_tabs
@@ -190,10 +190,10 @@ test "a hold on the last cell to cut finishes nothing, and one on a finished ban
   expect is_solved(tab) and is_hung(tab, "Doorway No. 1")
   wait(1s)
   tab.tap("Close")
-  finished = (picture(tab), tab.stored(:local, "banners"), tab.stored(:local, "progress"))
+  finished = (picture(tab), saved_texts(tab))
   for target in [cell(2, 1), after_column(2)] { hold(tab, target) }
-  expect (picture(tab), tab.stored(:local, "banners"), tab.stored(:local, "progress")) == finished
-  expect is_solved(tab) and tab.count(css("dialog")) == 0
+  expect (picture(tab), saved_texts(tab)) == finished
+  expect is_solved(tab) and not has_dialog(tab)
 }
 
 test "a hold that cuts the last cell finishes the banner, and lifting presses nothing over it" {
@@ -207,7 +207,7 @@ test "a hold that cuts the last cell finishes the banner, and lifting presses no
   wait(2s)
   expect tab.bounding_box("Save as SVG").overlaps(held)
   tab.finger_up()
-  expect tab.count(css("dialog")) == 1 and tab.downloads().is_empty()
+  expect has_dialog(tab) and tab.downloads().is_empty()
   tab.tap("Save as SVG")
   expect tab.downloads().size == 1
 }
@@ -252,8 +252,8 @@ test "a finger holds nothing on a sheet that has changed under it" {
   expect tab.count(css(".cell.kept, .crossed, .crease")) == 0
 }
 
-fn work(tab: BrowserTab) -> (Text?, Text?, List<Text>) {
-  (tab.stored(:local, "progress"), tab.stored(:local, "banners"), tab.texts(css(".table")))
+fn saved_and_shown(tab: BrowserTab) -> ((Text?, Text?), List<Text>) {
+  (saved_texts(tab), tab.texts(css(".table")))
 }
 
 // Makes one move with a finger and with the mouse, and returns whether it was a hold.
@@ -293,14 +293,14 @@ test "a hold saves just what a right-click does, and a quick tap or drag what th
   for _ in 0..30 {
     key = if rng.below(2) == 0 { "c" } else { "k" }
     for tab in [phone, laptop] { tab.press(key) }
-    before = work(phone)
+    before = saved_and_shown(phone)
     is_hold = move_on_both(phone, laptop, edit rng)
-    expect work(phone) == work(laptop)
+    expect saved_and_shown(phone) == saved_and_shown(laptop)
     if is_solved(phone) {
       for tab in [phone, laptop] { tab.press_in("Cut it again", "space") }
     } else if is_hold {
       phone.press("control+z")
-      expect work(phone) == before
+      expect saved_and_shown(phone) == before
       phone.press("control+shift+z")
     }
   }

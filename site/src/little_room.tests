@@ -1,7 +1,7 @@
 // A browser that has room for a sheet, but not for its banner. This needs Chromium's real quota.
 import random
 import test_tabs { BrowserTab, css, open_blank_tab, open_tab }
-import ./playing { finish, holes, is_hung, is_solved, picture, play, snip, warns }
+import ./playing { copy_unheard, finish, holes, is_hung, is_solved, picture, play, snip, warns }
 
 with test_tabs
 
@@ -108,10 +108,7 @@ fn banners(tab: BrowserTab) -> List<Text> {
 
 // Shows what a reload would, in another browser, so that looking saves nothing in this one.
 fn reload_in(mirror: BrowserTab, tab: BrowserTab) {
-  for key in ["progress", "banners"] {
-    mirror.store(:local, key, tab.stored(:local, key), is_heard: false)
-  }
-
+  copy_unheard(tab, mirror)
   mirror.visit(tab.address())
 }
 

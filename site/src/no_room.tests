@@ -1,6 +1,6 @@
 // What happens to work that the browser has no room to save.
 import test_tabs { css, open_tab }
-import ./playing { holes, is_hung, is_solved, play, snip, warns }
+import ./playing { copy_unheard, holes, is_hung, is_solved, play, snip, warns }
 
 with test_tabs
 
@@ -74,10 +74,7 @@ test "a tab that missed another's saves still puts its own beside them" {
   first.set_storage_full(false)
   other = open_tab("/?banner=doorway-2", browser: "other")
   play(other, :solve)
-  for key in ["progress", "banners"] {
-    first.store(:local, key, other.stored(:local, key), is_heard: false)
-  }
-
+  copy_unheard(other, first)
   snip(first, 1, 2)
   expect is_solved(first)
   first.reload()

@@ -1,10 +1,12 @@
 // Steps and questions that the page tests share.
 import test_tabs { BrowserTab, css, open_blank_tab, role }
 
-pub fn open_phone(slug: Str) -> BrowserTab {
+pub fn open_phone(slug: Str) -> BrowserTab { open_touch_screen(slug, 390, 844) }
+
+pub fn open_touch_screen(slug: Str, width: Int, height: Int) -> BrowserTab {
   tab = open_blank_tab()
   tab.add_touch_screen()
-  tab.resize(390, 844)
+  tab.resize(width, height)
   tab.visit("/?banner={slug}")
   tab
 }
@@ -52,7 +54,7 @@ pub fn message(tab: BrowserTab) -> Text { tab.texts(css(".message")).join("") }
 
 // Makes every snip of Doorway No. 1 but the one at row 1, column 7.
 pub fn all_but_finish(tab: BrowserTab) {
-  tab.click("Crease between columns 2 and 3")
+  tab.click(after_column(2))
   for (row, column) in [(2, 1), (2, 2), (3, 1), (4, 7), (5, 1), (5, 2), (5, 5), (5, 7)] {
     tab.click(cell(row, column))
   }
@@ -108,3 +110,20 @@ pub fn is_hung(tab: BrowserTab, title: Str) -> Bool {
 }
 
 pub fn warns(tab: BrowserTab) -> Bool { tab.count(role(:alert)) > 0 }
+
+pub fn has_dialog(tab: BrowserTab) -> Bool {
+  expect tab.count(css("dialog")) <= 1
+  tab.count(css("dialog")) == 1
+}
+
+// The sheets and the banners, as the browser has them.
+pub fn saved_texts(tab: BrowserTab) -> (Text?, Text?) {
+  (tab.stored(:local, "progress"), tab.stored(:local, "banners"))
+}
+
+// Gives one browser what another has saved, as if its tab had been frozen and couldn't hear.
+pub fn copy_unheard(from: BrowserTab, to: BrowserTab) {
+  for key in ["progress", "banners"] {
+    to.store(:local, key, from.stored(:local, key), is_heard: false)
+  }
+}

@@ -1,13 +1,15 @@
 import random
 import test_tabs { BrowserTab, css, open_blank_tab, open_tab, wait }
-import ./playing { Play, Plays, all_but_finish, cell, finish, picture, play }
+import ./playing {
+  Play, Plays, after_column, all_but_finish, cell, copy_unheard, finish, has_dialog, picture, play,
+}
 
 with test_tabs
 
 test "each puzzle keeps its own work, through a change of puzzle and a reload" {
   tab = open_tab("/")
   expect tab.is_disabled("Previous puzzle")
-  tab.click("Crease between columns 2 and 3")
+  tab.click(after_column(2))
   tab.click(cell(3, 1))
   tab.click("Next puzzle")
   expect picture(tab)[2] == "......." and tab.is_disabled("Undo")
@@ -57,7 +59,7 @@ test "saved work for a sheet of another size is ignored" {
 
 test "saved work with a mark off the sheet, or a crease too many, is ignored" {
   tab = open_tab("/")
-  tab.click("Crease between columns 2 and 3")
+  tab.click(after_column(2))
   tab.click(cell(1, 7))
   text = tab.stored(:local, "progress") else ""
   (sound, damaged) = each((`"column":6`, `"column":7`), (`"near":2,"far":0`, `"near":2,"far":1`))
@@ -118,7 +120,7 @@ test "finishing a banner, and cutting it again, both reach the other tab and out
   expect picture(second) == picture(first) and second.is_visible("Next banner")
   second.click("Cut it again")
   wait(2s)
-  expect picture(first)[1] == "......." and first.count(css("dialog")) == 0
+  expect picture(first)[1] == "......." and not has_dialog(first)
   second.reload()
   expect picture(second)[1] == "......." and second.count(css(".hung")) == 1
 }
@@ -141,7 +143,7 @@ test "work on another puzzle doesn't hold up a banner's showing" {
   finish(first)
   second.click(cell(1, 3))
   wait(1s)
-  expect first.count(css("dialog")) == 1 and second.count(css("dialog")) == 0
+  expect has_dialog(first) and not has_dialog(second)
 }
 
 // Makes a snip at row 1, column 7 as another tab would, while this one is frozen and can't hear it.
@@ -176,8 +178,8 @@ fn make_move(tab: BrowserTab, move: Move) {
   match move {
     :snip => tab.click(cell(1, 7))
     :dot => tab.right_click(cell(1, 1))
-    :crease => tab.click("Crease between columns 2 and 3")
-    :cross => tab.right_click("Crease between columns 2 and 3")
+    :crease => tab.click(after_column(2))
+    :cross => tab.right_click(after_column(2))
     :undo => tab.press("control+z")
     :redo => tab.press("control+shift+z")
     :start_over => if tab.is_enabled("Start over") { tab.click("Start over") }
@@ -201,12 +203,6 @@ test "whatever is done in two tabs on one puzzle, they show the same sheet" {
   for _ in 0..60 {
     make_move(tabs[rng.below(2)], Move.all[rng.below(Move.all.size)])
     expect board(tabs[0]) == board(tabs[1])
-  }
-}
-
-fn copy_unheard(from: BrowserTab, to: BrowserTab) {
-  for key in ["progress", "banners"] {
-    to.store(:local, key, from.stored(:local, key), is_heard: false)
   }
 }
 

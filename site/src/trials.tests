@@ -1,6 +1,9 @@
 import random
 import test_tabs { BrowserTab, css, open_blank_tab, open_tab, wait }
-import ./playing { after_column, after_row, cell, crosses, folds, holes, message, open_phone, snip }
+import ./playing {
+  after_column, after_row, cell, crosses, folds, has_dialog, holes, message, open_phone,
+  open_touch_screen, snip,
+}
 
 with test_tabs
 
@@ -26,8 +29,6 @@ fn telling(tab: BrowserTab) -> Text { tab.texts(css(".telling")).join("") }
 
 fn spare(tab: BrowserTab, part: Str) -> Int { tab.count(css("dialog {part}")) }
 
-fn is_open(tab: BrowserTab) -> Bool { tab.count(css("dialog")) == 1 }
-
 test "a trial goes through each folding that's left, and leaves the sheet and the hint alone" {
   tab = open_trial()
   for number, far in [10, 12] {
@@ -45,7 +46,7 @@ test "a trial goes through each folding that's left, and leaves the sheet and th
   tab.click("Next step")
   for key in ["h", "control+z"] { tab.press(key) }
   tab.click("Close")
-  expect not is_open(tab) and tab.is_focused("Show me")
+  expect not has_dialog(tab) and tab.is_focused("Show me")
   expect folds(tab) == [after_column(1)] and holes(tab) == [(5, 7)] and message(tab) == hint_words
 
   for key in ["k", "space", "h"] { tab.press_in(after_column(12), key) }
@@ -111,11 +112,11 @@ test "a trial closes if another tab changes this sheet, and doesn't come back wi
   tab = open_trial()
   snip(open_tab("/?banner=plaza-2"), 1, 1)
   other = open_tab("/?banner=plaza-1")
-  expect is_open(tab)
+  expect has_dialog(tab)
   snip(other, 9, 9)
-  expect not is_open(tab) and holes(tab) == [(5, 7), (9, 9)]
+  expect not has_dialog(tab) and holes(tab) == [(5, 7), (9, 9)]
   other.press("control+z")
-  expect not is_open(tab) and holes(tab) == [(5, 7)]
+  expect not has_dialog(tab) and holes(tab) == [(5, 7)]
   tab.press("h")
   expect crosses(tab) == [after_column(1)]
 }
@@ -132,7 +133,7 @@ test "whatever is pressed in a trial, the work, what's saved, Undo and Redo stay
   for target in [cell(5, 7), cell(9, 9), "Undo", "Hint"] { tab.click(target) }
   before = tab.stored(:local, "progress")
   for _ in 0..60 {
-    if not is_open(tab) { tab.click("Show me") }
+    if not has_dialog(tab) { tab.click("Show me") }
     match rng.below(8) {
       0 => tab.click(css("dialog .cell[aria-label^='{cell(1 + rng.below(9), 7)}:']"))
       1 => tab.right_click(css("dialog .paper"))
@@ -142,7 +143,7 @@ test "whatever is pressed in a trial, the work, what's saved, Undo and Redo stay
     expect tab.stored(:local, "progress") == before and message(tab) == hint_words
   }
 
-  if is_open(tab) { tab.press("escape") }
+  if has_dialog(tab) { tab.press("escape") }
   tab.click("Redo")
   expect holes(tab) == [(5, 7), (9, 9)] and tab.is_disabled("Redo")
   for _ in 0..3 { tab.click("Undo") }
@@ -150,10 +151,7 @@ test "whatever is pressed in a trial, the work, what's saved, Undo and Redo stay
 }
 
 test "a tap outside a trial closes it, and doesn't reach the button that's under the finger" {
-  tab = open_blank_tab()
-  tab.add_touch_screen()
-  tab.resize(1366, 700)
-  tab.visit("/?banner=plaza-1")
+  tab = open_touch_screen("plaza-1", 1366, 700)
   ask_for_trial(tab)
   (page, under) = (
     tab.bounding_box(css("dialog")),
@@ -162,7 +160,7 @@ test "a tap outside a trial closes it, and doesn't reach the button that's under
   expect not under.overlaps(page)
   tab.finger_down(css("dialog"), under.x - page.x + 9.0, under.y - page.y + 9.0)
   tab.finger_up()
-  expect not is_open(tab) and holes(tab) == [(5, 7)] and message(tab) == hint_words
+  expect not has_dialog(tab) and holes(tab) == [(5, 7)] and message(tab) == hint_words
 }
 
 test "a hold on a trial's spare sheet does nothing" {
@@ -172,7 +170,7 @@ test "a hold on a trial's spare sheet does nothing" {
   tab.finger_down(css("dialog .cell:first-child"), 9.0, 9.0)
   wait(1s)
   tab.finger_up()
-  expect (tab.screen(), tab.stored(:local, "progress")) == before and is_open(tab)
+  expect (tab.screen(), tab.stored(:local, "progress")) == before and has_dialog(tab)
   expect tab.count(css("dialog .cell.cut, dialog .cell.kept")) == 0
 }
 

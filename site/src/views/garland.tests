@@ -1,10 +1,10 @@
 import test_tabs { BrowserTab, css, open_blank_tab, open_tab }
-import ../playing { all_but_finish, cell, finish, picture }
+import ../playing { after_column, all_but_finish, cell, finish, picture }
 
 with test_tabs
 
 fn finish_second(tab: BrowserTab) {
-  tab.click("Crease between columns 3 and 4")
+  tab.click(after_column(3))
   for (row, column) in [(1, 3), (2, 1), (2, 7), (3, 3), (4, 1), (4, 2), (4, 3)] {
     tab.click(cell(row, column))
   }
@@ -44,7 +44,7 @@ test "a finished sheet can't be spoiled, and cutting it again doesn't hang it tw
   tab = open_tab("/")
   finish(tab)
   tab.click(cell(1, 1))
-  tab.click("Crease between columns 5 and 6")
+  tab.click(after_column(5))
   tab.press("control+z")
   expect picture(tab) == ["......O", "OOOO...", "O..O...", "......O", "OOOOO.O"]
   tab.click("Cut it again")

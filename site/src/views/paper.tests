@@ -1,14 +1,14 @@
 import test_tabs { BrowserTab, css, open_tab }
+import ../playing { after_column, after_row, cell }
 import ../art/motif { Motif }
-import ../playing { cell }
 
 with test_tabs
 
 // The first four columns are doubled, and so are the first four rows.
 fn open_folded() -> BrowserTab {
   tab = open_tab("/?banner=street-1")
-  tab.click("Crease between columns 2 and 3")
-  tab.click("Crease between rows 2 and 3")
+  tab.click(after_column(2))
+  tab.click(after_row(2))
   tab
 }
 
@@ -41,15 +41,15 @@ test "each crease is drawn on the line that its handle names" {
   corner = tab.bounding_box(cell(3, 3))
   expect (tab.bounding_box(css(".crease.of-columns")).x - corner.x).abs() < 3.0
   expect (tab.bounding_box(css(".crease.of-rows")).y - corner.y).abs() < 3.0
-  handle = tab.bounding_box("Crease between columns 2 and 3")
+  handle = tab.bounding_box(after_column(2))
   expect (handle.x + handle.width / 2.0 - corner.x).abs() < 1.0
 }
 
 test "there's an arrow for every line of the largest sheet, and each makes its own crease" {
   tab = open_tab("/?banner=plaza-1")
-  (lines, length) = each(("columns", 13), ("rows", 9))
+  (is_column, length) = each((true, 13), (false, 9))
   for after in 1..length {
-    arrow = "Crease between {lines} {after} and {after + 1}"
+    arrow = if is_column { after_column(after) } else { after_row(after) }
     tab.click(arrow)
     expect tab.attribute(css(".handle[aria-pressed=true]"), "aria-label") == arrow
     tab.click(arrow)

@@ -1,17 +1,17 @@
 import test_tabs { css, open_tab, wait }
-import ../playing { finish, play }
+import ../playing { finish, has_dialog, play }
 
 with test_tabs
 
 test "a banner is shown a moment after it's finished, and leads on to the next puzzle" {
   tab = open_tab("/")
   finish(tab)
-  expect tab.count(css("dialog")) == 0
+  expect not has_dialog(tab)
   wait(1s)
   expect tab.texts(css("dialog p")) == ["1 crease and 9 snips made 14 holes."]
   tab.click("Cut another")
   wait(2s)
-  expect tab.count(css("dialog")) == 0 and tab.texts(css("h2")) == ["Doorway No. 2"]
+  expect not has_dialog(tab) and tab.texts(css("h2")) == ["Doorway No. 2"]
 }
 
 test "the last puzzle of a size leads round to the first" {
@@ -27,7 +27,7 @@ test "someone who has already moved on isn't interrupted" {
   finish(tab)
   tab.click(each("Next banner", "Cut it again"))
   wait(2s)
-  expect tab.count(css("dialog")) == 0
+  expect not has_dialog(tab)
 }
 
 test "a banner on the string can be seen again, saved and shared" {

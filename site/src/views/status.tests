@@ -7,8 +7,8 @@ test "the creases are counted as they're made, and the message asks for the next
   tab = open_tab("/?banner=street-1")
   expect tab.texts(css(".crease-counts li")) == ["0 of 2 creases down", "0 of 1 crease across"]
   expect message(tab).contains("arrow under the sheet")
-  tab.click("Crease between columns 2 and 3")
-  tab.click("Crease between columns 8 and 9")
+  tab.click(after_column(2))
+  tab.click(after_column(8))
   expect tab.texts(css(".crease-counts li")) == ["2 of 2 creases down", "0 of 1 crease across"]
   expect message(tab).contains("arrow beside the sheet")
   expect tab.texts(css(".counts.of-columns .echo")) == ["1", "4", "2", "1", "6"]
@@ -24,9 +24,9 @@ test "with Keep in hand, the message doesn't say that an arrow will fold" {
 
 test "each kind of mistake is named, with its row or column" {
   tab = open_tab("/")
-  tab.click("Crease between columns 1 and 2")
+  tab.click(after_column(1))
   expect message(tab) == "That fold lays column 1 on column 2, but their counts differ."
-  tab.click("Crease between columns 2 and 3")
+  tab.click(after_column(2))
   tab.click(cell(1, 6))
   expect message(tab) == "There are too many holes in column 6."
   tab.click("Undo")
