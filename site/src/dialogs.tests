@@ -4,6 +4,7 @@ import test_tabs { BrowserTab, css, open_blank_tab, open_tab, wait }
 import ./playing {
   after_column, after_row, cell, finish, folds, has_dialog, holes, open_touch_screen, saved_texts,
 }
+import ./pressing { Way, press_through }
 
 with test_tabs
 
@@ -22,21 +23,9 @@ fn on_top(tab: BrowserTab, at: Pixel) -> (Text, F64, F64) {
   (target, at.x - box.x, at.y - box.y)
 }
 
-fn tap_at(tab: BrowserTab, at: Pixel) {
+fn press_at(tab: BrowserTab, at: Pixel, way: Way) {
   (target, x, y) = on_top(tab, at)
-  tab.finger_down(target, x, y)
-  tab.finger_up()
-}
-
-fn point_to(tab: BrowserTab, at: Pixel) {
-  (target, x, y) = on_top(tab, at)
-  tab.point_at(target, x, y)
-}
-
-fn click_at(tab: BrowserTab, at: Pixel) {
-  point_to(tab, at)
-  tab.pointer_down()
-  tab.pointer_up()
+  press_through(tab, way, target, [(x, y)])
 }
 
 test "a double tap on Cut another leaves the next puzzle blank" {
@@ -47,9 +36,9 @@ test "a double tap on Cut another leaves the next puzzle blank" {
   wait(1s)
   tab.hover("Cut another")
   button = middle(tab, "Cut another")
-  tap_at(tab, button)
+  press_at(tab, button, :tap)
   wait(200ms)
-  tap_at(tab, button)
+  press_at(tab, button, :tap)
   expect tab.texts(css("h2")) == ["Doorway No. 2"] and tab.is_disabled("Undo")
   expect tab.is_disabled("Start over")
   tab.reload()
@@ -62,7 +51,7 @@ test "a double click outside a trial cuts nothing, and keeps Redo" {
   beneath = middle(tab, cell(5, 13))
   for target in [after_column(1), cell(5, 7), "Undo", "Hint", "Show me"] { tab.click(target) }
   wait(1s)
-  for _ in 0..2 { click_at(tab, beneath) }
+  for _ in 0..2 { press_at(tab, beneath, :click) }
   expect not has_dialog(tab) and folds(tab) == [after_column(1)] and holes(tab) == []
   tab.click("Redo")
   expect holes(tab) == [(5, 7)]
@@ -73,23 +62,19 @@ test "a double click outside How to play cuts nothing, but a later click or a fa
   beneath = middle(tab, cell(5, 13))
   tab.click("How to play")
   wait(1s)
-  for _ in 0..2 { click_at(tab, beneath) }
+  for _ in 0..2 { press_at(tab, beneath, :click) }
   expect not has_dialog(tab) and holes(tab) == []
   wait(1s)
-  click_at(tab, beneath)
+  press_at(tab, beneath, :click)
   expect holes(tab) == [(5, 13)]
   tab.click("How to play")
   wait(1s)
-  click_at(tab, beneath)
+  press_at(tab, beneath, :click)
   tab.click(cell(1, 5))
   expect holes(tab) == [(1, 5), (5, 13)]
 }
 
 type Dialog = help | trial | banner
-
-type Way = click | right_click | mouse_drag | tap | hold | finger_drag
-
-fn Way.is_finger(self) -> Bool { self is :tap | :hold | :finger_drag }
 
 // A wide window, where the sheet's right side and the end of Do it lie beside any dialog.
 fn open_wide() -> BrowserTab {
@@ -114,26 +99,11 @@ fn show(tab: BrowserTab, dialog: Dialog) {
   wait(1s)
 }
 
-fn press_at(tab: BrowserTab, at: Pixel, way: Way) {
-  (target, x, y) = on_top(tab, at)
-  if way.is_finger() { tab.finger_down(target, x, y) } else { tab.point_at(target, x, y) }
-  match way {
-    :click | :mouse_drag => tab.pointer_down()
-    :right_click => return tab.right_click(target)
-    else => {}
-  }
-
-  if way is :hold | :mouse_drag | :finger_drag { wait(600ms) }
-  if way is :mouse_drag { tab.point_at(target, x - 100.0, y) }
-  if way is :finger_drag { tab.finger_move(target, x - 100.0, y) }
-  if way.is_finger() { tab.finger_up() } else { tab.pointer_up() }
-}
-
 // Closes a dialog by a press that's so far from `second`, in any direction.
 fn close_near(tab: BrowserTab, second: Pixel, distance: F64, way: Way, edit rng: random.Rng) {
   angle = rng.float() * 6.28
   first = Pixel { x: second.x + distance * angle.cos(), y: second.y + distance * angle.sin() }
-  if way.is_finger() { tap_at(tab, first) } else { click_at(tab, first) }
+  press_at(tab, first, if way.is_finger() { :tap } else { :click })
   expect not has_dialog(tab)
 }
 
@@ -186,18 +156,19 @@ test "the half second runs from when the closing press lifts, and covers a third
   tab = open_wide()
   beneath = middle(tab, cell(5, 13))
   show(tab, :help)
-  point_to(tab, beneath)
+  (backdrop, x, y) = on_top(tab, beneath)
+  tab.point_at(backdrop, x, y)
   tab.pointer_down()
   wait(1s)
   tab.pointer_up()
   for _ in 0..2 {
     wait(200ms)
-    click_at(tab, beneath)
+    press_at(tab, beneath, :click)
     expect not has_dialog(tab) and holes(tab) == []
   }
 
   wait(200ms)
-  click_at(tab, beneath)
+  press_at(tab, beneath, :click)
   expect holes(tab) == [(5, 13)]
 }
 
@@ -205,14 +176,14 @@ test "a key works just after a press has closed a dialog, and a press just after
   tab = open_wide()
   show(tab, :help)
   beneath = middle(tab, cell(5, 13))
-  for _ in 0..2 { click_at(tab, beneath) }
+  for _ in 0..2 { press_at(tab, beneath, :click) }
   tab.press_in(cell(1, 7), "space")
   expect holes(tab) == [(1, 7)]
 
   beneath_help = middle(tab, cell(5, 5))
   show(tab, :help)
-  click_at(tab, beneath_help)
+  press_at(tab, beneath_help, :click)
   if each(true, false) { tab.press("escape") } else { tab.press_in("Got it", "enter") }
-  click_at(tab, beneath_help)
+  press_at(tab, beneath_help, :click)
   expect holes(tab) == [(1, 7), (5, 5)]
 }

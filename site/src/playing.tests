@@ -69,23 +69,34 @@ pub type Play = snip | dot | crease | cross | undo | redo | start_over | hint | 
 
 pub type Plays = List<Play> where it.size <= 5
 
-// This plays by the keyboard, which needs no Chromium, so a test can afford to draw many cases.
-pub fn play(tab: BrowserTab, move: Play) {
+// The keyboard needs no Chromium, so a test that plays by it can afford to draw many cases.
+pub fn play(tab: BrowserTab, move: Play, by_mouse: Bool = false) {
   match move {
-    :snip => for key in ["c", "space"] { tab.press_in(cell(1, 7), key) }
-    :dot => for key in ["k", "space"] { tab.press_in(cell(1, 1), key) }
-    :crease => for key in ["c", "space"] { tab.press_in(after_column(2), key) }
-    :cross => for key in ["k", "space"] { tab.press_in(after_column(2), key) }
+    :snip => use_cut(tab, cell(1, 7), by_mouse)
+    :dot => use_keep(tab, cell(1, 1), by_mouse)
+    :crease => use_cut(tab, after_column(2), by_mouse)
+    :cross => use_keep(tab, after_column(2), by_mouse)
     :undo => tab.press("control+z")
     :redo => tab.press("control+shift+z")
-    :start_over => if is_solved(tab) {
-      tab.press_in("Cut it again", "space")
-    } else if tab.is_enabled("Start over") {
-      tab.press_in("Start over", "space")
+    :start_over => {
+      button = if is_solved(tab) { "Cut it again" } else { "Start over" }
+      if tab.is_disabled(button) { return }
+      if by_mouse { tab.click(button) } else { tab.press_in(button, "space") }
     }
     :hint => for _ in 0..2 { tab.press("h") }
     :solve => while not is_solved(tab) { tab.press("h") }
   }
+}
+
+// For the mouse, these two need Cut in hand.
+fn use_cut(tab: BrowserTab, target: Str, by_mouse: Bool) {
+  if by_mouse { return tab.click(target) }
+  for key in ["c", "space"] { tab.press_in(target, key) }
+}
+
+fn use_keep(tab: BrowserTab, target: Str, by_mouse: Bool) {
+  if by_mouse { return tab.right_click(target) }
+  for key in ["k", "space"] { tab.press_in(target, key) }
 }
 
 pub fn is_solved(tab: BrowserTab) -> Bool { tab.count(css(".message.solved")) == 1 }

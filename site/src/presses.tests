@@ -4,6 +4,7 @@ import test_tabs { BrowserTab, css, open_tab, wait }
 import ./playing {
   after_column, all_but_finish, cell, crosses, folds, holes, is_solved, open_phone, picture,
 }
+import ./pressing { Way, press_through }
 
 with test_tabs
 
@@ -60,8 +61,6 @@ test "a hold half a pixel inside a cell dots it alone, though it wobbles toward 
   expect picture(tab)[2] == "..#......" and tab.count(css(".cell.kept, .cell.cut")) == 1
 }
 
-type Way = click | tap | hold
-
 type Side = left | top | right | bottom
 
 // The point that's `depth` inside one side of a cell, and `along` that side.
@@ -75,22 +74,6 @@ fn by_side(tab: BrowserTab, target: Str, side: Side, depth: F64, along: F64) -> 
   }
 
   in_main(tab, target, x, y)
-}
-
-fn press_through(tab: BrowserTab, way: Way, points: [(F64, F64)]) {
-  for step, (x, y) in points {
-    if way is :click {
-      tab.point_at(css("main"), x, y)
-      if step == 0 { tab.pointer_down() }
-    } else if step == 0 {
-      tab.finger_down(css("main"), x, y)
-    } else {
-      tab.finger_move(css("main"), x, y)
-    }
-  }
-
-  if way is :hold { wait(600ms) }
-  if way is :click { tab.pointer_up() } else { tab.finger_up() }
 }
 
 fn expect_only(tab: BrowserTab, way: Way, targets: [Text]) {
@@ -121,11 +104,14 @@ test "a press by any line marks one cell, and the next only once it crosses into
         by_side(tab, own, Side.all[side], inward, between(edit rng, 1.0, size - 1.0))
       })
 
-      press_through(tab, way, points)
+      press_through(tab, way, css("main"), points)
       expect_only(tab, way, if depth == 0.0 { [own, next] } else { [own] })
       tab.press("control+z")
       if depth == 0.5 {
-        press_through(tab, way, [points[0], by_side(tab, own, Side.all[side], -1.0, size / 2.0)])
+        press_through(tab, way, css("main"), [
+          points[0],
+          by_side(tab, own, Side.all[side], -1.0, size / 2.0),
+        ])
         expect tab.count(css(".cell.cut")) == 2 and tab.attribute(next, "aria-description") == "cut"
         tab.press("control+z")
       }
@@ -152,7 +138,7 @@ test "a near miss on any side holds, if it keeps to its cell or close to where i
     wobble = (depth - between(edit rng, 0.0, 15.0), along + between(edit rng, -15.0, 15.0))
     inside = (between(edit rng, 1.0, size - 1.0), along)
     path = [(depth, along), wobble, (depth, along), inside]
-    press_through(tab, :hold, path.map(((x, y)) => by_side(tab, own, side, x, y)))
+    press_through(tab, :hold, css("main"), path.map(((x, y)) => by_side(tab, own, side, x, y)))
     expect_only(tab, :hold, [own])
     tab.press("control+z")
   }

@@ -172,22 +172,6 @@ test "a tab that missed another's snip shows it as soon as it's looked at again"
   expect picture(tab)[0] == "O.....O"
 }
 
-type Move = snip | dot | crease | cross | undo | redo | start_over | hint | reload
-
-fn make_move(tab: BrowserTab, move: Move) {
-  match move {
-    :snip => tab.click(cell(1, 7))
-    :dot => tab.right_click(cell(1, 1))
-    :crease => tab.click(after_column(2))
-    :cross => tab.right_click(after_column(2))
-    :undo => tab.press("control+z")
-    :redo => tab.press("control+shift+z")
-    :start_over => if tab.is_enabled("Start over") { tab.click("Start over") }
-    :hint => for _ in 0..2 { tab.press("h") }
-    :reload => tab.reload()
-  }
-}
-
 fn board(tab: BrowserTab) -> List<Int> {
   [".cell.cut", ".cell.kept", ".crease", ".crossed", ".hung"].map(part => tab.count(css("{part}")))
 }
@@ -200,8 +184,11 @@ test "whatever is done in two tabs on one puzzle, they show the same sheet" {
   all_but_finish(tabs[0])
   tabs[1].click(cell(1, 7))
   tabs[0].click("Cut it again")
+  moves = Play.all.filter(move => move is not :solve)
   for _ in 0..60 {
-    make_move(tabs[rng.below(2)], Move.all[rng.below(Move.all.size)])
+    tab = tabs[rng.below(2)]
+    drawn = moves.get(rng.below(moves.size + 1))
+    if drawn is some(move) { play(tab, move, by_mouse: true) } else { tab.reload() }
     expect board(tabs[0]) == board(tabs[1])
   }
 }
