@@ -6,7 +6,7 @@ fn after(columns: Int) -> Crease { Crease { axis: :columns, after: columns } }
 
 test "a snip stays where it was made while its twin follows the crease" {
   var attempt = Attempt(strip)
-  attempt.mark(cell(0, 0), :cut)
+  attempt.mark(cell(1, 1), :cut)
   attempt.toggle_crease(after(2), strip)
   expect picture_of(attempt.sheet()) == ["O..O..."]
   attempt.toggle_crease(after(3), strip)
@@ -15,8 +15,8 @@ test "a snip stays where it was made while its twin follows the crease" {
 
 test "a kept cell that a crease lays under a snip comes back when the crease goes" {
   var attempt = Attempt(strip)
-  attempt.mark(cell(0, 0), :cut)
-  attempt.mark(cell(3, 0), :kept)
+  attempt.mark(cell(1, 1), :cut)
+  attempt.mark(cell(1, 4), :kept)
   attempt.toggle_crease(after(2), strip)
   expect picture_of(attempt.sheet()) == ["O..O..."]
   attempt.toggle_crease(after(2), strip)
@@ -26,15 +26,15 @@ test "a kept cell that a crease lays under a snip comes back when the crease goe
 test "a snip can be mended from either of its holes" {
   var attempt = Attempt(strip)
   attempt.toggle_crease(after(2), strip)
-  attempt.mark(cell(0, 0), :cut)
-  attempt.mark(cell(3, 0), :blank)
+  attempt.mark(cell(1, 1), :cut)
+  attempt.mark(cell(1, 4), :blank)
   expect picture_of(attempt.sheet()) == ["......."]
 }
 
 test "a cross and a crease take each other's place, and no snip is forgotten" {
   var attempt = Attempt(strip)
   attempt.toggle_crease(after(2), strip)
-  attempt.mark(cell(0, 0), :cut)
+  attempt.mark(cell(1, 1), :cut)
   attempt.toggle_cross(after(2))
   expect picture_of(attempt.sheet()) == ["O......"] and attempt.crosses == [after(2)]
   attempt.toggle_crease(after(2), strip)

@@ -1,5 +1,5 @@
-// A plain model of what's said about creases. It's written from the ticket's words, and must share
-// no code with the rules that it checks.
+// A plain model of what's said about creases. It's written from README.md's rules about hints and
+// trials, and must share no code with the rules that it checks.
 import ./clues { Clues }
 import ./fold { Crease }
 import ./grid { Axis, Place }

@@ -2,7 +2,10 @@ import ./fold { Creases, Fold }
 import ./grid { Cell, Length, Place }
 import ./sheet { Mark, Sheet }
 
-pub fn cell(column: Int, row: Int) -> Cell { Cell { column: Place(column), row: Place(row) } }
+// Rows and columns are counted from 1, as they are on the page and in its tests.
+pub fn cell(row: Int, column: Int) -> Cell {
+  Cell { column: Place(column - 1), row: Place(row - 1) }
+}
 
 // Reads a picture of an open sheet, in which O is a hole, # is kept and a dot is blank. `across`
 // and `down` are the widths of its flaps.
@@ -29,6 +32,8 @@ table symbol(mark: Mark) -> Str {
 
 pub fn picture_of(sheet: Sheet) -> List<Text> {
   List.filled_by(sheet.creases.height(), row => {
-    List.filled_by(sheet.creases.width(), column => symbol(sheet.at(cell(column, row)))).join("")
+    List
+      .filled_by(sheet.creases.width(), column => symbol(sheet.at(cell(row + 1, column + 1))))
+      .join("")
   })
 }

@@ -19,7 +19,8 @@ test "whatever a player has done, following the hints solves the puzzle" (
   var attempt = Attempt(puzzle.clues)
   for move in moves {
     match move {
-      :mark(at, mark) => attempt.mark(cell(at.column % level.width, at.row % level.height), mark)
+      :mark(at, mark) =>
+        attempt.mark(cell(1 + at.row % level.height, 1 + at.column % level.width), mark)
       :crease(axis, after) => attempt.toggle_crease(Crease { axis, after }, puzzle.clues)
       :cross(axis, after) => if puzzle.clues.has_arrow(Crease { axis, after }) {
         attempt.toggle_cross(Crease { axis, after })
@@ -91,5 +92,5 @@ test "the cell that a hint calls walled off is the layer that really is" {
   )
 
   expect hint(sheet, [], puzzle)
-    == :deduce([Deduction { cell: cell(4, 6), mark: :cut, otherwise: :torn }])
+    == :deduce([Deduction { cell: cell(7, 5), mark: :cut, otherwise: :torn }])
 }

@@ -3,7 +3,7 @@ import ./helpers { cell, sheet_of }
 test "paper that meets only at a corner is in two pieces" {
   sheet = sheet_of([".O.", "O..", "..."])
   expect not is_one_piece(sheet)
-  expect scraps(sheet) == [cell(0, 0)]
+  expect scraps(sheet) == [cell(1, 1)]
 }
 
 test "a winding strip is one piece" {
@@ -13,7 +13,7 @@ test "a winding strip is one piece" {
 
 test "a snip through a flap can strand paper at the crease" {
   sheet = sheet_of([".O...", "O....", ".O...", "....."], across: (2, 0))
-  expect scraps(sheet) == [cell(0, 0), cell(1, 1), cell(2, 1)]
+  expect scraps(sheet) == [cell(1, 1), cell(2, 2), cell(2, 3)]
 }
 
 test "a sheet that's all holes isn't a piece at all" {
@@ -22,5 +22,5 @@ test "a sheet that's all holes isn't a piece at all" {
 }
 
 test "of two pieces that are as large as each other, just one comes loose" {
-  expect scraps(sheet_of([".O..O.."])) == [cell(0, 0), cell(5, 0), cell(6, 0)]
+  expect scraps(sheet_of([".O..O.."])) == [cell(1, 1), cell(1, 6), cell(1, 7)]
 }

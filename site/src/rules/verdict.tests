@@ -19,7 +19,7 @@ test "right marks are never called wrong while some of the creases are still to 
   }
 
   for drawn in marked {
-    at = cell(drawn.column % level.width, drawn.row % level.height)
+    at = cell(1 + drawn.row % level.height, 1 + drawn.column % level.width)
     attempt.mark(at, puzzle.answer.at(at))
   }
 
