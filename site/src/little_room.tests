@@ -2,6 +2,7 @@
 import random
 import test_tabs { BrowserTab, css, open_blank_tab, open_tab }
 import ./playing { copy_unheard, finish, holes, is_hung, is_solved, picture, play, snip, warns }
+import ./rules/old_saves
 
 with test_tabs
 
@@ -73,16 +74,7 @@ test "a banner that's only saved as its sheet still hangs after Next banner and 
 test "a finished sheet that an older version left without its banner is just as safe" {
   set_time_limit(120s)
   tab = open_with_little_room()
-  tab.store(
-    :local,
-    "progress",
-    `{"last_played":{"level":"doorway","number":1},"unfinished":[[{"level":"doorway","number":1},`
-      + `{"creases":{"columns":{"length":7,"near":2,"far":0},"rows":{"length":5,"near":0,"far":0}},`
-      + `"cuts":[{"column":0,"row":1},{"column":1,"row":1},{"column":0,"row":2},{"column":6,"row":3},`
-      + `{"column":0,"row":4},{"column":1,"row":4},{"column":4,"row":4},{"column":6,"row":4},`
-      + `{"column":6,"row":0}],"keeps":[{"column":5,"row":0}]}]]}`,
-  )
-
+  tab.store(:local, "progress", old_saves.progress_before_unhung)
   if each(true, false) { tab.reload() }
   tab.press_in("Cut it again", "space")
   expect holes(tab) == [] and is_hung(tab, "Doorway No. 1") and warns(tab)

@@ -1,4 +1,5 @@
 import ./helpers { cell, picture_of }
+import ./old_saves
 
 const strip = Clues { width: 7, height: 1, column_creases: 1, row_creases: 0 }
 
@@ -55,10 +56,9 @@ test "work doesn't fit if it has a cross where there's no arrow" {
 }
 
 test "work from before there were crosses is read, and a folded cross isn't" {
-  folded =
-    `{"creases":{"columns":{"length":7,"near":2,"far":0},"rows":{"length":1,"near":0,"far":0}},`
-      + `"cuts":[{"column":0,"row":0}],"keeps":[]`
-  expect json.try_decode<Attempt>(folded + "}").map(work => picture_of(work.sheet())) == ["O..O..."]
+  text = old_saves.work_before_crosses
+  expect json.try_decode<Attempt>(text).map(work => picture_of(work.sheet())) == ["O..O..."]
+  folded = text.strip_suffix("}") else panic("it's an object")
   expect json.try_decode<Attempt>(folded + `,"crosses":[{"axis":"columns","after":3}]}`)?.crosses
     == [after(3)]
   expect json.try_decode<Attempt>(folded + `,"crosses":[{"axis":"columns","after":2}]}`) is none

@@ -1,5 +1,6 @@
 import test_tabs { BrowserTab, css, open_blank_tab, open_tab }
 import ../playing { after_column, all_but_finish, cell, finish, picture }
+import ../rules/old_saves
 
 with test_tabs
 
@@ -75,28 +76,15 @@ test "a saved banner that can't be read hides no other, and isn't erased" {
   expect tab.count(css(".hung")) == 2 and (tab.stored(:local, "banners") else "").contains(bad)
 }
 
-// Opens the page with Doorway No. 1 on the string, as the first version of the page saved it.
-fn open_with_old_banner(snips: [(Int, Int)]) -> BrowserTab {
-  cuts =
-    snips.map(((column, row)) => `{"column":` + "{column}" + `,"row":` + "{row}" + `}`).join(",")
+fn open_with_banner(saved: Str) -> BrowserTab {
   tab = open_blank_tab()
-  tab.store(
-    :local,
-    "banners",
-    `[{"id":{"level":"doorway","number":1},"work":{"creases":{"columns":{"length":7,"near":2,"far":0},`
-      + `"rows":{"length":5,"near":0,"far":0}},"cuts":[`
-      + cuts
-      + `],"keeps":[]}}]`,
-  )
-
+  tab.store(:local, "banners", "[{saved}]")
   tab.visit("/")
   tab
 }
 
 test "a banner that the first version saved still hangs, and is saved again with its clues" {
-  tab = open_with_old_banner([
-    (0, 1), (1, 1), (0, 2), (6, 3), (0, 4), (1, 4), (4, 4), (6, 4), (6, 0),
-  ])
+  tab = open_with_banner(old_saves.first_banner)
   expect first_on_string(tab) == "See Doorway No. 1" and picture(tab)[4] == "OOOOO.O"
   expect (tab.stored(:local, "banners") else "").contains(`"clues"`)
   tab.reload()
@@ -104,7 +92,7 @@ test "a banner that the first version saved still hangs, and is saved again with
 }
 
 test "a saved banner with a single hole doesn't hang" {
-  tab = open_with_old_banner([(6, 0)])
+  tab = open_with_banner(old_saves.first_banner_with_one_hole)
   expect tab.count(css(".hung")) == 0 and tab.count(css(".tick")) == 0
   expect picture(tab)[0] == "......."
 }
