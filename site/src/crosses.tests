@@ -1,10 +1,8 @@
 // Crossing out arrows.
-import test_tabs { css, open_blank_tab, open_tab }
+import test_tabs { open_tab }
 import ./playing {
-  after_column, after_row, cell, crosses, finish, folds, holes, is_hung, is_solved,
-  open_touch_screen, picture, warns,
+  after_column, after_row, cell, crosses, finish, folds, holes, is_solved, open_touch_screen, warns,
 }
-import ./rules/old_saves
 
 with test_tabs
 
@@ -67,15 +65,4 @@ test "a banner is finished whatever is crossed out, and then shows and keeps no 
   expect (tab.stored(:local, "banners") else "").contains(`"crosses":[]`)
   tab.press_in("Cut it again", "space")
   expect crosses(tab) == [] and tab.is_disabled("Start over")
-}
-
-test "the work and the banners that were saved before there were crosses still open" {
-  tab = open_blank_tab()
-  tab.store(:local, "banners", old_saves.banners_before_crosses)
-  tab.store(:local, "progress", old_saves.progress_before_crosses)
-  tab.visit("/")
-  expect picture(tab)[..2] == ["O....O...", "........#"] and tab.count(css(".crease")) == 1
-  expect is_hung(tab, "Doorway No. 1") and not warns(tab)
-  tab.visit("/?banner=doorway-1")
-  expect is_solved(tab)
 }

@@ -1,7 +1,8 @@
 import random
 import test_tabs { BrowserTab, css, open_tab }
 import ./playing {
-  after_column, all_but_finish, cell, crosses, holes, is_solved, open_phone, picture,
+  after_column, all_but_finish, cell, crosses, holes, is_solved, open_phone, open_touch_screen,
+  picture,
 }
 
 with test_tabs
@@ -192,4 +193,22 @@ test "whatever several fingers do, the sheet, what's saved, Undo and Redo stay a
   expect holes(tab) == [(2, 2), (3, 4), (4, 6)] and tab.is_disabled("Redo")
   for _ in 0..3 { tab.press("control+z") }
   expect holes(tab) == [] and tab.is_disabled("Undo")
+}
+
+test "a tap cuts once, and a canceled touch stops cutting" {
+  tab = open_touch_screen("doorway-1", 1280, 800)
+  tab.tap(cell(1, 7))
+  tab.finger_down(cell(1, 1), 9.0, 9.0)
+  tab.finger_move(cell(1, 2), 9.0, 9.0)
+  tab.cancel_touch()
+  tab.point_at(cell(1, 5), 9.0, 9.0)
+  expect picture(tab)[0] == "OO....O"
+}
+
+test "two fingers on the sheet cut nothing, under them or between them" {
+  tab = open_touch_screen("doorway-1", 1280, 800)
+  tab.finger_down(cell(1, 1), 9.0, 9.0)
+  tab.finger_down(cell(1, 7), 9.0, 9.0, finger: 2)
+  tab.finger_move(cell(1, 1), 12.0, 9.0)
+  expect picture(tab)[0] == "......."
 }

@@ -1,6 +1,8 @@
 // What happens to work that the browser has no room to save.
-import test_tabs { css, open_tab }
-import ./playing { copy_unheard, holes, is_hung, is_solved, play, snip, warns }
+import test_tabs { css, open_tab, wait }
+import ./playing {
+  Play, board, cell, copy_unheard, finish, holes, is_hung, is_solved, picture, play, snip, warns,
+}
 
 with test_tabs
 
@@ -95,4 +97,60 @@ test "saved text that can't be read at all is set aside, and not erased" {
   play(tab, :solve)
   play(tab, :start_over)
   expect tab.stored(:local, "{key}.unread") == "torn"
+}
+
+test "the game goes on when the browser has no room to save it" {
+  tab = open_tab("/")
+  tab.set_storage_full(true)
+  tab.click(cell(1, 1))
+  tab.click(cell(1, 2))
+  expect picture(tab)[0] == "OO....."
+}
+
+test "a banner can be finished and admired when there's no room to save it" {
+  tab = open_tab("/")
+  tab.set_storage_full(true)
+  finish(tab)
+  wait(1s)
+  tab.click("Cut another")
+  expect tab.texts(css("h2")) == ["Doorway No. 2"]
+}
+
+test "a banner that there was no room for is saved once there is, even if it's cut again" {
+  tab = open_tab("/")
+  tab.set_storage_full(true)
+  play(tab, :solve)
+  tab.set_storage_full(false)
+  tab.press_in(each("Cut it again", "Next banner"), "space")
+  tab.reload()
+  expect tab.count(css(".hung")) == 1
+}
+
+test "work on another puzzle leaves alone what this tab couldn't save" {
+  first = open_tab("/?banner=doorway-1")
+  second = open_tab("/?banner=doorway-2")
+  first.click(cell(1, 1))
+  first.set_storage_full(true)
+  first.click(cell(1, 2))
+  first.set_storage_full(false)
+  second.click(cell(1, 3))
+  expect picture(first)[0] == "OO....." and first.is_enabled("Undo")
+}
+
+type Outages = List<(Bool, Play)> where it.size <= 6
+
+test "whichever saves fail, the next that doesn't saves all that the page shows" (moves: Outages) {
+  set_time_limit(120s)
+  tab = open_tab("/")
+  for (is_full, move) in moves {
+    tab.set_storage_full(is_full)
+    play(tab, move)
+  }
+
+  tab.set_storage_full(false)
+  play(tab, :start_over)
+  play(tab, :dot)
+  shown = board(tab)
+  tab.reload()
+  expect board(tab) == shown
 }

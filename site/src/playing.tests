@@ -138,3 +138,16 @@ pub fn copy_unheard(from: BrowserTab, to: BrowserTab) {
     to.store(:local, key, from.stored(:local, key), is_heard: false)
   }
 }
+
+// How many holes, dots, creases, crosses and banners there are.
+pub fn board(tab: BrowserTab) -> List<Int> {
+  [".cell.cut", ".cell.kept", ".crease", ".crossed", ".hung"].map(part => tab.count(css("{part}")))
+}
+
+// Finishes Doorway No. 2.
+pub fn finish_second(tab: BrowserTab) {
+  tab.click(after_column(3))
+  for (row, column) in [(1, 3), (2, 1), (2, 7), (3, 3), (4, 1), (4, 2), (4, 3)] {
+    tab.click(cell(row, column))
+  }
+}

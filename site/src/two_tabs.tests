@@ -1,112 +1,139 @@
-// Two tabs and a browser that fills up, held against a plain model of what they should keep.
+// What two tabs of one browser show and save.
 import random
-import test_tabs { BrowserTab, css, open_tab }
-import ./playing { cell, is_solved, play, snip, warns }
+import test_tabs { BrowserTab, css, open_blank_tab, open_tab, wait }
+import ./playing {
+  Play, Plays, all_but_finish, board, cell, copy_unheard, finish, finish_second, has_dialog,
+  picture, play,
+}
 
 with test_tabs
 
-// The columns that are cut in row 1, in the order that they were cut.
-type Work = cuts(List<Int>) | finished
-
-// The work and the banners of Doorways, by number.
-data Kept { sheets: Map<Int, Work> = Map(), banners: Set<Int> = Set() }
-
-data Model { saved: Kept = Kept {}, unsaved: List<Kept>, open: List<Int>, is_full: Bool = false }
-
-fn Model.saved_work(self, number: Int) -> Work { @saved.sheets.get(number) else :cuts([]) }
-
-fn Model.shown(self, tab: Int) -> Work {
-  @unsaved[tab].sheets.get(@open[tab]) else @saved_work(@open[tab])
+test "two tabs on different puzzles don't lose each other's work" {
+  first = open_tab("/?banner=doorway-1")
+  second = open_tab("/?banner=doorway-2")
+  first.click(cell(1, 1))
+  second.click(cell(1, 2))
+  first.click(cell(1, 3))
+  first.reload()
+  second.reload()
+  expect picture(first)[0] == "O.O...." and picture(second)[0] == ".O....."
 }
 
-fn Model.hung(self, tab: Int) -> Int {
-  [1, 2, 3].count(number => @saved.banners.has(number) or @unsaved[tab].banners.has(number))
+test "two tabs on one puzzle share their work, and Undo can't erase the other's" {
+  first = open_tab("/")
+  second = open_tab("/")
+  first.click(cell(1, 1))
+  second.click(cell(1, 2))
+  expect picture(first)[0] == "OO....." and picture(second)[0] == "OO....."
+  expect first.is_disabled("Undo") and second.is_enabled("Undo")
 }
 
-fn Model.save(edit self, tab: Int) {
-  if @is_full { return }
-  mine = replace(edit @unsaved[tab], Kept {})
-  for number, work in mine.sheets {
-    @saved.sheets[number] = work
-    _ = @unsaved[1 - tab].sheets.swap_remove(number)
+test "clearing the sheet in one tab clears it in the other" {
+  first = open_tab("/")
+  second = open_tab("/")
+  first.click(cell(1, 1))
+  expect picture(second)[0] == "O......"
+  first.click(each("Start over", "Undo", cell(1, 1)))
+  expect picture(first)[0] == "......." and picture(second)[0] == "......."
+  second.click(cell(1, 2))
+  expect picture(first)[0] == ".O....."
+}
+
+test "finishing a banner, and cutting it again, both reach the other tab and outlast a reload" {
+  first = open_tab("/")
+  second = open_tab("/")
+  finish(first)
+  expect picture(second) == picture(first) and second.is_visible("Next banner")
+  second.click("Cut it again")
+  wait(2s)
+  expect picture(first)[1] == "......." and not has_dialog(first)
+  second.reload()
+  expect picture(second)[1] == "......." and second.count(css(".hung")) == 1
+}
+
+test "work on another puzzle doesn't hold up a banner's showing" {
+  first = open_tab("/?banner=doorway-1")
+  second = open_tab("/?banner=doorway-2")
+  first.right_click(cell(1, 1))
+  finish(first)
+  second.click(cell(1, 3))
+  wait(1s)
+  expect has_dialog(first) and not has_dialog(second)
+}
+
+test "banners that are finished in two tabs hang on one string" {
+  first = open_tab("/?banner=doorway-1")
+  second = open_tab("/?banner=doorway-2")
+  all_but_finish(first)
+  finish_second(second)
+  first.click(cell(1, 7))
+  expect first.count(css(".hung")) == 2 and second.count(css(".hung")) == 2
+}
+
+// Makes a snip at row 1, column 7 as another tab would, while this one is frozen and can't hear it.
+fn snip_unheard(tab: BrowserTab) {
+  text = tab.stored(:local, "progress") else panic("the sheet has been started")
+  snipped = text.replace(`"cuts":[`, `"cuts":[{"column":6,"row":0},`)
+  tab.store(:local, "progress", snipped, is_heard: false)
+}
+
+test "a tab that missed another's snip doesn't erase it, and shows what's saved" {
+  tab = open_tab("/")
+  tab.press_in(cell(1, 1), "space")
+  snip_unheard(tab)
+  tab.press_in(cell(1, 2), "space")
+  shown = picture(tab)
+  tab.reload()
+  expect picture(tab)[0].ends_with("O") and picture(tab) == shown
+}
+
+test "a tab that missed another's snip shows it as soon as it's looked at again" {
+  tab = open_tab("/")
+  tab.press_in(cell(1, 1), "space")
+  tab.hide()
+  snip_unheard(tab)
+  tab.show()
+  expect picture(tab)[0] == "O.....O"
+}
+
+// Each case takes seconds to start in Chromium, so this plays two long sessions and not many short.
+test "whatever is done in two tabs on one puzzle, they show the same sheet" {
+  set_time_limit(5m)
+  tabs = [open_tab("/"), open_tab("/")]
+  var rng = random.new(each(1, 2))
+  all_but_finish(tabs[0])
+  tabs[1].click(cell(1, 7))
+  tabs[0].click("Cut it again")
+  moves = Play.all.filter(move => move is not :solve)
+  for _ in 0..60 {
+    tab = tabs[rng.below(2)]
+    drawn = moves.get(rng.below(moves.size + 1))
+    if drawn is some(move) { play(tab, move, by_mouse: true) } else { tab.reload() }
+    expect board(tabs[0]) == board(tabs[1])
   }
-
-  for number in mine.banners {
-    _ = @saved.banners.add(number)
-    _ = @unsaved[1 - tab].banners.swap_remove(number)
-  }
 }
 
-fn Model.move(edit self, tab: Int, work: Work) {
-  number = @open[tab]
-  @unsaved[tab].sheets[number] = work
-  if work == @saved_work(number) { _ = @unsaved[tab].sheets.swap_remove(number) }
-  if work is :finished and not @saved.banners.has(number) { _ = @unsaved[tab].banners.add(number) }
-  @save(tab)
-}
+test "whatever a tab has missed, and whatever it does next, the other's sheet stays saved" (
+  mine: Plays,
+  theirs: Plays,
+  late: Play,
+) {
+  set_time_limit(120s)
+  tab = open_tab("/")
+  for move in mine { play(tab, move) }
+  other = open_blank_tab(browser: "other")
+  copy_unheard(tab, other)
+  other.visit("/")
+  before = picture(other)
+  for move in theirs { play(other, move) }
+  other.reload()
 
-fn take_step(edit model: Model, tabs: [BrowserTab], edit rng: random.Rng) {
-  at = rng.below(2)
-  tab = tabs[at]
-  match (rng.below(12), copy model.shown(at)) {
-    (0..=2, _) => {
-      model.is_full = not model.is_full
-      tab.set_storage_full(model.is_full)
-    }
-    (3..=5, _) => {
-      is_next = model.open[at] == 1 or (model.open[at] == 2 and rng.below(2) == 0)
-      tab.press_in(if is_next { "Next puzzle" } else { "Previous puzzle" }, "space")
-      model.open[at] += if is_next { 1 } else { -1 }
-      model.save(at)
-    }
-    (_, :finished) => {
-      tab.press_in("Cut it again", "space")
-      model.move(at, :cuts([]))
-    }
-    (6, _) => {
-      play(tab, :solve)
-
-      // On the way there are sheets that differ from any other, and each is saved if there's room.
-      model.move(at, :cuts([0]))
-      model.move(at, :finished)
-    }
-    (_, :cuts(cut)) => {
-      column = 1 + rng.below(3)
-      snip(tab, 1, column)
-      now = if cut.has(column) { cut.filter(other => other != column) } else { cut + [column] }
-      model.move(at, :cuts(now))
-    }
-  }
-}
-
-fn expect_work(tab: BrowserTab, work: Work) {
-  expect is_solved(tab) == (work is :finished)
-  :cuts(cut) = work else return
-  expect tab.count(css(".cell.cut")) == cut.size
-  expect cut.all(column => tab.attribute(cell(1, column), "aria-description") == "cut")
-}
-
-test "whichever saves fail, and whatever the other tab saves, each tab keeps and saves its work" {
-  set_time_limit(3m)
-  var rng = random.new(each(1..=6))
-  var model = Model { unsaved: [Kept {}, Kept {}], open: [1, 2] }
-  tabs = [open_tab("/?banner=doorway-1"), open_tab("/?banner=doorway-2")]
-  for step in 1..=80 {
-    take_step(edit model, tabs, edit rng)
-    for at, tab in tabs {
-      expect_work(tab, model.shown(at))
-      expect tab.count(css(".hung")) == model.hung(at)
-      expect warns(tab) == (model.unsaved[at] != Kept {})
-    }
-
-    if step % 20 != 0 { continue }
-    visitor = open_tab("/")
-    for number in 1..=3 {
-      visitor.visit("/?banner=doorway-{number}")
-      expect_work(visitor, model.saved_work(number))
-    }
-
-    expect visitor.count(css(".hung")) == model.saved.banners.size
-    visitor.close()
-  }
+  // There has to be something to miss, and `late` has to be a single move.
+  if picture(other) == before or late is :solve { return }
+  stale = board(tab)
+  copy_unheard(other, tab)
+  play(tab, late)
+  expect board(tab) == stale or board(tab) == board(other)
+  tab.reload()
+  expect board(tab) == board(other)
 }

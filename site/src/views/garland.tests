@@ -1,15 +1,8 @@
 import test_tabs { BrowserTab, css, open_blank_tab, open_tab }
-import ../playing { after_column, all_but_finish, cell, finish, picture }
+import ../playing { after_column, all_but_finish, cell, finish, finish_second, picture }
 import ../rules/old_saves
 
 with test_tabs
-
-fn finish_second(tab: BrowserTab) {
-  tab.click(after_column(3))
-  for (row, column) in [(1, 3), (2, 1), (2, 7), (3, 3), (4, 1), (4, 2), (4, 3)] {
-    tab.click(cell(row, column))
-  }
-}
 
 fn first_on_string(tab: BrowserTab) -> Text? {
   tab.attribute(css(".swag:first-child .peg:nth-of-type(1) .hung"), "aria-label")
@@ -106,13 +99,4 @@ test "a finished sheet that isn't on the string joins it when it's next opened" 
   tab.store(:local, "progress", work.replace(`"cuts":[`, `"cuts":[{"column":6,"row":0},`))
   if each(true, false) { tab.click("Previous puzzle") } else { tab.visit("/?banner=doorway-1") }
   expect picture(tab)[0] == "......O" and tab.count(css(".hung")) == 1
-}
-
-test "banners that are finished in two tabs hang on one string" {
-  first = open_tab("/?banner=doorway-1")
-  second = open_tab("/?banner=doorway-2")
-  all_but_finish(first)
-  finish_second(second)
-  first.click(cell(1, 7))
-  expect first.count(css(".hung")) == 2 and second.count(css(".hung")) == 2
 }
