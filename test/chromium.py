@@ -35,6 +35,10 @@ def after_column(column):
     return labeled(f"Crease between columns {column} and {column + 1}")
 
 
+def after_row(row):
+    return labeled(f"Crease between rows {row} and {row + 1}")
+
+
 class Tab:
     def __init__(self, process, address):
         self.process, self.address = process, address
@@ -104,14 +108,23 @@ class Tab:
         """Taps or clicks the middle of the one match."""
         self.each(selector, "it.scrollIntoView({block: 'center', behavior: 'instant'})")
         self.settle()
+        if not self.is_touch:
+            return self.use_mouse([selector])
         [box] = self.boxes(selector)
         x, y = box.middle
-        if self.is_touch:
-            self.send("Input.dispatchTouchEvent", type="touchStart", touchPoints=[{"x": x, "y": y}])
-            self.send("Input.dispatchTouchEvent", type="touchEnd", touchPoints=[])
-        else:
-            for kind in ["mousePressed", "mouseReleased"]:
-                self.send("Input.dispatchMouseEvent", type=kind, x=x, y=y, button="left", clickCount=1)
+        self.send("Input.dispatchTouchEvent", type="touchStart", touchPoints=[{"x": x, "y": y}])
+        self.send("Input.dispatchTouchEvent", type="touchEnd", touchPoints=[])
+        self.settle()
+
+    def use_mouse(self, selectors, button="left", modifiers=0):
+        """Presses a button on the middle of the first, drags through the others, and lets go."""
+        steps = [("mousePressed", selectors[0])]
+        steps += [("mouseMoved", selector) for selector in selectors[1:]]
+        for kind, selector in steps + [("mouseReleased", selectors[-1])]:
+            [box] = self.boxes(selector)
+            x, y = box.middle
+            self.send("Input.dispatchMouseEvent",
+                      type=kind, x=x, y=y, button=button, modifiers=modifiers, clickCount=1)
         self.settle()
 
 

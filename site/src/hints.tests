@@ -56,6 +56,19 @@ test "a hint goes when the player moves, or opens another puzzle" {
   expect tab.count(css(".hinted")) == 0 and tab.is_visible("Hint")
 }
 
+test "a hint comes back when the move that sent it away is undone" {
+  tab = open_tab("/?banner=doorway-1")
+  tab.click("Hint")
+  said = message(tab)
+  expect arrows(tab, ".hinted") == [after_column(1)]
+  tab.click(cell(1, 7))
+  expect tab.count(css(".hinted")) == 0
+  tab.click("Undo")
+  expect arrows(tab, ".hinted") == [after_column(1)] and message(tab) == said
+  tab.click("Do it")
+  expect crosses(tab) == [after_column(1)]
+}
+
 test "hints alone finish a banner" {
   set_time_limit(120s)
   tab = open_tab("/")

@@ -305,3 +305,20 @@ test "a hold saves just what a right-click does, and a quick tap or drag what th
     }
   }
 }
+
+test "a wobble off the sheet is a tap, and a hold that takes a dot away drags on to take others" {
+  tab = open_phone("patio-3")
+  middle = tab.bounding_box(cell(3, 1)).height / 2.0
+  tab.finger_down(cell(3, 1), 2.0, middle)
+  tab.finger_move(cell(3, 1), -3.0, middle)
+  wait(1s)
+  tab.finger_up()
+  expect picture(tab)[2] == "O........"
+  for column in [2, 4] { hold(tab, cell(3, column)) }
+  rest_on(tab, cell(3, 4))
+  tab.finger_move(cell(3, 1), 9.0, 9.0)
+  tab.finger_up()
+  expect picture(tab)[2] == "O........"
+  tab.tap("Undo")
+  expect picture(tab)[2] == "O#.#....."
+}

@@ -1,5 +1,5 @@
 import test_tabs { open_tab }
-import ./playing { cell, picture }
+import ./playing { after_column, cell, picture }
 
 with test_tabs
 
@@ -18,4 +18,13 @@ test "the keyboard also goes left, takes the scissors back, undoes and redoes" {
   expect picture(tab)[0] == "......."
   tab.press("control+shift+z")
   expect picture(tab)[0] == ".O....."
+}
+
+test "Tab leaves the sheet for its arrows, and Shift+Tab comes back to the same cell" {
+  tab = open_tab("/?banner=doorway-1")
+  tab.click(cell(3, 4))
+  for key in ["right", "tab"] { tab.press(key) }
+  expect tab.is_focused(after_column(1))
+  tab.press("shift+tab")
+  expect tab.is_focused(cell(3, 5))
 }

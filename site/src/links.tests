@@ -1,5 +1,6 @@
 // The address, and the puzzle that it opens.
 import test_tabs { css, open_tab }
+import ./playing { cell, holes }
 
 with test_tabs
 
@@ -28,4 +29,16 @@ test "a link of any size opens the puzzle that it always has" {
 
 test "a link to a puzzle that doesn't exist opens the usual one" {
   expect open_tab("/?banner=attic-0").is_visible("Doorway No. 1")
+}
+
+test "the last Plaza stays open, through its size's button and a link to no puzzle" {
+  tab = open_tab("/?banner=plaza-9999")
+  tab.click(cell(1, 1))
+  expect tab.is_disabled("Next puzzle")
+  tab.click("Plaza, 13 by 9")
+  expect tab.texts(css("h2")) == ["Plaza No. 9999"] and tab.is_enabled("Undo")
+  tab.visit("/?banner=patio-0")
+  expect tab.texts(css("h2")) == ["Plaza No. 9999"] and holes(tab) == [(1, 1)]
+  tab.visit("/?banner=patio-012")
+  expect tab.texts(css("h2")) == ["Patio No. 12"]
 }

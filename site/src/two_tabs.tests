@@ -2,8 +2,8 @@
 import random
 import test_tabs { BrowserTab, css, open_blank_tab, open_tab, wait }
 import ./playing {
-  Play, Plays, all_but_finish, board, cell, copy_unheard, finish, finish_second, has_dialog,
-  picture, play,
+  Play, Plays, all_but_finish, board, cell, copy_unheard, finish, finish_second, has_dialog, holes,
+  open_phone, picture, play,
 }
 
 with test_tabs
@@ -136,4 +136,23 @@ test "whatever a tab has missed, and whatever it does next, the other's sheet st
   expect board(tab) == stale or board(tab) == board(other)
   tab.reload()
   expect board(tab) == board(other)
+}
+
+test "the mouse's drag reaches the other tab while its button is still down" {
+  first = open_tab("/?banner=patio-3")
+  second = open_tab("/?banner=patio-3")
+  first.hover(cell(1, 1))
+  first.pointer_down()
+  first.point_at(cell(1, 3), 9.0, 9.0)
+  expect picture(second)[0] == "OOO......"
+}
+
+test "a finger's drag doesn't reach the other tab until it lifts" {
+  first = open_phone("patio-3")
+  second = open_tab("/?banner=patio-3")
+  first.finger_down(cell(1, 1), 9.0, 9.0)
+  first.finger_move(cell(1, 3), 9.0, 9.0)
+  expect picture(first)[0] == "OOO......" and holes(second) == []
+  first.finger_up()
+  expect picture(second)[0] == "OOO......"
 }

@@ -1,5 +1,5 @@
 import test_tabs { css, open_tab, wait }
-import ../playing { finish, has_dialog, play }
+import ../playing { cell, finish, has_dialog, holes, play }
 
 with test_tabs
 
@@ -45,6 +45,20 @@ test "a banner on the string can be seen again, saved and shared" {
   expect (tab.copied() else "").ends_with("/?banner=doorway-1")
   tab.press("escape")
   expect tab.texts(css("h2")) == ["Doorway No. 2"]
+}
+
+test "a banner still hangs and can be seen while its puzzle is being cut again" {
+  tab = open_tab("/?banner=doorway-1")
+  finish(tab)
+  wait(1s)
+  tab.click("Close")
+  wait(1s)
+  for target in ["Cut it again", cell(1, 1)] { tab.click(target) }
+  tab.reload()
+  expect holes(tab) == [(1, 1)] and tab.count(css(".tick")) == 1 and tab.count(css(".hung")) == 1
+  tab.click("See Doorway No. 1")
+  expect tab.texts(css("dialog p")) == ["1 crease and 9 snips made 14 holes."]
+  expect not tab.is_visible("Cut another")
 }
 
 test "the opened sheet lies exactly where the trimmed banner has its pattern" {
