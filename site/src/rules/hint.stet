@@ -1,20 +1,16 @@
-// The next thing to do, for a player who's stuck.
-import ./attempt { Attempt, mark_at }
-import ./clues { Clues, explains }
-import ./faults { finishes, has_parted_cells, right_marks_show_no_fault }
+// Choosing the next thing to do, for a player who's stuck.
+import ./clues { explains }
+import ./faults { finishes, right_marks_show_no_fault }
 import ./fold { Crease, Creases, creases_settle_the_folding, same_creases_fold_alike }
-import ./grid { Cell, Line, longest_side }
-import ./pieces { are_joined, piece_with }
+import ./grid { Cell, longest_side }
 import ./puzzle { Puzzle, same_holes_explain }
 import ./reasons {
   Reason, has_clash, has_no_partner, is_left_open, is_reason, is_unavoidable, rank, reason_against,
   unavoidable_arrows,
 }
 import ./sheet { Sheet }
-import ./solver {
-  Deduction, by_counting, cells_to_try, is_dead_end, is_forced, is_stuck, is_well_argued,
-  next_deduction,
-}
+import ./solver { Deduction, is_dead_end }
+import ./step { is_true_step, next_step }
 
 // A `deduce` has one or more cells that all take the same mark for the same reason.
 pub type Hint =
@@ -66,35 +62,6 @@ pub fn hint(sheet: Sheet, crosses: [Crease], puzzle: Puzzle) -> Hint? {
   }
 
   :deduce(deductions)
-}
-
-// The page words a step from its first cell, so there is one, and its reason is true of them all. A
-// cell that's to be cut because it's walled off really is, and isn't just stacked with one.
-pub spec fn is_true_step(deductions: [Deduction], sheet: Sheet, clues: Clues) -> Bool {
-  not deductions.is_empty() and every each in deductions {
-    sheet.creases.has(each.cell)
-      and is_well_argued(each, sheet, clues)
-      and (each.mark, each.otherwise) == (deductions[0].mark, deductions[0].otherwise)
-      and if each.otherwise is :torn and each.mark is :cut { is_walled_off(sheet, each.cell) }
-  }
-}
-
-// Some cells that are forced, supposing that the sheet is right so far.
-pub fn next_step(sheet: Sheet, clues: Clues) -> List<Deduction>? {
-  proved require not has_parted_cells(sheet)
-  proved require every count in clues.counts { sheet.creases.has(count.line.cell(0)) }
-  claim if result is none { is_stuck(sheet, clues) }
-  claim if result is some(deductions) { is_true_step(deductions, sheet, clues) }
-  claim if result is some(deductions) {
-    every each in deductions { is_forced(each, sheet, clues) }
-  }
-
-  first = plain_deduction(sheet, clues) else try next_deduction(sheet, clues)
-  if first.otherwise is :torn and first.mark is :cut {
-    return [Deduction { ..first, cell: walled_off_layer(sheet, first.cell) }]
-  }
-
-  with_its_like(first, sheet, clues)
 }
 
 fn crease_hint(creases: Creases, crosses: [Crease], puzzle: Puzzle) -> Hint? {
@@ -176,41 +143,6 @@ fn crease_hint(creases: Creases, crosses: [Crease], puzzle: Puzzle) -> Hint? {
   :cross_out(plainest, reason_against(plainest, crosses, clues))
 }
 
-// No paper leads from this cell to any that's kept.
-spec fn is_walled_off(sheet: Sheet, cell: Cell) -> Bool {
-  every other: Cell {
-    if sheet.creases.has(other) and sheet.at(other) is :kept { not are_joined(sheet, other, cell) }
-  }
-}
-
-// The solver only tries the bottom of a stack, but the holes may have walled off any of its layers.
-fn walled_off_layer(sheet: Sheet, cell: Cell) -> Cell {
-  proved require sheet.creases.has(cell) and sheet.at(cell) is :blank
-  proved require has_parted_cells(sheet.marked(cell, :kept)) and not has_parted_cells(sheet)
-  claim sheet.creases.has(result) and sheet.creases.are_stacked(cell, result)
-  claim is_walled_off(sheet, result)
-
-  cells = sheet.creases.cells()
-  kept = cells.first_where(each => sheet.at(each) is :kept) else return cell
-  piece = piece_with(sheet, kept)
-  cells.first_where(each => sheet.creases.are_stacked(cell, each) and not piece.at(each)) else cell
-}
-
-// A line that's full, or that has no room to spare, is easier to see than odds and evens.
-fn plain_deduction(sheet: Sheet, clues: Clues) -> Deduction? {
-  claim if result is some(deduction) { is_forced(deduction, sheet, clues) }
-  claim if result is some(deduction) { is_well_argued(deduction, sheet, clues) }
-
-  for count in clues.counts {
-    for cell in cells_to_try(sheet, count) {
-      found = by_counting(sheet, cell, count) else continue
-      if found.otherwise is not :odd(_) { return found }
-    }
-  }
-
-  none
-}
-
 fn first_mistake(sheet: Sheet, answer: Sheet) -> Cell? {
   claim if result is some(cell) {
     sheet.at(cell) is not :blank and answer.is_cut(cell) != sheet.is_cut(cell)
@@ -222,119 +154,4 @@ fn first_mistake(sheet: Sheet, answer: Sheet) -> Cell? {
   Creases.flat(longest_side, longest_side).cells().first_where(cell => {
     sheet.at(cell) is not :blank and answer.is_cut(cell) != sheet.is_cut(cell)
   })
-}
-
-// Adds the other cells of a line that its count settles in just the same way.
-fn with_its_like(first: Deduction, sheet: Sheet, clues: Clues) -> List<Deduction> {
-  proved require is_forced(first, sheet, clues) and is_well_argued(first, sheet, clues)
-  claim result.has(first)
-  claim every each in result {
-    is_forced(each, sheet, clues)
-      and is_well_argued(each, sheet, clues)
-      and each.mark == first.mark
-      and each.otherwise == first.otherwise
-  }
-
-  count = first.otherwise.count() else return [first]
-  var like = List<Deduction>()
-  for along in 0..sheet.length_of(count.line) {
-    invariant like.has(first)
-      or along <= if count.line.axis is :rows { first.cell.column } else { first.cell.row }
-
-    cell = count.line.cell(along)
-    if sheet.at(cell) is not :blank { continue }
-    found = if cell == first.cell { first } else { by_counting(sheet, cell, count) else continue }
-    if found.mark == first.mark and found.otherwise == first.otherwise { like.push(found) }
-  }
-
-  like
-}
-
-pub fn Hint.cells(self) -> List<Cell> {
-  match self {
-    :rub_out(cell) => [cell]
-    :deduce(deductions) => deductions.map(each => each.cell)
-    :uncross(_) | :cross_out(_, _) | :fold(_) => []
-  }
-}
-
-pub fn Hint.arrow(self) -> Crease? {
-  match self {
-    :uncross(arrow) | :cross_out(arrow, _) | :fold(arrow) => arrow
-    :rub_out(_) | :deduce(_) => none
-  }
-}
-
-// The arrows that would fit opposite the hint's own, if its reason is that none of them will do.
-pub fn Hint.partners(self) -> List<Crease> {
-  if self is :cross_out(_, :no_partner(opposite)) { opposite } else { [] }
-}
-
-// The rows or columns whose counts the hint relies on.
-pub fn Hint.lines(self) -> List<Line> {
-  match self {
-    :cross_out(_, :clash(one, other)) => [one.line, other.line]
-    :deduce([first, ..]) => first.otherwise.lines()
-    else => []
-  }
-}
-
-// Does what the hint says.
-pub fn follow_hint(edit attempt: Attempt, puzzle: Puzzle) {
-  claim if (old attempt).fits(puzzle.clues) {
-    attempt.fits(puzzle.clues)
-      and (is_nearer(attempt, old attempt, puzzle.answer)
-        or explains(attempt.sheet(), puzzle.clues))
-  }
-
-  spec before = attempt
-  sheet = attempt.sheet()
-  match hint(sheet, attempt.crosses, puzzle) else return {
-    :uncross(arrow) | :cross_out(arrow, _) => attempt.toggle_cross(arrow)
-    :fold(arrow) => attempt.toggle_crease(arrow, puzzle.clues)
-    :rub_out(cell) => {
-      attempt.mark(cell, :blank)
-      prove score(attempt, cell, puzzle.answer) > score(before, cell, puzzle.answer)
-    }
-    :deduce(deductions) => for done, each in deductions {
-      invariant if before.fits(puzzle.clues) { attempt.fits(puzzle.clues) }
-      invariant done == 0 or score(attempt, deductions[0].cell, puzzle.answer) == 2
-      invariant every cell: Cell {
-        score(attempt, cell, puzzle.answer) >= score(before, cell, puzzle.answer)
-      }
-
-      attempt.mark(each.cell, each.mark)
-    }
-  }
-}
-
-// Something has been put right and nothing spoiled: first among the arrows, and then among the
-// cells. There are only so many of each, so that can't go on for ever.
-spec fn is_nearer(now: Attempt, before: Attempt, answer: Sheet) -> Bool {
-  if before.creases != answer.creases {
-    return (any arrow: Crease {
-      arrow_score(now, arrow, answer) > arrow_score(before, arrow, answer)
-    })
-      and every arrow: Crease {
-        arrow_score(now, arrow, answer) >= arrow_score(before, arrow, answer)
-      }
-  }
-
-  now.creases == answer.creases
-    and (any cell: Cell { score(now, cell, answer) > score(before, cell, answer) })
-    and every cell: Cell { score(now, cell, answer) >= score(before, cell, answer) }
-}
-
-// A wrong crease or cross scores 0, a bare arrow 1, and a right crease or cross 2.
-spec fn arrow_score(attempt: Attempt, arrow: Crease, answer: Sheet) -> Int {
-  is_folded = attempt.creases.has_crease(arrow)
-  if not is_folded and not attempt.crosses.has(arrow) { return 1 }
-  if is_folded == answer.creases.has_crease(arrow) { 2 } else { 0 }
-}
-
-// A wrong mark scores 0, a blank 1 and a right mark 2.
-spec fn score(attempt: Attempt, cell: Cell, answer: Sheet) -> Int {
-  mark = mark_at(attempt, cell)
-  if mark is :blank { return 1 }
-  if (mark is :cut) == answer.is_cut(cell) { 2 } else { 0 }
 }

@@ -3,11 +3,11 @@ import ./clues { Clues }
 import ./faults { Fault, first_fault, is_about, is_shown_by, shows_no_fault }
 import ./fold { Crease, Creases }
 import ./grid { Cell }
-import ./hint { is_true_step, next_step }
 import ./puzzle { Puzzle }
 import ./reasons { clash_at, foldings_left, is_worth_trying }
 import ./sheet { Sheet }
 import ./solver { Deduction }
+import ./step { is_true_step, next_step }
 
 // A step has the sheet as it leaves it.
 pub data Step { deductions: List<Deduction>, sheet: Sheet }

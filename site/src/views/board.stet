@@ -80,7 +80,7 @@ view Handle(arrow: Crease) {
   <button
     class="plain handle"
     class.crossed={@is_crossed}
-    class.hinted={hints.shown?.arrow() == arrow}
+    class.hinted={hints.arrow == arrow}
     class.partner={hints.partners.has(arrow)}
     aria-label="Crease {words.crease(arrow)}"
     aria-description={if @is_crossed { "crossed out" } else { none }}

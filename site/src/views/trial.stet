@@ -62,7 +62,7 @@ view Scene(showing: Showing) {
       }
     } else if step is some(shown) {
       <b>"Step {showing.step} of {trial.steps.size}. "</b>
-      {words.hint(:deduce(shown.deductions))}
+      {words.step(shown.deductions)}
     } else {
       <b>"A blank spare sheet. "</b>
       "Suppose that these are the creases, and see what the counts force."

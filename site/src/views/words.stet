@@ -112,6 +112,12 @@ fn ringed(deductions: [Deduction]) -> Text {
   }
 }
 
+// A step about cells, in a hint or in a trial.
+pub fn step(deductions: [Deduction]) -> Text {
+  verb = if deductions[0].mark is :cut { "Cut" } else { "Keep" }
+  "{verb} {ringed(deductions)}, since {reason(deductions[0])}."
+}
+
 // The arrows that fit opposite a flap are always side by side.
 fn objection(why: Reason) -> Text {
   match why {
@@ -130,9 +136,6 @@ pub fn hint(hint: Hint) -> Text {
     :fold(right) => "There's a crease {crease(right)}. The arrows that aren't crossed out allow no folding without it."
     :rub_out(wrong) =>
       "The ringed cell ({cell(wrong).lower_ascii()}) is marked wrongly, so take that back."
-    :deduce(deductions) => {
-      verb = if deductions[0].mark is :cut { "Cut" } else { "Keep" }
-      "{verb} {ringed(deductions)}, since {reason(deductions[0])}."
-    }
+    :deduce(deductions) => step(deductions)
   }
 }

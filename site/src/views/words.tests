@@ -1,6 +1,7 @@
 import ../rules/attempt { Attempt }
 import ../rules/brute_force { Answer, every_answer }
 import ../rules/clues { Count }
+import ../rules/follow { follow_hint }
 import ../rules/helpers { sheet_of }
 import ../rules/hint as hints
 import ../rules/level { Level }
@@ -67,9 +68,13 @@ test "the reason that's given for making or crossing out any crease is true" {
     var attempt = Attempt(puzzle.clues)
     attempt.toggle_crease(named, puzzle.clues)
     while attempt.creases != puzzle.answer.creases {
-      step = hints.hint(attempt.sheet(), attempt.crosses, puzzle) else panic("it isn't finished")
-      arrow = step.arrow() else panic("the creases come first")
-      said = hint(step)
+      next = hints.hint(attempt.sheet(), attempt.crosses, puzzle) else panic("it isn't finished")
+      arrow = match next {
+        :uncross(about) | :cross_out(about, _) | :fold(about) => about
+        else => panic("the creases come first")
+      }
+
+      said = hint(next)
       uncrossed =
         in_any_state.filter(answer => not attempt.crosses.any(cross => has(answer, cross)))
       for answer in if said.contains("cutting") {
@@ -82,7 +87,7 @@ test "the reason that's given for making or crossing out any crease is true" {
         expect has(answer, arrow) == said.starts_with("There's a crease {crease(arrow)}.")
       }
 
-      hints.follow_hint(edit attempt, puzzle)
+      follow_hint(edit attempt, puzzle)
     }
   }
 }
