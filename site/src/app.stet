@@ -2,7 +2,7 @@ import site
 import widgets/toasts
 import widgets/tooltips
 import ./art/dye { Dye }
-import ./dialogs  // For its task, which guards against double presses.
+import ./double_press  // For its task.
 import ./game
 import ./keys
 import ./views/aside { Aside }

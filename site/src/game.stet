@@ -190,9 +190,9 @@ pub fn extend_stroke(pointer: Int, point: Point) {
   @stroke = Stroke { ..under_way, drag }
   if not drag.press.has_left { return }
   stop_resting()
-  for spot in passed {
+  for square in passed {
     if @is_solved { break }
-    cell = @sheet.creases.cell_at(spot) else continue
+    cell = square.cell_of(@sheet.creases) else continue
     if @sheet.at(cell) == drag.from { @attempt.mark(cell, drag.to) }
   }
 

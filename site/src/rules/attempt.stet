@@ -5,6 +5,8 @@ import ./fold { Crease, Creases, creases_settle_the_folding }
 import ./grid { Cell }
 import ./sheet { Mark, Sheet }
 
+part proofs/attempt
+
 // Each mark is remembered where it was made, and goes through whatever lies on that cell now. So
 // the player can try another crease and come back without losing anything.
 pub data Attempt is Json {
@@ -135,23 +137,4 @@ pub fn Attempt.toggle_cross(edit self, arrow: Crease) {
   if @crosses.has(arrow) { return @crosses.retain(other => other != arrow) }
   @creases = @creases.without(arrow)
   @crosses.push(arrow)
-}
-
-// However the sheet is folded now, the player can fold it in any way that the clues allow, by
-// pressing the arrow of each crease that's missing. The page doesn't call this, which is here for
-// its claim.
-pub fn refolded(start: Attempt, wanted: Creases, clues: Clues) -> Attempt {
-  require start.fits(clues), clues.allow(wanted)
-  claim result.creases == wanted
-
-  var attempt = copy start
-  arrows = wanted.list()
-  for done, crease in arrows {
-    invariant every made in arrows[..done] { attempt.creases.has_crease(made) }
-
-    if not attempt.creases.list().has(crease) { attempt.toggle_crease(crease, clues) }
-  }
-
-  proof creases_settle_the_folding(attempt.creases, wanted)
-  attempt
 }

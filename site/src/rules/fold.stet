@@ -1,7 +1,7 @@
 // How a sheet is folded. Any of its four edges may be turned in as a flap, and opposite flaps never
 // meet. So no fold is in half, and the paper is always one, two or four layers thick.
 import json { Json }
-import ./grid { Axis, Cell, Length, Line, Place, Spot }
+import ./grid { Axis, Cell, Length, Line, Place }
 
 part proofs/fold
 
@@ -141,15 +141,6 @@ pub fn Creases.width(self) -> Length { @columns.length }
 pub fn Creases.height(self) -> Length { @rows.length }
 
 pub fn Creases.has(self, cell: Cell) -> Bool { cell.column < @width() and cell.row < @height() }
-
-pub fn Creases.cell_at(self, spot: Spot) -> Cell? {
-  // A mark off the sheet would have the work thrown away at the next visit.
-  claim (result is not none) == (0 <= spot.column < @width() and 0 <= spot.row < @height())
-  claim if result is some(cell) { cell.column == spot.column and cell.row == spot.row }
-
-  cell = Cell { column: try Place.of(spot.column), row: try Place.of(spot.row) }
-  if @has(cell) { cell } else { none }
-}
 
 // The sheet's cells, in reading order.
 pub fn Creases.cells(self) -> List<Cell> {

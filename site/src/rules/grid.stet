@@ -27,22 +27,6 @@ pub fn Cell.neighbors(self) -> List<Cell> {
   cells
 }
 
-// Where a pointer is, in whole cells from the sheet's corner. It may be off the sheet, on any side.
-pub data Spot { column: Int, row: Int }
-
-// The spots on the straight way from this one to `end`, which leave out this one.
-pub fn Spot.way_to(self, end: Spot) -> List<Spot> {
-  steps = max((end.column - @column).abs(), (end.row - @row).abs())
-  List.filled_by(steps, done => Spot {
-    column: part_way(@column, end.column, done + 1, steps),
-    row: part_way(@row, end.row, done + 1, steps),
-  })
-}
-
-fn part_way(start: Int, end: Int, step: Int, steps: Int) -> Int {
-  (start * (steps - step) + end * step + steps / 2).floor_div(steps)
-}
-
 pub type Axis = columns | rows
 pub Axis is Json
 

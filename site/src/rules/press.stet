@@ -1,6 +1,6 @@
 // Which cell a press belongs to, and when it has left that cell.
 import ./fold { Creases }
-import ./grid { Cell, Place, Spot }
+import ./grid { Cell, Place }
 
 // A cell's side, in the units of a Point.
 pub const grain = 1000
@@ -8,8 +8,33 @@ pub const grain = 1000
 // Where a pointer is, from the sheet's corner. It may be off the sheet, on any side.
 pub data Point { x: Int, y: Int }
 
-pub fn Point.spot(self) -> Spot {
-  Spot { column: @x.floor_div(grain), row: @y.floor_div(grain) }
+// A square of the sheet's grid, which runs on past its edges. One that's on the sheet is a cell.
+pub data Square { column: Int, row: Int }
+
+pub fn Point.square(self) -> Square {
+  Square { column: @x.floor_div(grain), row: @y.floor_div(grain) }
+}
+
+pub fn Square.cell_of(self, creases: Creases) -> Cell? {
+  // A mark off the sheet would have the work thrown away at the next visit.
+  claim (result is not none) == (0 <= @column < creases.width() and 0 <= @row < creases.height())
+  claim if result is some(cell) { cell.column == @column and cell.row == @row }
+
+  cell = Cell { column: try Place.of(@column), row: try Place.of(@row) }
+  if creases.has(cell) { cell } else { none }
+}
+
+// The squares on the straight way from this one to `end`, which leave out this one.
+fn Square.way_to(self, end: Square) -> List<Square> {
+  steps = max((end.column - @column).abs(), (end.row - @row).abs())
+  List.filled_by(steps, done => Square {
+    column: part_way(@column, end.column, done + 1, steps),
+    row: part_way(@row, end.row, done + 1, steps),
+  })
+}
+
+fn part_way(start: Int, end: Int, step: Int, steps: Int) -> Int {
+  (start * (steps - step) + end * step + steps / 2).floor_div(steps)
 }
 
 // A pointer that's down. One that landed off the sheet is a near miss, which the browser let count.
@@ -17,7 +42,7 @@ pub type Press {
   pub readonly cell: Cell,
   pub readonly has_left: Bool = false,
   landing: Point,
-  last: Spot,
+  last: Square,
 }
 
 spec fn is_in(point: Point, cell: Cell) -> Bool {
@@ -40,14 +65,14 @@ pub fn Press.new(landing: Point, creases: Creases) -> Press {
     result.cell,
   )
 
-  last = landing.spot()
+  last = landing.square()
   column = Place(last.column.clamp(0, creases.width() - 1))
   row = Place(last.row.clamp(0, creases.height() - 1))
   Press { cell: Cell { column, row }, landing, last }
 }
 
-// Returns the spots that the pointer has crossed into since its last move.
-pub fn Press.move_to(edit self, point: Point, creases: Creases) -> List<Spot> {
+// Returns the squares that the pointer has crossed into since its last move.
+pub fn Press.move_to(edit self, point: Point, creases: Creases) -> List<Square> {
   require creases.has(@cell)
   claim @cell == old @cell and @landing == old @landing
   claim if old @has_left { @has_left }
@@ -64,14 +89,14 @@ pub fn Press.move_to(edit self, point: Point, creases: Creases) -> List<Spot> {
     }
   }
 
-  from = replace(edit @last, point.spot())
+  from = replace(edit @last, point.square())
   if not @is_with_cell(point, creases) { @has_left = true }
   if @has_left { from.way_to(@last) } else { [] }
 }
 
 fn Press.is_with_cell(self, point: Point, creases: Creases) -> Bool {
-  if creases.cell_at(point.spot()) is some(under) { return under == @cell }
-  creases.cell_at(@landing.spot()) is none
+  if point.square().cell_of(creases) is some(under) { return under == @cell }
+  @landing.square().cell_of(creases) is none
     and is_wobble(point.x, @landing.x, @cell.column)
     and is_wobble(point.y, @landing.y, @cell.row)
 }

@@ -21,5 +21,5 @@ test "a near miss has half a cell to wobble in, and all that's level with its ce
 
 test "a near miss that leaps along the sheet's side crosses into no cell" {
   var press = Press(miss, patio)
-  expect press.move_to(Point { x: -80, y: 6500 }, patio).all(spot => spot.column == -1)
+  expect press.move_to(Point { x: -80, y: 6500 }, patio).all(square => square.column == -1)
 }

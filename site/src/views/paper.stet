@@ -36,7 +36,7 @@ fn point_of(event: PointerEvent) -> Point? {
 
 fn drag_over(event: PointerEvent) {
   point = point_of(event) else return
-  if not event.touch { @pointed = game.sheet.creases.cell_at(point.spot()) }
+  if not event.touch { @pointed = point.square().cell_of(game.sheet.creases) }
   game.extend_stroke(event.id, point)
 }
 

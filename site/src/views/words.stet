@@ -60,7 +60,8 @@ fn fault(fault: Fault) -> Text {
       "That fold lays {line(one.line)} on {line(other.line)}, but their counts differ."
     :too_many(count) => "There are too many holes in {line(count.line)}."
     :too_few(count) => "There's no room left in {line(count.line)} for its {holes(count.holes)}."
-    :odd(count) => "The rest of {line(count.line)} can only be cut in pairs, which can't bring it to {count.holes}."
+    :odd(count) => "The rest of {line(count.line)} can only be cut in pairs, "
+      + "which can't bring it to {count.holes}."
     :torn => "The holes have parted cells that you're keeping, but the paper must be one piece."
   }
 }
@@ -118,22 +119,32 @@ pub fn step(deductions: [Deduction]) -> Text {
   "{verb} {ringed(deductions)}, since {reason(deductions[0])}."
 }
 
-// The arrows that fit opposite a flap are always side by side.
 fn objection(why: Reason) -> Text {
   match why {
-    :clash(one, other) => "It would lay together {one.line.axis.name} {one.line.place + 1} and {other.line.place + 1}, whose counts are {one.holes} and {other.holes}."
+    :clash(one, other) => {
+      lines = "{one.line.axis.name} {one.line.place + 1} and {other.line.place + 1}"
+      "It would lay together {lines}, whose counts are {one.holes} and {other.holes}."
+    }
     :no_partner([]) => "A second crease is needed, and no flap would fit opposite."
-    :no_partner([only]) => "It has no partner: the one arrow that fits opposite (after {noun(only.axis)} {only.after}) clashes or is crossed out."
-    :no_partner([first, .., last]) => "It has no partner: each arrow that fits opposite (after {first.axis.name} {first.after}–{last.after}) clashes or is crossed out."
+    :no_partner([only]) => no_partner("the one arrow", "{noun(only.axis)} {only.after}")
+
+    // The arrows that fit opposite a flap are always side by side.
+    :no_partner([first, .., last]) =>
+      no_partner("each arrow", "{first.axis.name} {first.after}–{last.after}")
     :trial => "Only cutting shows why."
   }
+}
+
+fn no_partner(arrows: Str, after: Str) -> Text {
+  "It has no partner: {arrows} that fits opposite (after {after}) clashes or is crossed out."
 }
 
 pub fn hint(hint: Hint) -> Text {
   match hint {
     :uncross(right) => "The arrow {crease(right)} is crossed out wrongly, so take that cross away."
     :cross_out(wrong, why) => "There's no crease {crease(wrong)}. {objection(why)}"
-    :fold(right) => "There's a crease {crease(right)}. The arrows that aren't crossed out allow no folding without it."
+    :fold(right) => "There's a crease {crease(right)}. "
+      + "The arrows that aren't crossed out allow no folding without it."
     :rub_out(wrong) =>
       "The ringed cell ({cell(wrong).lower_ascii()}) is marked wrongly, so take that back."
     :deduce(deductions) => step(deductions)
