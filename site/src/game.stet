@@ -107,13 +107,13 @@ fn finish() {
 }
 
 // The browser may have had room to save the last snip, but not the banner.
-task hang_leftover {
+task finish_unhung {
   restart on @id
 
-  if @is_solved and not saved.is_finished(@id) { save() }
+  if @is_solved and not saved.hung.has(@id) { save() }
 }
 
-pub fn open_next() { open(saved.next_unfinished(@id)) }
+pub fn open_next() { open(@id.first_not_in(saved.hung)) }
 
 pub fn press_arrow(arrow: Crease, tool: Tool) {
   given = @clues

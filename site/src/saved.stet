@@ -28,7 +28,7 @@ fn read_progress(text: Str) -> Progress? {
 
   for entry in raw.unfinished {
     (id, attempt) = json.try_decode<(PuzzleId, Attempt)>(entry.text()) else continue
-    found.unfinished[id] = attempt
+    found.sheets[id] = attempt
   }
 
   found.unhung = raw.unhung.filter_map(entry => json.try_decode<PuzzleId>(entry.text()))
@@ -90,12 +90,12 @@ pub fn read_again() {
   read_slots()
   @unsaved.give_way(@progress, @string.banners)
   for id in @progress.unhung {
-    if not is_finished(id) { keep_leftover(id, set_puzzle(id.level, id.number).clues) }
+    if not @hung.has(id) { keep_unhung(id, set_puzzle(id.level, id.number).clues) }
   }
 }
 
 // Some tab had room to save a finished sheet, but not its banner. This one holds that too.
-fn keep_leftover(id: PuzzleId, clues: Clues) {
+fn keep_unhung(id: PuzzleId, clues: Clues) {
   found = @progress.attempt_at(@string.banners, id, clues)
   banner = Banner.of(id, clues, found.without_notes()) else return
   if is_hung(@banners, id, clues) { return }
@@ -103,7 +103,7 @@ fn keep_leftover(id: PuzzleId, clues: Clues) {
   keep_banner(banner)
 }
 
-task save_leftovers {
+task save_unhung {
   read_again()
   if @is_behind { save(@last_played) }
 }
@@ -125,11 +125,7 @@ live unsaved_banners = @unsaved.banners
 
 pub live banners = hung_on(@string.banners, @unsaved_banners)
 
-pub fn is_finished(id: PuzzleId) -> Bool { @banners.any(banner => banner.id == id) }
-
-pub fn next_unfinished(from: PuzzleId) -> PuzzleId {
-  from.first_not_in(@banners.map(banner => banner.id))
-}
+pub live hung = @banners.map(banner => banner.id)
 
 pub fn attempt_at(id: PuzzleId, clues: Clues) -> Attempt {
   @unsaved.attempt_at(id) else @progress.attempt_at(@string.banners, id, clues)
@@ -137,8 +133,8 @@ pub fn attempt_at(id: PuzzleId, clues: Clues) -> Attempt {
 
 // These two only hold the work. `save` writes it.
 pub fn keep_attempt(id: PuzzleId, clues: Clues, work: Attempt) {
-  // The sheet that this replaces may be a leftover that an older version didn't list as unhung.
-  keep_leftover(id, clues)
+  // The sheet that this replaces may be unhung, though an older version didn't list it.
+  keep_unhung(id, clues)
   @unsaved.keep(id, clues, @progress.attempt_at(@string.banners, id, clues), work)
 }
 

@@ -3,15 +3,15 @@ import ./attempt { Attempt }
 import ./banner { Banner, hang }
 import ./clues { Clues }
 import ./level { PuzzleId }
-import ./progress { Progress, is_done, is_hung }
+import ./progress { Progress, is_hung, is_solved }
 
-// `base` is the sheet that was saved when this tab last looked. `finished` is one that this tab
-// finished on its way from there to `work`.
-data Draft { clues: Clues, base: Attempt, work: Attempt, finished: Attempt? = none }
+// `base` is the sheet that was saved when this tab last looked. `unhung` is one that was solved on
+// the way from there to `work`, and is saved in its place until there's room for its banner.
+data Draft { clues: Clues, base: Attempt, work: Attempt, unhung: Attempt? = none }
 
-// Two finished sheets can only differ in their notes, and the order of their snips.
+// Two solved sheets can only differ in their notes, and the order of their snips.
 fn Draft.is_saved(self) -> Bool {
-  @work == @base or (is_done(@work, @clues) and is_done(@base, @clues))
+  @work == @base or (is_solved(@work, @clues) and is_solved(@base, @clues))
 }
 
 pub type Unsaved { drafts: Map<PuzzleId, Draft>, pub readonly banners: List<Banner> }
@@ -23,28 +23,22 @@ pub fn Unsaved.is_empty(self) -> Bool { @drafts.is_empty() and @banners.is_empty
 pub fn Unsaved.attempt_at(self, id: PuzzleId) -> Attempt? { @drafts.get(id)?.work }
 
 pub fn Unsaved.keep(edit self, id: PuzzleId, clues: Clues, base: Attempt, work: Attempt) {
-  finished = copy @drafts.get(id)?.finished
-  @drafts[id] = Draft { clues, base, work, finished }
+  unhung = copy @drafts.get(id)?.unhung
+  @drafts[id] = Draft { clues, base, work, unhung }
 }
 
 pub fn Unsaved.keep_banner(edit self, banner: Banner) {
   hang(edit @banners, banner)
-  if edit @drafts.get(banner.id) is some(draft) { draft.finished = banner.work }
+  if edit @drafts.get(banner.id) is some(draft) { draft.unhung = banner.work }
 }
 
 pub fn Unsaved.put_in(self, edit progress: Progress, string: [Banner]) {
   claim every id: PuzzleId {
-    @drafts.has(id) or progress.unfinished.get(id) == (old progress).unfinished.get(id)
+    @drafts.has(id) or progress.sheets.get(id) == (old progress).sheets.get(id)
   }
 
   for id, draft in @drafts {
-    // Until its banner is saved, a finished sheet matters more than what has been cut since.
-    sheet = if is_hung(string, id, draft.clues) {
-      draft.work
-    } else {
-      draft.finished else draft.work
-    }
-
+    sheet = if is_hung(string, id, draft.clues) { draft.work } else { draft.unhung else draft.work }
     progress.keep(string, id, draft.clues, sheet)
   }
 }
@@ -58,7 +52,7 @@ pub fn Unsaved.give_way(edit self, progress: Progress, string: [Banner]) {
 
   for id, edit draft in @drafts {
     theirs = progress.attempt_at(string, id, draft.clues)
-    if theirs != draft.base { draft = Draft { ..draft, work: theirs, finished: none } }
+    if theirs != draft.base { draft = Draft { ..draft, work: theirs, unhung: none } }
   }
 
   @forget_saved(progress, string)

@@ -6,7 +6,7 @@ import ../saved
 
 fn choose(level: Level) {
   if game.id.level != level {
-    game.open(saved.next_unfinished(PuzzleId { level, number: 1 }))
+    game.open(PuzzleId { level, number: 1 }.first_not_in(saved.hung))
   }
 }
 
@@ -31,7 +31,7 @@ pub view NumberPicker() {
     <StepButton places={-1} label="Previous puzzle"><Icon name={icons.chevron_left}/></StepButton>
     <h2>
       {game.id.title()}
-      if saved.is_finished(game.id) {
+      if saved.hung.has(game.id) {
         <span class="tick" role="img" aria-label="On your string"><Icon name={icons.check}/></span>
       }
     </h2>
