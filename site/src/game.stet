@@ -34,9 +34,6 @@ pub live sheet = @attempt.sheet()
 pub live standing = verdict(@sheet, @clues)
 pub live is_solved = @standing is :solved
 
-// What `saved` had of this puzzle when this tab last looked.
-var last_seen = @attempt
-
 // The banner on the table, if it was finished since its puzzle was opened.
 pub var just_finished: Banner? = none
 
@@ -53,25 +50,29 @@ pub fn open(id: PuzzleId) {
   if id == @id { return }
   settle_stroke()
   @id = id
-  saved.read_again()
-  saved.save(id)
+  saved.open(id, @clues)
   take_up(saved.attempt_at(id, @clues))
   router.replace("?banner={id.slug()}")
 }
 
 fn take_up(work: Attempt) {
   @attempt = work
-  @last_seen = work
   @stroke = none
   @just_finished = none
   @history.clear()
 }
 
-// Takes over what another tab has done to this puzzle, so that neither tab erases the other's work.
-pub fn catch_up() {
-  saved.read_again()
-  theirs = saved.attempt_at(@id, @clues)
-  if theirs != @last_seen { take_up(theirs) }
+live other_tabs =
+  saved.watch(on.change: if saved.catch_up(@id, @clues) is some(theirs) { take_up(theirs) })
+
+task start_saving { saved.start(@id, @clues) }
+
+// A puzzle opens solved but not hung if an older version had no room for its banner. That's
+// finished here as if by its last snip, so that the player gets to see it.
+task finish_on_opening {
+  restart on @id
+
+  if @is_solved and not saved.hung.has(@id) { end_move() }
 }
 
 pub fn pick_up(tool: Tool) { @tool = tool }
@@ -81,36 +82,21 @@ pub fn take_step(change: fn(edit Attempt)) {
   settle_stroke()
   if @is_solved { return }
   @history.change(edit @attempt, change)
-  save()
+  end_move()
 }
 
-fn save() {
-  // A move on a sheet that another tab has since changed would erase that work, so it gives way.
-  seen = @last_seen
-  catch_up()
-  if @last_seen == seen {
-    saved.keep_attempt(@id, @clues, @attempt)
-    if @is_solved { finish() }
-  }
-
-  saved.save(@id)
-  @last_seen = saved.attempt_at(@id, @clues)
-}
-
-fn finish() {
+// Every move ends here. It stands unless another tab's sheet wins, and may finish the banner.
+fn end_move() {
+  banner = if @is_solved { some(make_banner()) } else { none }
+  if saved.save(@id, @clues, @attempt, banner) is some(theirs) { return take_up(theirs) }
+  if banner is none { return }
   @stroke = none
   @history.clear()
-  finished =
-    Banner.of(@id, @clues, @attempt.without_notes()) else panic("a solved sheet makes a banner")
-  saved.keep_banner(finished)
-  @just_finished = finished
+  @just_finished = banner
 }
 
-// The browser may have had room to save the last snip, but not the banner.
-task finish_unhung {
-  restart on @id
-
-  if @is_solved and not saved.hung.has(@id) { save() }
+fn make_banner() -> Banner {
+  Banner.of(@id, @clues, @attempt.without_notes()) else panic("a solved sheet makes a banner")
 }
 
 pub fn open_next() { open(@id.first_not_in(saved.hung)) }
@@ -197,7 +183,7 @@ pub fn extend_stroke(pointer: Int, point: Point) {
   }
 
   if under_way.before_touch is none {
-    if not passed.is_empty() { save() }
+    if not passed.is_empty() { end_move() }
   } else if @is_solved {
     settle_stroke()
   }
@@ -213,7 +199,7 @@ pub fn settle_stroke() {
   before = @stroke.take()?.before_touch else return
   if before == @attempt { return }
   @history.record(before)
-  save()
+  end_move()
 }
 
 pub fn take_back_touch() {
@@ -226,15 +212,15 @@ pub fn start_over() {
   @just_finished = none
   if not @is_solved { @history.record(@attempt) }
   @attempt = Attempt(@clues)
-  save()
+  end_move()
 }
 
 pub fn undo_step() {
   settle_stroke()
-  if @history.undo(edit @attempt) { save() }
+  if @history.undo(edit @attempt) { end_move() }
 }
 
 pub fn redo_step() {
   settle_stroke()
-  if @history.redo(edit @attempt) { save() }
+  if @history.redo(edit @attempt) { end_move() }
 }

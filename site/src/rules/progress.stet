@@ -1,9 +1,10 @@
 // The sheets that the browser keeps beside the string of banners.
-import json { Json }
+import json { Json, RawJson }
 import ./attempt { Attempt }
 import ./banner { Banner }
 import ./clues { Clues }
 import ./level { PuzzleId }
+import ./saved_string { decode }
 
 // A sheet is *solved* once it meets its clues, and its puzzle is *hung* once its banner is on the
 // string. `unhung` names the solved sheets here whose banners there was no room for. They could
@@ -15,6 +16,30 @@ pub data Progress {
 }
 
 pub Progress is Json { sheets as "unfinished" }
+
+data RawProgress is Json {
+  last_played: RawJson?,
+  unfinished: List<RawJson> = [],
+  unhung: List<RawJson> = [],
+}
+
+// Each part is read by itself, so that one bad part doesn't lose the work on every puzzle.
+pub fn Progress.from_text(text: Str) -> Progress? {
+  if decode<Progress>(text) is some(whole) { return whole }
+  raw = try json.try_decode<RawProgress>(text)
+  var found = Progress {}
+  if json.try_decode<PuzzleId>(raw.last_played?.text() else "") is some(id) {
+    found.last_played = id
+  }
+
+  for entry in raw.unfinished {
+    (id, attempt) = json.try_decode<(PuzzleId, Attempt)>(entry.text()) else continue
+    found.sheets[id] = attempt
+  }
+
+  found.unhung = raw.unhung.filter_map(entry => json.try_decode<PuzzleId>(entry.text()))
+  found
+}
 
 fn is_banner_of(banner: Banner, id: PuzzleId, clues: Clues) -> Bool {
   banner.id == id and banner.clues == clues and banner.work.fits(clues)

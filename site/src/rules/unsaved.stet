@@ -1,4 +1,4 @@
-// The work that one tab holds until the browser has saved it.
+// The work that one tab holds until the browser has saved it, and when that gives way to another's.
 import ./attempt { Attempt }
 import ./banner { Banner, hang }
 import ./clues { Clues }
@@ -14,13 +14,24 @@ fn Draft.is_saved(self) -> Bool {
   @work == @base or (is_solved(@work, @clues) and is_solved(@base, @clues))
 }
 
-pub type Unsaved { drafts: Map<PuzzleId, Draft>, pub readonly banners: List<Banner> }
+// The puzzle that's open, with the sheet that the player's next move will be made on.
+data Open { id: PuzzleId, clues: Clues, sheet: Attempt }
+
+pub type Unsaved {
+  drafts: Map<PuzzleId, Draft>,
+  pub readonly banners: List<Banner>,
+  open: Open? = none,
+}
 
 pub fn Unsaved.new() -> Unsaved { Unsaved { drafts: Map(), banners: [] } }
 
 pub fn Unsaved.is_empty(self) -> Bool { @drafts.is_empty() and @banners.is_empty() }
 
 pub fn Unsaved.attempt_at(self, id: PuzzleId) -> Attempt? { @drafts.get(id)?.work }
+
+pub fn Unsaved.look_at(edit self, id: PuzzleId, clues: Clues, sheet: Attempt) {
+  @open = Open { id, clues, sheet }
+}
 
 pub fn Unsaved.keep(edit self, id: PuzzleId, clues: Clues, base: Attempt, work: Attempt) {
   unhung = copy @drafts.get(id)?.unhung
@@ -43,8 +54,9 @@ pub fn Unsaved.put_in(self, edit progress: Progress, string: [Banner]) {
   }
 }
 
-// Where another tab has saved a sheet since this one looked, that sheet wins.
-pub fn Unsaved.give_way(edit self, progress: Progress, string: [Banner]) {
+// Where another tab has saved a sheet since this one looked, that sheet wins, both over what
+// this tab holds and over what it shows. Returns the sheet to show, if that has changed.
+pub fn Unsaved.give_way(edit self, progress: Progress, string: [Banner]) -> Attempt? {
   // A sheet may lose, but a banner never does.
   claim every banner in old @banners {
     @banners.has(banner) or is_hung(string, banner.id, banner.clues)
@@ -56,6 +68,9 @@ pub fn Unsaved.give_way(edit self, progress: Progress, string: [Banner]) {
   }
 
   @forget_saved(progress, string)
+  open = try @open
+  sheet = @attempt_at(open.id) else progress.attempt_at(string, open.id, open.clues)
+  if sheet == open.sheet { none } else { sheet }
 }
 
 pub fn Unsaved.forget_saved(edit self, progress: Progress, string: [Banner]) {

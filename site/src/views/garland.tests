@@ -1,5 +1,5 @@
-import test_tabs { BrowserTab, css, open_blank_tab, open_tab }
-import ../playing { after_column, all_but_finish, cell, finish, finish_second, picture }
+import test_tabs { BrowserTab, css, open_blank_tab, open_tab, wait }
+import ../playing { after_column, all_but_finish, cell, finish, finish_second, has_dialog, picture }
 import ../rules/old_saves
 
 with test_tabs
@@ -99,4 +99,15 @@ test "a finished sheet that isn't on the string joins it when it's next opened" 
   tab.store(:local, "progress", work.replace(`"cuts":[`, `"cuts":[{"column":6,"row":0},`))
   if each(true, false) { tab.click("Previous puzzle") } else { tab.visit("/?banner=doorway-1") }
   expect picture(tab)[0] == "......O" and tab.count(css(".hung")) == 1
+}
+
+test "a solved sheet without its banner hangs on opening, and is shown unless it was listed" {
+  is_listed = each(true, false)
+  end = if is_listed { `]],"unhung":[{"level":"doorway","number":1}]}` } else { "]]}" }
+  tab = open_blank_tab()
+  tab.store(:local, "progress", old_saves.progress_before_unhung.replace("]]}", end))
+  tab.visit("/")
+  wait(1s)
+  expect first_on_string(tab) == "See Doorway No. 1" and has_dialog(tab) == not is_listed
+  expect tab.stored(:local, "banners") is not none
 }
