@@ -1,21 +1,101 @@
 // Telling a finger that marks the sheet from several that zoom the page, and a hold from a tap.
 import browser
 import ./game
+import ./rules/drag { Drag }
+import ./rules/fold { Crease }
+import ./rules/press { ArrowPress, Point, Room }
+import ./rules/tool { Target, after_hold }
 
 const hold_time = 500ms
 
+type Place = paper(Drag) | arrow(ArrowPress)
+
+// A finger that's alone on the board. Its marks are the game's sketch, unless a key or another tab
+// has since ended that.
+data Finger { pointer: Int, place: Place }
+
+// A finger can hold for as long as it hasn't left what it landed on.
+fn Finger.resting_on(self) -> Target? {
+  match @place {
+    :paper(drag) if not drag.press.has_left => :cell(drag.press.cell)
+    :arrow(press) if not press.has_left => :arrow(press.arrow)
+    else => none
+  }
+}
+
+var lone_finger: Finger? = none
+
 // Whether the latest finger to land joined others, on the sheet or off it.
-pub var are_several = false
+var are_several = false
 
-// The part of the screen that a finger may wobble in, across it or down it.
-data Room { low: F64, high: F64 }
+// Whether the touch has lasted as long as a hold, and so is to end in no click and no menu.
+var is_long = false
 
-// A finger on an arrow has its room here. On the paper, the game's Press says when it has left.
-data Rest { pointer: Int, room: (Room, Room)? = none, has_held: Bool = false }
+pub fn land_on_paper(pointer: Int, drag: Drag) { land(Finger { pointer, place: :paper(drag) }) }
 
-var resting: Rest? = none
+// `event` is the finger's landing, as the arrow heard it.
+pub fn land_on_arrow(event: PointerEvent, arrow: Crease) {
+  landing = browser.event_of(event.handle)?.as<browser.PointerEvent>() else return
+  (x, y) = on_screen(landing.page_x, landing.page_y)
+  (across, down) = (Room(x, event.x, event.width), Room(y, event.y, event.height))
+  land(Finger { pointer: event.id, place: :arrow(ArrowPress { arrow, across, down }) })
+}
 
-live has_held = @resting?.has_held == true
+fn land(landed: Finger) {
+  if @are_several { return }
+  @lone_finger = landed
+  wait_for_hold()
+  game.begin_sketch()
+
+  // A tap's mark shows at once on the paper. On an arrow, a tap is its click.
+  :paper(drag) = landed.place else return
+  var work = copy game.attempt
+  drag.mark_first(edit work)
+  game.redraw_sketch(work, may_finish: false)
+}
+
+action wait_for_hold() {
+  restart if running
+
+  await sleep(hold_time)
+  waited = @lone_finger else return
+  target = waited.resting_on()
+
+  // A finger that has left its arrow is the browser's, to scroll or click with.
+  @is_long = target is not none or waited.place is :paper(_)
+  hold(target else return)
+}
+
+// A drag goes on from what this leaves, in the same step.
+fn hold(target: Target) {
+  work = after_hold(game.sketch?.before else return, target, game.tool)
+  if edit @lone_finger is some(held) and edit held.place is :paper(drag) {
+    drag.to = work.sheet().at(drag.press.cell)
+  }
+
+  game.redraw_sketch(work, may_finish: true)
+}
+
+pub fn move_over_paper(pointer: Int, point: Point) {
+  if @lone_finger?.pointer != pointer { return }
+  some(:paper(before)) = @lone_finger?.place else return
+  var drag = before
+  passed = drag.press.move_to(point, game.sheet.creases)
+  @lone_finger = Finger { pointer, place: :paper(drag) }
+
+  // Just leaving its cell makes it no hold, so its first mark may now finish the banner.
+  if passed.is_empty() and drag.press.has_left == before.press.has_left { return }
+  var work = copy game.sketch?.work else return
+  drag.mark_along(edit work, passed, game.clues)
+  game.redraw_sketch(work, may_finish: true)
+}
+
+fn move_over_screen(page_x: F64, page_y: F64) {
+  if edit @lone_finger is some(moved) and edit moved.place is :arrow(press) {
+    (x, y) = on_screen(page_x, page_y)
+    press.move_to(x, y)
+  }
+}
 
 // A page that scrolls follows the finger, so only its place on the screen shows that it has moved.
 fn on_screen(page_x: F64, page_y: F64) -> (F64, F64) {
@@ -23,54 +103,23 @@ fn on_screen(page_x: F64, page_y: F64) -> (F64, F64) {
   (page_x - shown.page_left, page_y - shown.page_top)
 }
 
-// The room of a finger that landed `offset` into an arrow. The browser gives a near miss to the
-// nearest button, and that finger also gets half an arrow from where it landed.
-fn room(landed: F64, offset: F64, length: F64) -> Room {
-  slack = if 0.0 <= offset <= length { 0.0 } else { length / 2.0 }
-  Room { low: landed - max(offset, slack), high: landed + max(length - offset, slack) }
-}
-
-pub fn rest_on_paper(event: PointerEvent) {
-  @resting = Rest { pointer: event.id }
-  wait_for_hold()
-}
-
-// `event` is the finger's landing, as the arrow heard it.
-pub fn rest_on_arrow(event: PointerEvent) {
-  landing = browser.event_of(event.handle)?.as<browser.PointerEvent>() else return
-  (x, y) = on_screen(landing.page_x, landing.page_y)
-  (across, down) = (room(x, event.x, event.width), room(y, event.y, event.height))
-  @resting = Rest { pointer: event.id, room: (across, down) }
-  wait_for_hold()
-}
-
-action wait_for_hold() {
-  restart if running
-
-  await sleep(hold_time)
-  if edit @resting is some(finger) { finger.has_held = true }
-  game.hold()
-}
-
-fn move_to(page_x: F64, page_y: F64) {
-  (across, down) = @resting?.room else return
-  (x, y) = on_screen(page_x, page_y)
-  is_within = across.low <= x <= across.high and down.low <= y <= down.high
-  if not is_within { wait_for_hold.stop() }
+pub fn keep_marks(pointer: Int) {
+  if @lone_finger?.pointer == pointer and game.sketch is not none { game.close_step() }
 }
 
 fn lift() {
-  wait_for_hold.stop()
-  game.end_stroke(@resting.take()?.pointer else return)
+  if @lone_finger is some(lifted) { keep_marks(lifted.pointer) }
+  @lone_finger = none
+  @is_long = false
 }
 
 fn add_finger() {
-  wait_for_hold.stop()
-  game.take_back_touch()
+  @lone_finger = none
+  game.drop_sketch()
 }
 
 fn swallow(event: browser.PointerEvent) {
-  if not @has_held or event.pointer_type != "touch" { return }
+  if not @is_long or event.pointer_type != "touch" { return }
   event.prevent_default()
   event.stop_propagation()
 }
@@ -85,12 +134,14 @@ task watch {
   }, capture: true)
 
   window.on_pointermove(event => {
-    if event.pointer_id == @resting?.pointer { move_to(event.page_x, event.page_y) }
+    if event.pointer_id == @lone_finger?.pointer { move_over_screen(event.page_x, event.page_y) }
   })
 
   // A wobble on an arrow can make the browser get ready to scroll, and then it only sends these.
   window.on_touchstart(event => if event.touches.size > 1 { add_finger() })
-  window.on_touchmove(event => for touch in event.touches { move_to(touch.page_x, touch.page_y) })
+  window.on_touchmove(
+    event => for touch in event.touches { move_over_screen(touch.page_x, touch.page_y) }
+  )
   window.on_touchcancel(_ => lift())
 
   // A hold ends in no click and no menu, whatever has come under the finger since it landed.
@@ -98,13 +149,13 @@ task watch {
   window.on_contextmenu(event => swallow(event), capture: true)
   window.on_click(event => swallow(event), capture: true)
   window.on_touchend(event => {
-    if @has_held and event.cancelable { event.prevent_default() }
+    if @is_long and event.cancelable { event.prevent_default() }
     lift()
   })
 
   // A finger that's down as the page goes away is never heard to lift.
   loop {
     await Window.wait_for(["visibilitychange", "pagehide"])
-    game.settle_stroke()
+    game.close_step()
   }
 }

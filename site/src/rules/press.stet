@@ -1,5 +1,5 @@
-// Which cell a press belongs to, and when it has left that cell.
-import ./fold { Creases }
+// Which cell a press belongs to, and when a press has left its cell or its arrow.
+import ./fold { Crease, Creases }
 import ./grid { Cell, Place }
 
 // A cell's side, in the units of a Point.
@@ -37,8 +37,9 @@ fn part_way(start: Int, end: Int, step: Int, steps: Int) -> Int {
   (start * (steps - step) + end * step + steps / 2).floor_div(steps)
 }
 
-// A pointer that's down. One that landed off the sheet is a near miss, which the browser let count.
-pub type Press {
+// A pointer that's down on the paper. One that landed off the sheet is a near miss, which the
+// browser let count.
+pub type CellPress {
   pub readonly cell: Cell,
   pub readonly has_left: Bool = false,
   landing: Point,
@@ -53,7 +54,7 @@ spec fn is_on(point: Point, creases: Creases) -> Bool {
   0 <= point.x < creases.width() * grain and 0 <= point.y < creases.height() * grain
 }
 
-pub fn Press.new(landing: Point, creases: Creases) -> Press {
+pub fn CellPress.new(landing: Point, creases: Creases) -> CellPress {
   claim creases.has(result.cell) and result.landing == landing and not result.has_left
 
   // It's the cell under the pointer, or else the one at the edge that's level with it.
@@ -68,11 +69,11 @@ pub fn Press.new(landing: Point, creases: Creases) -> Press {
   last = landing.square()
   column = Place(last.column.clamp(0, creases.width() - 1))
   row = Place(last.row.clamp(0, creases.height() - 1))
-  Press { cell: Cell { column, row }, landing, last }
+  CellPress { cell: Cell { column, row }, landing, last }
 }
 
 // Returns the squares that the pointer has crossed into since its last move.
-pub fn Press.move_to(edit self, point: Point, creases: Creases) -> List<Square> {
+pub fn CellPress.move_to(edit self, point: Point, creases: Creases) -> List<Square> {
   require creases.has(@cell)
   claim @cell == old @cell and @landing == old @landing
   claim if old @has_left { @has_left }
@@ -94,7 +95,7 @@ pub fn Press.move_to(edit self, point: Point, creases: Creases) -> List<Square> 
   if @has_left { from.way_to(@last) } else { [] }
 }
 
-fn Press.is_with_cell(self, point: Point, creases: Creases) -> Bool {
+fn CellPress.is_with_cell(self, point: Point, creases: Creases) -> Bool {
   if point.square().cell_of(creases) is some(under) { return under == @cell }
   @landing.square().cell_of(creases) is none
     and is_wobble(point.x, @landing.x, @cell.column)
@@ -102,6 +103,26 @@ fn Press.is_with_cell(self, point: Point, creases: Creases) -> Bool {
 }
 
 // Each way, a near miss has half a cell from where it landed, and all that's level with its cell.
+// That's more than an arrow's Room gives.
 fn is_wobble(now: Int, landed: Int, place: Place) -> Bool {
   min(landed - grain / 2, place * grain) <= now <= max(landed + grain / 2, (place + 1) * grain)
+}
+
+// The pixels that a finger on an arrow may wobble in, across the screen or down it.
+pub type Room { low: F64, high: F64 }
+
+// The finger landed `offset` into an arrow of this length. Unlike a cell's near miss, an arrow's
+// only gets its half an arrow in the direction that it missed in.
+pub fn Room.new(landed: F64, offset: F64, length: F64) -> Room {
+  slack = if 0.0 <= offset <= length { 0.0 } else { length / 2.0 }
+  Room { low: landed - max(offset, slack), high: landed + max(length - offset, slack) }
+}
+
+fn Room.has(self, pixel: F64) -> Bool { @low <= pixel <= @high }
+
+// A finger that's down on an arrow, or that the browser gave to it as the nearest button.
+pub data ArrowPress { arrow: Crease, across: Room, down: Room, has_left: Bool = false }
+
+pub fn ArrowPress.move_to(edit self, x: F64, y: F64) {
+  if not (@across.has(x) and @down.has(y)) { @has_left = true }
 }

@@ -1,7 +1,7 @@
 // The open sheet, with its counts on two sides and the handles for its creases on the others.
-import ../fingers
 import ../game
 import ../hints
+import ../presses
 import ../rules/faults { Fault }
 import ../rules/fold { Crease }
 import ../rules/grid { Axis, Line, Place }
@@ -59,20 +59,6 @@ view Handles(axis: Axis) {
   </div>
 }
 
-// A Mac's right-click may be a click with Ctrl.
-fn is_right_click(event: PointerEvent) -> Bool {
-  not event.touch and (event.button == 2 or (event.button == 0 and event.ctrl))
-}
-
-fn press(event: PointerEvent, arrow: Crease) {
-  if is_right_click(event) {
-    game.press_arrow(arrow, :pencil)
-  } else if event.touch and not fingers.are_several {
-    game.touch_arrow(event.id, arrow)
-    fingers.rest_on_arrow(event)
-  }
-}
-
 view Handle(arrow: Crease) {
   live is_crossed = game.attempt.crosses.has(arrow) and not game.is_solved
 
@@ -85,10 +71,8 @@ view Handle(arrow: Crease) {
     aria-label="Crease {words.crease(arrow)}"
     aria-description={if @is_crossed { "crossed out" } else { none }}
     aria-pressed={game.sheet.creases.list().has(arrow)}
-    on.pointerdown={press(event, arrow)}
-    on.click={
-      if event.click_count == 0 or not is_right_click(event) { game.press_arrow(arrow, game.tool) }
-    }
+    on.pointerdown={presses.land_on_arrow(event, arrow)}
+    on.click={presses.click_arrow(event, arrow)}
     on.contextmenu={event.prevent_default()}
   ></button>
 }

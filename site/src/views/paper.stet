@@ -1,8 +1,8 @@
 // The paper itself, which is a grid of cells to cut.
 import ../art/motif { Motif }
-import ../fingers
 import ../game
 import ../hints
+import ../presses
 import ../rules/faults { Fault }
 import ../rules/fold { Creases }
 import ../rules/grid { Cell, Place }
@@ -37,20 +37,7 @@ fn point_of(event: PointerEvent) -> Point? {
 fn drag_over(event: PointerEvent) {
   point = point_of(event) else return
   if not event.touch { @pointed = point.square().cell_of(game.sheet.creases) }
-  game.extend_stroke(event.id, point)
-}
-
-fn press(event: PointerEvent) {
-  landing = point_of(event) else return
-  is_other_tool = event.button == 2 or event.shift or event.ctrl
-  tool = if is_other_tool { game.tool.other() } else { game.tool }
-  if event.touch {
-    if fingers.are_several { return }
-    game.begin_touch(event.id, landing, tool)
-    fingers.rest_on_paper(event)
-  } else if event.button is 0 | 2 {
-    game.begin_stroke(event.id, landing, tool)
-  }
+  presses.move_over_paper(event, point)
 }
 
 fn move_focus(event: KeyEvent, from: Cell) {
@@ -75,10 +62,10 @@ pub view Paper() {
     class="paper"
     role="group"
     aria-label="The open sheet"
-    on.pointerdown={press(event)}
+    on.pointerdown={if point_of(event) is some(landing) { presses.land_on_paper(event, landing) }}
     on.pointermove={drag_over(event)}
-    on.pointerup={game.end_stroke(event.id)}
-    on.pointercancel={game.end_stroke(event.id)}
+    on.pointerup={presses.lift_from_paper(event)}
+    on.pointercancel={presses.lift_from_paper(event)}
     on.pointerleave={@pointed = none}
     on.contextmenu={event.prevent_default()}
   >
