@@ -1,5 +1,5 @@
 import test_tabs { css, open_tab, role, wait }
-import ./playing { after_column, cell, has_dialog, picture }
+import ./playing { after_column, cell, has_dialog, is_hung, picture }
 
 with test_tabs
 
@@ -16,6 +16,19 @@ test "the first sheet is blank, with its counts beside it" {
   expect picture(tab) == [".......", ".......", ".......", ".......", "......."]
   expect tab.texts(css(".counts.of-columns .count")) == ["3", "2", "2", "3", "1", "0", "3"]
   expect tab.texts(css(".counts.of-rows .count")) == ["·", "4", "2", "·", "6"]
+}
+
+test "README.md's example works as it's shown" {
+  tab = open_tab("/?banner=doorway-1")
+  tab.click(after_column(2))
+  for (row, column) in [(5, 1), (5, 2), (5, 5), (5, 7), (2, 1), (2, 2), (3, 1), (1, 7), (4, 7)] {
+    tab.click(cell(row, column))
+  }
+
+  expect picture(tab) == ["......O", "OOOO...", "O..O...", "......O", "OOOOO.O"]
+  expect is_hung(tab, "Doorway No. 1")
+  wait(1s)
+  expect tab.texts(css("dialog p")) == ["1 crease and 9 snips made 14 holes."]
 }
 
 test "a snip through a flap makes two holes, and a second click mends both" {

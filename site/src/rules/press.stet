@@ -112,7 +112,7 @@ fn is_wobble(now: Int, landed: Int, place: Place) -> Bool {
 pub type Room { low: F64, high: F64 }
 
 // The finger landed `offset` into an arrow of this length. Unlike a cell's near miss, an arrow's
-// only gets its half an arrow in the direction that it missed in.
+// only gets its half an arrow along the axis that it missed on.
 pub fn Room.new(landed: F64, offset: F64, length: F64) -> Room {
   slack = if 0.0 <= offset <= length { 0.0 } else { length / 2.0 }
   Room { low: landed - max(offset, slack), high: landed + max(length - offset, slack) }

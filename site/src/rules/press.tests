@@ -24,7 +24,7 @@ test "a near miss that leaps along the sheet's side crosses into no cell" {
   expect press.move_to(Point { x: -80, y: 6500 }, patio).all(square => square.column == -1)
 }
 
-test "an arrow's near miss has half an arrow only in the direction that it missed in" {
+test "an arrow's near miss has half an arrow only along the axis that it missed on" {
   (x, y, has_left) = each(
     (77.0, 238.0, false),
     (76.0, 238.0, true),
