@@ -88,6 +88,11 @@ class Tab:
         self.send("Emulation.setTouchEmulationEnabled", enabled=is_touch)
         self.send("Page.setFontSizes", fontSizes={"standard": font})
 
+    def add_touch_screen(self):
+        """Makes it a laptop that can be touched, where `press` taps."""
+        self.is_touch = True
+        self.send("Emulation.setTouchEmulationEnabled", enabled=True)
+
     def open(self, slug, width=1280, height=800, font=16, is_touch=False):
         """Opens a puzzle in a new window, with nothing saved."""
         self.session = {}

@@ -1,0 +1,97 @@
+// Changing the puzzle in the middle of a press. A pen's case is in test/pen.py.
+import test_tabs { BrowserTab, css, open_tab, wait }
+import ./playing {
+  after_column, after_row, board, cell, has_dialog, holes, open_touch_screen, picture, snip, warns,
+}
+
+with test_tabs
+
+const doorway = "Doorway, 7 by 5"
+
+fn open_laptop(slug: Str) -> BrowserTab { open_touch_screen(slug, 1280, 800) }
+
+fn press_on(tab: BrowserTab, target: Str) {
+  tab.hover(target)
+  tab.pointer_down()
+}
+
+fn let_go_beside(tab: BrowserTab) {
+  tab.point_at(css("html"), 20.0, 400.0)
+  tab.pointer_up()
+}
+
+fn tab_back_and_enter(tab: BrowserTab, button: Str) {
+  for _ in 0..12 {
+    if tab.is_focused(button) { return tab.press("enter") }
+    tab.press("shift+tab")
+  }
+
+  panic("Shift+Tab never came to the button")
+}
+
+fn is_lit_alone(tab: BrowserTab, target: Str) -> Bool {
+  tab.count(css(".lit")) == 1 and tab.count(css(".lit[aria-label='{target}']")) == 1
+}
+
+fn wander(tab: BrowserTab) {
+  for column in 1..=5 { tab.hover(cell(2, column)) }
+  expect is_lit_alone(tab, cell(2, 5))
+}
+
+fn expect_calm(tab: BrowserTab, title: Str) {
+  expect tab.texts(css("h2")) == [title] and not warns(tab) and tab.is_disabled("Undo")
+  expect tab.count(css(".cell.cut, .cell.kept, .crease, .crossed")) == 0
+}
+
+test "the last snip's press may outlast Cut another, and a smaller sheet still lights up" {
+  set_time_limit(120s)
+  tab = open_laptop("patio-3")
+  for arrow in [after_column(3), after_row(2)] { tab.click(arrow) }
+  for (row, column) in [(1, 1), (1, 3), (1, 9), (2, 1), (2, 8), (2, 9)] { snip(tab, row, column) }
+  for column in [1, 2, 7, 8, 9] { snip(tab, 6, column) }
+  press_on(tab, cell(7, 9))
+  wait(1s)
+  expect has_dialog(tab)
+  tab.press("enter")
+  let_go_beside(tab)
+  tab.click(doorway)
+  wander(tab)
+  expect_calm(tab, "Doorway No. 1")
+  expect tab.count(css(".hung")) == 1
+}
+
+test "the mouse's press ends when a key or a finger opens a smaller sheet, and the next one works" {
+  set_time_limit(120s)
+  tab = open_laptop("plaza-1")
+  press_on(tab, cell(9, 13))
+  if each(true, false) { tab_back_and_enter(tab, doorway) } else { tab.tap(doorway) }
+  let_go_beside(tab)
+  wander(tab)
+  expect_calm(tab, "Doorway No. 1")
+  tab.drag(cell(2, 1), cell(2, 3))
+  expect holes(tab) == [(2, 1), (2, 2), (2, 3)]
+  expect holes(open_tab("/?banner=plaza-1")) == [(9, 13)]
+}
+
+test "a finger's hold ends when the mouse opens a smaller sheet" {
+  set_time_limit(120s)
+  tab = open_laptop("plaza-1")
+  tab.finger_down(cell(9, 13), 9.0, 9.0)
+  wait(1s)
+  tab.click(doorway)
+  tab.finger_move(cell(2, 2), 9.0, 9.0)
+  tab.finger_up()
+  expect_calm(tab, "Doorway No. 1")
+  plaza = open_tab("/?banner=plaza-1")
+  expect picture(plaza)[8] == "............#" and board(plaza) == [0, 1, 0, 0, 0]
+}
+
+test "a drag doesn't go on across the next sheet of the same size" {
+  tab = open_laptop("plaza-1")
+  press_on(tab, cell(9, 13))
+  tab_back_and_enter(tab, "Next puzzle")
+  tab.hover(cell(9, 9))
+  tab.pointer_up()
+  wander(tab)
+  expect_calm(tab, "Plaza No. 2")
+}
