@@ -1,8 +1,11 @@
 // Changing the puzzle in the middle of a press. A pen's case is in test/pen.py.
+import random
 import test_tabs { BrowserTab, css, open_tab, wait }
 import ./playing {
-  after_column, after_row, board, cell, has_dialog, holes, open_touch_screen, picture, snip, warns,
+  after_column, after_row, board, cell, has_dialog, holes, open_touch_screen, picture, saved_texts,
+  snip, warns,
 }
+import ./rules/level { Level }
 
 with test_tabs
 
@@ -94,4 +97,80 @@ test "a drag doesn't go on across the next sheet of the same size" {
   tab.pointer_up()
   wander(tab)
   expect_calm(tab, "Plaza No. 2")
+}
+
+type Pointer = mouse | finger
+
+// The mouse and the finger come to the middle of a target.
+fn Pointer.land(self, tab: BrowserTab, target: Str) {
+  if self is :mouse { return press_on(tab, target) }
+  box = tab.bounding_box(target)
+  tab.finger_down(target, box.width / 2.0, box.height / 2.0)
+}
+
+fn Pointer.move_to(self, tab: BrowserTab, target: Str) {
+  if self is :mouse { return tab.hover(target) }
+  box = tab.bounding_box(target)
+  tab.finger_move(target, box.width / 2.0, box.height / 2.0)
+}
+
+fn Pointer.lift(self, tab: BrowserTab) {
+  if self is :mouse { tab.pointer_up() } else { tab.finger_up() }
+}
+
+fn Pointer.press(self, tab: BrowserTab, target: Str) {
+  if self is :mouse { tab.click(target) } else { tab.tap(target) }
+}
+
+fn Pointer.other(self) -> Pointer {
+  if self is :mouse { :finger } else { :mouse }
+}
+
+fn button_for(level: Level) -> Text { "{level.label}, {level.width} by {level.height}" }
+
+// Most are by the far edges, which a smaller sheet doesn't have.
+fn some_cell(level: Level, edit rng: random.Rng) -> Text {
+  reach = if rng.below(3) == 0 { 5 } else { 2 }
+  cell(level.height - rng.below(reach), level.width - rng.below(reach))
+}
+
+fn some_place(level: Level, edit rng: random.Rng) -> Text {
+  if rng.below(4) == 0 { after_column(level.width - 1) } else { some_cell(level, edit rng) }
+}
+
+// Opens a puzzle of this size, by a key or by the pointer that's free.
+fn change_puzzle(tab: BrowserTab, from: Level, to: Level, free: Pointer, edit rng: random.Rng) {
+  button = if to == from { "Next puzzle" } else { button_for(to) }
+  if rng.below(2) == 0 { tab.press_in(button, "enter") } else { free.press(tab, button) }
+}
+
+test "a press leaves its marks on its own puzzle, and does nothing once any other is open" {
+  set_time_limit(3m)
+  (pointer, from) = (each(Pointer.mouse, Pointer.finger), Level.all[each(0..Level.all.size)])
+  var rng = random.new(1 + 4 * Int(pointer) + Int(from))
+  tab = open_laptop("{from.name}-1")
+  for to in Level.all {
+    pointer.land(tab, some_place(from, edit rng))
+    if rng.below(2) == 0 { wait(600ms) }
+    if rng.below(2) == 0 { pointer.move_to(tab, some_cell(from, edit rng)) }
+    marked = board(tab)
+    change_puzzle(tab, from, to, pointer.other(), edit rng)
+    saved = saved_texts(tab)
+    for _ in 0..2 {
+      if rng.below(2) == 0 { wait(600ms) }
+      pointer.move_to(tab, some_place(to, edit rng))
+    }
+
+    pointer.move_to(tab, if rng.below(2) == 0 { cell(1, 1) } else { css("h1") })
+    pointer.lift(tab)
+    wander(tab)
+    expect_calm(tab, "{to.label} No. {if to == from { 2 } else { 1 }}")
+    expect saved_texts(tab) == saved
+
+    pointer.press(tab, cell(1, 2))
+    expect board(tab) == [1, 0, 0, 0, 0]
+    tab.press("control+z")
+    tab.visit("/?banner={from.name}-1")
+    expect board(tab) == marked
+  }
 }
