@@ -10,8 +10,8 @@ const hold_time = 500ms
 
 type Place = paper(Drag) | arrow(ArrowPress)
 
-// A finger that's alone on the board. Its marks are the game's sketch, unless a key or another tab
-// has since ended that.
+// A finger that's alone on the board. Its marks are the game's sketch, unless a key, another tab or
+// a change of puzzle has since ended that. Then it's no longer followed over the paper.
 data Finger { pointer: Int, place: Place }
 
 // A finger can hold for as long as it hasn't left what it landed on.
@@ -78,6 +78,7 @@ fn hold(target: Target) {
 
 pub fn move_over_paper(pointer: Int, point: Point) {
   if @lone_finger?.pointer != pointer { return }
+  sketch = game.sketch else return
   some(:paper(before)) = @lone_finger?.place else return
   var drag = before
   passed = drag.press.move_to(point, game.sheet.creases)
@@ -85,7 +86,7 @@ pub fn move_over_paper(pointer: Int, point: Point) {
 
   // Just leaving its cell makes it no hold, so its first mark may now finish the banner.
   if passed.is_empty() and drag.press.has_left == before.press.has_left { return }
-  var work = copy game.sketch?.work else return
+  var work = copy sketch.work
   drag.mark_along(edit work, passed, game.clues)
   game.redraw_sketch(work, may_finish: true)
 }

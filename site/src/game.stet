@@ -36,6 +36,7 @@ var open_step: OpenStep? = none
 
 pub live can_undo = @history.can_undo()
 pub live can_redo = @history.can_redo()
+pub live can_add_to_step = @open_step is some(:recorded)
 pub live sketch: Sketch? = if @open_step is some(:sketched(open)) { open } else { none }
 
 fn linked_puzzle() -> PuzzleId? { PuzzleId.from_slug(try router.query("banner")) }
@@ -133,7 +134,7 @@ pub fn begin_step(change: fn(edit Attempt)) {
 }
 
 pub fn add_to_step(change: fn(edit Attempt)) {
-  if @open_step is not some(:recorded) { return }
+  if not @can_add_to_step { return }
   change(edit @attempt)
   end_move()
 }

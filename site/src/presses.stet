@@ -8,6 +8,7 @@ import ./rules/press { Point }
 
 data Mouse { pointer: Int, drag: Drag }
 
+// This is only followed while its step is open. After that, its cell may be another puzzle's.
 var mouse: Mouse? = none
 
 // A Mac's right-click may be a click with Ctrl.
@@ -38,7 +39,7 @@ pub fn land_on_paper(event: PointerEvent, landing: Point) {
 pub fn move_over_paper(event: PointerEvent, point: Point) {
   if event.touch { return fingers.move_over_paper(event.id, point) }
   var moved = @mouse else return
-  if moved.pointer != event.id { return }
+  if moved.pointer != event.id or not game.can_add_to_step { return }
   passed = moved.drag.press.move_to(point, game.sheet.creases)
   @mouse = moved
   clues = game.clues
