@@ -2,8 +2,8 @@
 import random
 import test_tabs { BrowserTab, css, open_tab, wait }
 import ./playing {
-  after_column, after_row, board, cell, has_dialog, holes, open_touch_screen, picture, saved_texts,
-  snip, warns,
+  after_column, after_row, board, cell, folds, has_dialog, holes, open_touch_screen, picture,
+  saved_texts, snip, warns,
 }
 import ./rules/level { Level }
 
@@ -97,6 +97,27 @@ test "a drag doesn't go on across the next sheet of the same size" {
   tab.pointer_up()
   wander(tab)
   expect_calm(tab, "Plaza No. 2")
+}
+
+test "a tap on an arrow doesn't fold the puzzle that opened before it lifted" {
+  tab = open_laptop("doorway-1")
+  tab.finger_down(after_column(2), 9.0, 9.0)
+  tab.click("Next puzzle")
+  tab.finger_up()
+  expect_calm(tab, "Doorway No. 2")
+  tab.tap(after_column(2))
+  expect folds(tab) == [after_column(2)]
+}
+
+test "a press on Start over doesn't clear the puzzle that opened before it lifted" {
+  tab = open_laptop("doorway-2")
+  for target in [cell(1, 2), "Previous puzzle", cell(1, 1)] { tab.click(target) }
+  press_on(tab, "Start over")
+  tab.press_in("Next puzzle", "enter")
+  tab.pointer_up()
+  expect holes(tab) == [(1, 2)]
+  tab.click("Start over")
+  expect holes(tab) == []
 }
 
 type Pointer = mouse | finger
