@@ -195,3 +195,41 @@ test "a press leaves its marks on its own puzzle, and does nothing once any othe
     expect board(tab) == marked
   }
 }
+
+fn all_that_shows(tab: BrowserTab) -> (List<Int>, List<Text>, Text?, Bool) {
+  (board(tab), tab.texts(css(".table")), tab.attribute("Keep", "aria-pressed"), has_dialog(tab))
+}
+
+// A finger's click goes to whatever has come under it, wherever it landed.
+test "a press that keeps still presses no button once the puzzle has changed, even back again" {
+  set_time_limit(3m)
+  pointer = each(Pointer.mouse, Pointer.finger)
+  (from, buttons) = each(
+    ("doorway-4", ["Previous puzzle", "Previous puzzle"]),
+    ("doorway-2", ["Next puzzle", "Previous puzzle"]),
+    ("plaza-1", [doorway, "Next puzzle"]),
+  )
+  tab = open_laptop("doorway-2")
+  snip(tab, 1, 2)
+  for target in [after_column(2), "Start over", "Hint", "Keep", "Next puzzle", "How to play"] {
+    box = tab.bounding_box(target)
+    tab.visit("/?banner={from}")
+    if tab.is_disabled("Start over") { snip(tab, 1, 1) }
+    (x, y) = (box.x + box.width / 2.0, box.y + box.height / 2.0)
+    if pointer is :finger {
+      tab.finger_down(css("html"), x, y)
+    } else {
+      tab.point_at(css("html"), x, y)
+      tab.pointer_down()
+    }
+
+    for button in buttons { tab.press_in(button, "enter") }
+    before = (all_that_shows(tab), saved_texts(tab))
+    pointer.lift(tab)
+    expect (all_that_shows(tab), saved_texts(tab)) == before
+    expect tab.texts(css("h2")) == ["Doorway No. 2"] and board(tab) == [1, 0, 0, 0, 0]
+  }
+
+  pointer.press(tab, after_column(2))
+  expect folds(tab) == [after_column(2)]
+}
