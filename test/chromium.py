@@ -44,11 +44,15 @@ class Tab:
         self.process, self.address = process, address
         self.context, self.session, self.sent, self.unread = None, {}, 0, b""
 
-    def send(self, method, **params):
+    def post(self, method, **params):
+        """Sends a command, and doesn't wait for its answer."""
         self.sent += 1
         request = {"id": self.sent, "method": method, "params": params, **self.session}
         self.process.stdin.write(json.dumps(request).encode() + b"\0")
         self.process.stdin.flush()
+
+    def send(self, method, **params):
+        self.post(method, **params)
         while True:
             while b"\0" not in self.unread:
                 assert select.select([self.process.stdout], [], [], 60)[0], f"no answer to {method}"

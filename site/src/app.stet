@@ -5,6 +5,7 @@ import ./art/dye { Dye }
 import ./double_press  // For its task.
 import ./game
 import ./keys
+import ./mid_press  // For its tasks.
 import ./views/aside { Aside }
 import ./views/board { Board }
 import ./views/garland { Garland }

@@ -1,4 +1,4 @@
-// Changing the puzzle in the middle of a press. A pen's case is in test/pen.py.
+// Changing the puzzle in the middle of a press. test/mid_press.py has a pen, and a busy page.
 import random
 import test_tabs { BrowserTab, css, open_tab, wait }
 import ./playing {

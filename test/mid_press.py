@@ -1,5 +1,7 @@
 #!/usr/bin/env -S python3 -B
-"""Changing the puzzle while a pen is down. test_tabs has no pen."""
+"""Changing the puzzle in the middle of a press. test_tabs has no pen, and no page that's busy."""
+import time
+
 from chromium import cell, labeled, open_tab
 
 BESIDE_THE_SHEET = (20, 400)
@@ -21,7 +23,7 @@ def labels(tab, selector):
     return tab.each(selector, "it.ariaLabel")
 
 
-def test_a_press_ends_when_a_finger_opens_a_smaller_sheet(tab):
+def test_a_pens_press_ends_when_a_finger_opens_a_smaller_sheet(tab):
     tab.open("plaza-1")
     tab.add_touch_screen()
     use_pen(tab, "mousePressed", middle(tab, cell(9, 13)))
@@ -42,5 +44,20 @@ def test_a_press_ends_when_a_finger_opens_a_smaller_sheet(tab):
     assert (found := labels(tab, ".cell.cut")) == ["Row 9, column 13"], found
 
 
+def test_every_tap_on_next_counts_though_all_land_before_the_first_click(tab):
+    tab.open("doorway-1")
+    tab.add_touch_screen()
+    x, y = middle(tab, labeled("Next puzzle"))
+    tab.post("Runtime.evaluate", expression="for (const end = Date.now() + 1000; Date.now() < end;);")
+    for kind, points in 3 * [("touchStart", [{"x": x, "y": y}]), ("touchEnd", [])]:
+        time.sleep(0.05)
+        tab.post("Input.dispatchTouchEvent", type=kind, touchPoints=points)
+    deadline = time.monotonic() + 20
+    while (found := tab.each("h2", "it.textContent")) != ["Doorway No. 4"]:
+        assert time.monotonic() < deadline, found
+        time.sleep(0.05)
+
+
 with open_tab() as tab:
-    test_a_press_ends_when_a_finger_opens_a_smaller_sheet(tab)
+    test_a_pens_press_ends_when_a_finger_opens_a_smaller_sheet(tab)
+    test_every_tap_on_next_counts_though_all_land_before_the_first_click(tab)
