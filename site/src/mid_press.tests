@@ -1,6 +1,6 @@
 // Changing the puzzle in the middle of a press. test/mid_press.py has a pen, and a busy page.
 import random
-import test_tabs { BrowserTab, css, open_tab, wait }
+import test_tabs { BrowserTab, becomes_true, css, open_tab, wait }
 import ./playing {
   after_column, after_row, board, cell, folds, has_dialog, holes, open_touch_screen, picture,
   saved_texts, snip, warns,
@@ -232,4 +232,37 @@ test "a press that keeps still presses no button once the puzzle has changed, ev
 
   pointer.press(tab, after_column(2))
   expect folds(tab) == [after_column(2)]
+}
+
+// The cell under a point of the window, on a sheet that's flat.
+fn cell_under(tab: BrowserTab, level: Level, x: F64, y: F64) -> Text? {
+  paper = tab.bounding_box(css(".paper"))
+  row = try ((y - paper.y) / paper.height * F64(level.height)).floor().to_int()
+  column = try ((x - paper.x) / paper.width * F64(level.width)).floor().to_int()
+  if 0 <= row < level.height and 0 <= column < level.width {
+    cell(row + 1, column + 1)
+  } else {
+    none
+  }
+}
+
+test "a new sheet lights just the cell under a mouse that rests, with its button up or down" {
+  set_time_limit(3m)
+  is_down = each(false, true)
+  (row, column) = each((4, 5), (2, 1), (9, 13))
+  tab = open_laptop("plaza-1")
+  for to in Level.all {
+    tab.visit("/?banner=plaza-1")
+    box = tab.bounding_box(cell(row, column))
+    tab.point_at(cell(row, column), 9.0, 9.0)
+    if is_down { tab.pointer_down() }
+    tab.press_in(if to is :plaza { "Next puzzle" } else { button_for(to) }, "enter")
+    wait(200ms)
+    match cell_under(tab, to, box.x + 9.0, box.y + 9.0) {
+      some(under) => expect becomes_true(2s, () => is_lit_alone(tab, under))
+      none => expect tab.count(css(".lit")) == 0
+    }
+
+    if is_down { let_go_beside(tab) }
+  }
 }
