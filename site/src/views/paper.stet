@@ -14,6 +14,13 @@ import ./words
 // The cell under the mouse or the keyboard's focus, whose whole stack is lit.
 var pointed: Cell? = none
 
+// A mouse that rests never leaves the old sheet, but does enter a new one that appears under it.
+task forget_pointed {
+  restart on game.id
+
+  @pointed = none
+}
+
 // The one cell that the Tab key stops at.
 var cursor = Cell { column: 0, row: 0 }
 
@@ -34,9 +41,13 @@ fn point_of(event: PointerEvent) -> Point? {
   }
 }
 
+fn light(event: PointerEvent, point: Point) {
+  if not event.touch { @pointed = point.square().cell_of(game.sheet.creases) }
+}
+
 fn drag_over(event: PointerEvent) {
   point = point_of(event) else return
-  if not event.touch { @pointed = point.square().cell_of(game.sheet.creases) }
+  light(event, point)
   presses.move_over_paper(event, point)
 }
 
@@ -66,6 +77,7 @@ pub view Paper() {
     on.pointermove={drag_over(event)}
     on.pointerup={presses.lift_from_paper(event)}
     on.pointercancel={presses.lift_from_paper(event)}
+    on.pointerenter={if point_of(event) is some(point) { light(event, point) }}
     on.pointerleave={@pointed = none}
     on.contextmenu={event.prevent_default()}
   >
