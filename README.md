@@ -149,15 +149,16 @@ About your string and your saved work (banner, progress, unsaved and level):
   The same goes for right marks showing no fault while a crease is still missing.
 - **Presses are tried with a mouse and with Chromium's fingers.** That covers where the pointer is,
   which cells a drag passes over and marks, the room beside an arrow, telling a hold from a tap or a
-  drag, taking back a tap's mark, a second finger, and a second press after a dialog. A phone and a
-  laptop make the same random moves, and must save the same work.
+  drag, taking back a tap's mark, a second finger, a second press after a dialog, and a change of
+  puzzle in mid-press. A phone and a laptop make the same random moves, and must save the same work.
 - **Saving is tried with damaged entries, older versions' saves, a full browser and two tabs.** Only
   tests show that work does get saved, that another tab's sheet wins, that a puzzle which is solved
   twice hangs once, and that a banner's clues are those of its number. A plain model says what two
   tabs show and save, and when they warn. The tabs take turns in the tests.
-- **The scripts in test/ try the mouse's other buttons, forced colors, and where the counts stand,**
-  on screens from 260 to 1920 pixels wide with fonts of 14 to 32. `stet test --scripts` runs them, and
-  they need `python3` and `chromium`. Phones and themes are emulated, and zoom is a narrower screen.
+- **The scripts in test/ try the mouse's other buttons, a pen, taps on a busy page, forced colors, and
+  where the counts stand,** on screens from 260 to 1920 pixels wide with fonts of 14 to 32.
+  `stet test --scripts` runs them, and they need `python3` and `chromium`. Phones, pens and themes are
+  emulated, and zoom is a narrower screen.
 
 A few things are checked as the page runs. It ignores saved work that doesn't fit its puzzle, whose
 flaps meet, or that has an arrow both folded and crossed out. It reports an error if the setter's last
@@ -243,6 +244,9 @@ These are about presses:
   the first has marked or held, on an arrow too, unless that finished the banner. So a finger's marks
   are only saved, and become a step to undo, when it lifts or is interrupted. A tap's mark that would
   finish the banner waits until the finger lifts or drags on.
+- **A press only ever marks the puzzle that it began on.** What it has marked stays there, and is
+  saved. Once another puzzle is open, the rest of that press does nothing, wherever it moves or lifts,
+  even on a button. The new sheet lights up under the mouse or the pen at once.
 - **Closing a dialog, by one press or two, marks nothing on the sheet beneath.** Another press within
   half a second and 30 pixels of where it was closed changes no work and presses no button, even if
   it's held or dragged. The time runs from when the dialog closed. Keys always work.
@@ -295,7 +299,8 @@ And these are about what's saved:
 |-|-|
 | rules/ | The puzzle's logic, with no vars or views. Its longer proofs are in rules/proofs/ |
 | game.stet | The open puzzle, the work on it, and its history |
-| presses.stet, fingers.stet, double_press.stet, keys.stet | What the mouse, a finger and the keys do |
+| presses.stet, fingers.stet, keys.stet | What the mouse, a finger and the keys do |
+| double_press.stet, mid_press.stet | Which presses are ignored, after a dialog closes or the puzzle changes |
 | hints.stet, trials.stet | The hint and the trial that are on show |
 | saved.stet | All reading and writing of storage. rules/unsaved.stet decides when another tab wins |
 | art/ | The colors, and the SVG outlines of the holes and the banners |
